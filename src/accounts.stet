@@ -1,4 +1,6 @@
 // The city's staff, and how they sign in. Nobody can sign up by themselves.
+import json { Json }
+import server/account
 import server/http { Anyone, NoLimit, Request, Response }
 import server/members
 import server/verbs { Verbs }
@@ -11,14 +13,23 @@ pub table Role | rank: Int {
   admin        | 2
 }
 
+pub Role is Json
+
 pub type Keeper = http.SignedIn<Text>
 pub type Engineer = verbs.HasRole<Text, 1>
+type Admin = http.Staff<Text>
 
 pub fn add_routes(edit router: http.Router<Text>) {
   router.write("POST /logout", log_out)
+  router.read("GET /staff", list_staff)
+  router.write("DELETE /staff/:id", remove_staff)
 
   // These hash a password, so they get a longer time limit.
-  router.with(members.slow, group => { group.write("POST /login", log_in) })
+  router.with(members.slow, group => {
+    group.write("POST /login", log_in)
+    group.write("PUT /password", change_password)
+    group.write("POST /staff", add_staff)
+  })
 }
 
 // server/members limits this itself.
@@ -28,4 +39,41 @@ fn log_in(_: Anyone<NoLimit>, request: Request) -> Response {
 
 fn log_out(caller: Keeper, request: Request) -> Response {
   members.log_out(request, caller, database)
+}
+
+data NewPassword is Json { old_password: account.Password, new_password: account.Password }
+
+fn change_password(caller: Keeper, request: Request, sent: NewPassword) -> Response {
+  members.new_password(request, caller, sent.old_password, sent.new_password, database, (_, _) => {
+    http.json(200, "\{}")  // The library adds the new session's token.
+  })
+}
+
+data NewStaff is Json { name: Text, password: Text, role: Role }
+data StaffView is Json { id: Text, name: Text, role: Role }
+data StaffList is Json { staff: List<StaffView> }
+
+fn add_staff(admin: Admin, request: Request, new: NewStaff) -> Response {
+  password = members.hash_password(new.password, database)
+  database.write(request, admin, (_, tx) => {
+    member = members.add_account(edit tx, new.name, password, database)
+    members.set_role(edit tx, member.id, new.role.rank, members.as_staff(admin), database)
+    http.json_of(201, StaffView { id: member.id, name: member.name, role: new.role })
+  })
+}
+
+fn list_staff(_: Admin) -> StaffList {
+  staff = database.members().list().items.map(member => {
+    role = Role.all.first_where(role => role.rank == member.role) else panic("a rank has no role")
+    StaffView { id: member.id, name: member.name, role }
+  })
+
+  StaffList { staff }
+}
+
+fn remove_staff(admin: Admin, request: Request, id: Str) -> Response {
+  database.write(request, admin, (_, tx) => {
+    members.remove_account(edit tx, id, members.as_staff(admin), database)
+    http.empty(204)
+  })
 }

@@ -1,4 +1,5 @@
 // These tests run the real server on a simulated network, disk and clock.
+import json
 import server/scenarios { TestClient, anonymous, as_user, kill, start }
 
 with scenarios
@@ -10,6 +11,12 @@ fn with_server(scene: fn()) {
 fn log_in(name: Str) -> TestClient {
   as_user(name)
     .with_login(anonymous().post("/login", "name={name}&password={name}+password", :form))
+}
+
+fn add_staff(name: Str, role: Str) -> TestClient {
+  body = json.object().put("name", name).put("password", "{name} password").put("role", role)
+  expect log_in("admin").post("/staff", body.finish()).status() == 201
+  log_in(name)
 }
 
 const plan = `{"name":"Magere Brug","clearance_cm":250,"raising_seconds":60,"lowering_seconds":60,"daily_allowance":50000}`
@@ -25,5 +32,35 @@ test "a bridge survives a crash, and is only shown to staff" {
     expect admin.get("/bridges/magere").body == plan
     expect admin.get("/bridges/other").status() == 404
     expect anonymous().get("/bridges/magere").status() == 401
+  })
+}
+
+test "engineers enter plans, and only an admin manages staff" {
+  with_server(() => {
+    (keeper, engineer) = (add_staff("kees", "keeper"), add_staff("els", "engineer"))
+    expect keeper.put("/bridges/magere", plan).status() == 403
+    expect engineer.put("/bridges/magere", plan).status() == 201
+    expect keeper.get("/bridges/magere").status() == 200
+    expect engineer.get("/staff").status() == 403
+    expect engineer.post("/staff", `{"name":"x","password":"a long one","role":"admin"}`).status()
+      == 403
+
+    admin = log_in("admin")
+    staff = admin.get("/staff")
+    expect staff.text_at("staff.1.role") == "keeper"
+    expect engineer.delete("/staff/{staff.text_at("staff.1.id")}").status() == 403
+    expect admin.delete("/staff/{staff.text_at("staff.0.id")}").status() == 403
+    expect admin.delete("/staff/{staff.text_at("staff.1.id")}").status() == 204
+    expect keeper.get("/bridges/magere").status() == 401
+  })
+}
+
+test "a new password ends the old sessions" {
+  with_server(() => {
+    keeper = add_staff("kees", "keeper")
+    changed =
+      keeper.put("/password", `{"old_password":"kees password","new_password":"only mine now"}`)
+    expect keeper.post("/logout", "").status() == 401
+    expect as_user("kees").with_login(changed).post("/logout", "").status() == 204
   })
 }
