@@ -1,6 +1,7 @@
 // These tests run the real server on a simulated network, disk and clock.
 import json
 import server/scenarios { TestClient, anonymous, as_user, kill, start }
+import ./samples { plan_json }
 
 with scenarios
 
@@ -19,17 +20,15 @@ fn add_staff(name: Str, role: Str) -> TestClient {
   log_in(name)
 }
 
-const plan = `{"name":"Magere Brug","clearance_cm":250,"raising_seconds":60,"lowering_seconds":60,"daily_allowance":50000}`
-
 test "a bridge survives a crash, and is only shown to staff" {
   with_server(() => {
     admin = log_in("admin")
-    expect anonymous().put("/bridges/magere", plan).status() == 401
-    expect admin.put("/bridges/magere", plan).status() == 201
-    expect admin.put("/bridges/magere", plan).status() == 200
+    expect anonymous().put("/bridges/magere", plan_json).status() == 401
+    expect admin.put("/bridges/magere", plan_json).status() == 201
+    expect admin.put("/bridges/magere", plan_json).status() == 200
     kill()
     start([])
-    expect admin.get("/bridges/magere").body == plan
+    expect admin.get("/bridges/magere").body == plan_json.replace("\n", "")
     expect admin.get("/bridges/other").status() == 404
     expect anonymous().get("/bridges/magere").status() == 401
   })
@@ -38,8 +37,8 @@ test "a bridge survives a crash, and is only shown to staff" {
 test "engineers enter plans, and only an admin manages staff" {
   with_server(() => {
     (keeper, engineer) = (add_staff("kees", "keeper"), add_staff("els", "engineer"))
-    expect keeper.put("/bridges/magere", plan).status() == 403
-    expect engineer.put("/bridges/magere", plan).status() == 201
+    expect keeper.put("/bridges/magere", plan_json).status() == 403
+    expect engineer.put("/bridges/magere", plan_json).status() == 201
     expect keeper.get("/bridges/magere").status() == 200
     expect engineer.get("/staff").status() == 403
     expect engineer.post("/staff", `{"name":"x","password":"a long one","role":"admin"}`).status()

@@ -1,0 +1,54 @@
+// Times as Dutch clocks show them. The rest of the program counts whole seconds since 1970, in UTC,
+// so a change of the clocks never makes an opening or a queue longer or shorter.
+import time { Date }
+import tzdata
+import zone
+
+const amsterdam: zone.Zone = tzdata.load("Europe/Amsterdam") else panic("tzdata has Amsterdam")
+
+pub const minutes_per_day = 1_440
+
+pub fn second_of(moment: Moment) -> Int { moment.ms().floor_div(1_000) }
+
+// RFC 3339, with the offset that Dutch clocks have at that second.
+pub fn format(second: Int) -> Text { amsterdam.format("%FT%T%:z", Moment.from_seconds(second)) }
+
+// Dutch clocks only change on the hour, so one offset holds for all of an hour.
+fn offset_minutes(hour: Int) -> Int {
+  amsterdam.offset_at(Moment.from_seconds(hour * 3_600)).seconds / 60
+}
+
+// The minutes since 1970 that a Dutch clock and calendar show.
+fn clock_minutes(second: Int) -> Int {
+  second.floor_div(60) + offset_minutes(second.floor_div(3_600))
+}
+
+pub fn minute_of_day(second: Int) -> Int { clock_minutes(second).floor_mod(minutes_per_day) }
+
+pub fn date(second: Int) -> Date {
+  Date.from_day_number(clock_minutes(second).floor_div(minutes_per_day))
+}
+
+pub type Weekday = monday | tuesday | wednesday | thursday | friday | saturday | sunday
+
+pub fn weekday(second: Int) -> Weekday { Weekday.all[date(second).weekday() - 1] }
+
+// A time of day from "00:00" to "24:00".
+pub data ClockTime { minute: Int } where 0 <= minute <= minutes_per_day
+
+pub ClockTime is Shown {
+  fn text(self) -> Text { "{(@minute / 60).zero_pad(2)}:{(@minute % 60).zero_pad(2)}" }
+}
+
+pub ClockTime is FromText {
+  misfit = "must be a time from 00:00 to 24:00"
+
+  fn read(text: Str) -> ClockTime? {
+    (hour_text, rest) = text.cut(':')
+    minute_text = try rest
+    if hour_text.size != 2 or minute_text.size != 2 { return none }
+    (hours, minutes) = (try hour_text.to_u64(), try minute_text.to_u64())
+    if minutes > 59 or hours > 24 or (hours == 24 and minutes > 0) { return none }
+    ClockTime { minute: Int(hours) * 60 + Int(minutes) }
+  }
+}
