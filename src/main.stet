@@ -10,12 +10,14 @@ import server/http
 import server/members
 import server/saved_state
 import ./accounts
+import ./boat_routes
 import ./bridge_routes
 import ./state { database }
 
 fn add_routes(edit router: http.Router<Text>) {
   accounts.add_routes(edit router)
   bridge_routes.add_routes(edit router)
+  boat_routes.add_routes(edit router)
   router.health("/healthz", () => true)
 }
 
@@ -28,7 +30,11 @@ fn main() {
   host = settings.host("HOST") else "127.0.0.1"
   port = settings.port("PORT") else 8080
   admin_rank = accounts.Role.admin.rank
-  http_config = http.Config { max_body: 65_536, staff_role: admin_rank, logged_params: ["bridge"] }
+  http_config = http.Config {
+    max_body: 65_536,
+    staff_role: admin_rank,
+    logged_params: ["bridge", "id"],
+  }
 
   // Check the settings first, since opening the data may upgrade it, and that can't be undone.
   http_config.validate(host)

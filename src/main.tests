@@ -63,3 +63,40 @@ test "a new password ends the old sessions" {
     expect as_user("kees").with_login(changed).post("/logout", "").status() == 204
   })
 }
+
+const magere = "/bridges/magere"
+
+// Enters the sample bridge, and returns its keeper.
+fn set_up_bridge() -> TestClient {
+  expect log_in("admin").put(magere, plan_json).status() == 201
+  add_staff("kees", "keeper")
+}
+
+fn boat_json(height_cm: Int = 900, passage_seconds: Int = 180) -> Text {
+  json.object()
+    .put("name", "Jacoba")
+    .put("height_cm", height_cm)
+    .put("direction", "upstream")
+    .put("passage_seconds", passage_seconds)
+    .finish()
+}
+
+fn add_boat(keeper: TestClient, height_cm: Int = 900, passage_seconds: Int = 180) -> Int {
+  keeper.post("{magere}/boats", boat_json(height_cm, passage_seconds)).int_at("id")
+}
+
+test "a keeper lists the waiting boats, and is told which need an opening" {
+  with_server(() => {
+    keeper = set_up_bridge()
+    (low, tall) = (add_boat(keeper, height_cm: 200), add_boat(keeper))
+    waiting = keeper.get("{magere}/boats")
+    expect waiting.json_at("boats.0.needs_opening") == "false"
+    expect waiting.json_at("boats.1.needs_opening") == "true"
+
+    expect keeper.delete("/bridges/other/boats/{low}").status() == 404
+    expect keeper.delete("{magere}/boats/{low}").status() == 204
+    expect keeper.get("{magere}/boats").int_at("boats.0.id") == tall
+    expect keeper.post("/bridges/other/boats", boat_json()).status() == 404
+    expect keeper.post("{magere}/boats", boat_json(height_cm: -1)).status() == 400
+  })
+}

@@ -8,6 +8,7 @@ pub type Name = Text
 
 pub type Centimeters = Int where 0 <= it <= 20_000
 pub type MovingSeconds = Int where 1 <= it <= 3_600
+pub type GapSeconds = Int where 0 <= it <= 600
 pub type Allowance = Int where 0 <= it <= 1_000_000_000_000
 
 type Days = List<Weekday> where 1 <= it.size <= 7, "must name 1 to 7 days"
@@ -22,9 +23,15 @@ pub data Plan is Json {
   clearance_cm: Centimeters,  // The headroom under the bridge while it's down.
   raising_seconds: MovingSeconds,
   lowering_seconds: MovingSeconds,
-  daily_allowance: Allowance,  // in vehicle-seconds
+  boat_gap_seconds: GapSeconds,  // The time between boats that follow each other.
+  daily_allowance: Allowance,    // in vehicle-seconds
   traffic: Traffic,
   bans: Bans,
+}
+
+// The road is stopped from the start of the raising to the end of the lowering.
+pub fn Plan.stop_seconds(self, passage_seconds: Int) -> Int {
+  @raising_seconds + passage_seconds + @lowering_seconds
 }
 
 fn Plan.is_banned_at(self, second: Int) -> Bool {

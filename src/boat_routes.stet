@@ -1,0 +1,77 @@
+// The routes by which keepers list the boats that wait at a bridge.
+import error
+import json { Json }
+import server/http { Request, Response }
+import server/verbs { Verbs }
+import ./accounts { Keeper }
+import ./boats { Boat, Direction, PassageSeconds }
+import ./plan { Centimeters, Name, Plan }
+import ./state { BridgeId, database }
+
+const max_waiting_boats = 100
+
+pub fn add_routes(edit router: http.Router<Text>) {
+  router.read("GET /bridges/:bridge/boats", list)
+  router.write("POST /bridges/:bridge/boats", add)
+  router.write("DELETE /bridges/:bridge/boats/:id", remove)
+}
+
+data NewBoat is Json {
+  name: Name,
+  height_cm: Centimeters,
+  direction: Direction,
+  passage_seconds: PassageSeconds,
+}
+
+data BoatView is Json {
+  id: Int,
+  name: Text,
+  height_cm: Int,
+  direction: Direction,
+  passage_seconds: Int,
+  needs_opening: Bool,
+}
+
+data BoatList is Json { boats: List<BoatView> }
+
+fn view(boat: Boat, plan: Plan) -> BoatView {
+  Boat { id, name, height_cm, direction, passage_seconds } = boat
+  BoatView {
+    id,
+    name,
+    height_cm,
+    direction,
+    passage_seconds,
+    needs_opening: boat.needs_opening(plan),
+  }
+}
+
+fn list(_: Keeper, request: Request, bridge: BridgeId) -> BoatList {
+  database.read(request, state => {
+    plan = state.plan(bridge)
+    BoatList { boats: state.waiting_boats(bridge).map(boat => view(boat, plan)) }
+  })
+}
+
+fn add(keeper: Keeper, request: Request, bridge: BridgeId, new: NewBoat) -> Response {
+  database.write(request, keeper, (state, _) => {
+    plan = state.plan(bridge)
+    if state.waiting.count_under(bridge) >= max_waiting_boats {
+      fail error.conflict("Too many boats are waiting.", code: "too_many_boats")
+    }
+
+    NewBoat { name, height_cm, direction, passage_seconds } = new
+    boat = Boat { id: state.new_id(), name, height_cm, direction, passage_seconds }
+    state.waiting.insert((bridge, boat.id), boat)
+    http.json_of(201, view(boat, plan))
+  })
+}
+
+// For a boat that has passed underneath or turned back.
+fn remove(keeper: Keeper, request: Request, bridge: BridgeId, id: Int) -> Response {
+  database.write(request, keeper, (state, _) => {
+    if not state.waiting.has((bridge, id)) { fail error.not_found() }
+    state.waiting.remove((bridge, id))
+    http.empty(204)
+  })
+}
