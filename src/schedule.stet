@@ -1,0 +1,95 @@
+// A bridge's coming openings, and the decision on a new one.
+//
+// Openings are charged in the order that they start, each for what it adds to those before it. So
+// adding, lengthening or removing one also changes the charges of those that its queue reaches.
+import time { Date }
+import ./boats { Boat, opening_seconds }
+import ./dutch_time
+import ./plan { Plan }
+import ./queue { Delay, Queue }
+
+// When an opening stops the road, from `start` up to but not including `end`.
+pub data Span { id: Int, start: Int, end: Int }
+
+// `day` is the day whose allowance pays for it.
+pub data Slot { span: Span, day: Date, delay: Delay }
+
+// The part of a bridge's record that a decision can change, and what that depends on.
+pub data Schedule {
+  plan: Plan,
+  previous: Queue,          // What the openings before `slots` leave behind.
+  slots: List<Slot>,        // By start, and then by id.
+  charged: Map<Date, Int>,  // Each day's total, which includes `slots`.
+}
+
+// What an opening would do. `slots` is the whole schedule with it.
+pub data Quote { slot: Slot, slots: List<Slot> }
+
+pub type Refusal = banned | bridge_busy | over_allowance
+pub type Decision = no_opening_needed | allowed(Quote) | refused(Refusal, Quote)
+
+// Decides on an ordinary opening. It takes the place of any opening that has the same id.
+pub fn Schedule.decide(self, id: Int, start: Int, boats: [Boat]) -> Decision {
+  seconds = opening_seconds(@plan, boats) else return :no_opening_needed
+  span = Span { id, start, end: start + seconds }
+  quote = @quote(span)
+  if @plan.has_ban_during(span.start, span.end) { return :refused(:banned, quote) }
+  if @is_busy_during(span) { return :refused(:bridge_busy, quote) }
+  if @is_overspent_by(quote.slots) { return :refused(:over_allowance, quote) }
+  :allowed(quote)
+}
+
+// Charges an opening and those after it, without asking whether it's allowed.
+pub fn Schedule.quote(self, span: Span) -> Quote {
+  var spans = @spans_without(span.id)
+  position =
+    spans.find_where(other => (other.start, other.id) > (span.start, span.id)) else spans.size
+  spans.insert(position, span)
+  slots = @charge(spans)
+  Quote { slot: slots[position], slots }
+}
+
+pub fn Schedule.spans_without(self, id: Int) -> List<Span> {
+  @slots.map(slot => slot.span).filter(span => span.id != id)
+}
+
+// Charges each of these openings for what it adds to the one before.
+pub fn Schedule.charge(self, spans: [Span]) -> List<Slot> {
+  var slots = List<Slot>(), previous = @previous
+  for span in spans {
+    delay = queue.delay(@plan.traffic, previous, span.start, span.end)
+    slots.push(Slot { span, day: dutch_time.date(span.start), delay })
+    previous = delay.longest
+  }
+
+  slots
+}
+
+fn Schedule.is_busy_during(self, span: Span) -> Bool {
+  span.start < @previous.at
+    or @slots.any(
+      slot => slot.span.id != span.id and slot.span.start < span.end and span.start < slot.span.end
+    )
+}
+
+// Every day counts, since a queue can run past midnight and make the next day's openings dearer.
+fn Schedule.is_overspent_by(self, slots: [Slot]) -> Bool {
+  Set.of(slots.map(slot => slot.day)).any(day => {
+    added = charges_on(slots, day) - charges_on(@slots, day)
+    added > 0 and added > @allowance_left(day)
+  })
+}
+
+// This is negative for a day that's overspent.
+pub fn Schedule.allowance_left(self, day: Date) -> Int {
+  @plan.daily_allowance - (@charged.get(day) else 0)
+}
+
+// All that a quote adds: its own charge, and what it adds to the charges of later openings.
+pub fn Schedule.cost(self, quote: Quote) -> Int {
+  quote.slots.sum(slot => slot.delay.charge) - @slots.sum(slot => slot.delay.charge)
+}
+
+fn charges_on(slots: [Slot], day: Date) -> Int {
+  slots.sum(slot => if slot.day == day { slot.delay.charge } else { 0 })
+}

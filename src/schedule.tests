@@ -1,0 +1,58 @@
+import ./samples { boat, monday }
+
+// The sample bridge, after it has allowed a five-minute opening at each of these times.
+pub fn booked_at(starts: [Int], daily_allowance: Int = 50_000) -> Schedule {
+  plan = Plan { ..samples.plan(), daily_allowance }
+  var schedule = Schedule { plan, previous: queue.never_stopped, slots: [], charged: Map() }
+  for id, start in starts {
+    :allowed(quote) = schedule.decide(id, start, [boat(id)]) else panic("it should be allowed")
+    schedule.slots = quote.slots
+    for slot in quote.slots {
+      schedule.charged[slot.day] = charges_on(quote.slots, slot.day)
+    }
+  }
+
+  schedule
+}
+
+fn Schedule.at(self, start: Int) -> Decision { @decide(99, start, [boat(99)]) }
+
+test "the allowance can be spent to the last vehicle-second" {
+  expect booked_at([], 11_250).at(monday("10:00:00")) is :allowed(_)
+  expect booked_at([], 11_249).at(monday("10:00:00")) is :refused(:over_allowance, _)
+  spent = booked_at([monday("10:00:00")], 11_250)
+  expect spent.at(monday("23:59:59")) is :refused(:over_allowance, _)
+  expect spent.at(monday("23:59:59") + 1) is :allowed(_)
+}
+
+test "the bridge has to be down again before a ban begins" {
+  expect booked_at([]).at(monday("16:25:00")) is :allowed(_)
+  expect booked_at([]).at(monday("16:25:01")) is :refused(:banned, _)
+}
+
+test "openings may touch but not overlap" {
+  schedule = booked_at([monday("10:00:00")])
+  expect schedule.at(monday(each("09:55:00", "10:05:00"))) is :allowed(_)
+  expect schedule.at(monday(each("09:55:01", "10:00:00", "10:04:59"))) is :refused(:bridge_busy, _)
+}
+
+test "low boats need no opening, even in a ban" {
+  low = Boat { ..boat(1), height_cm: 249 }
+  expect booked_at([]).decide(1, monday("17:00:00"), [low]) is :no_opening_needed
+}
+
+test "charges don't depend on the order in which openings were asked for" {
+  (early, late) = (monday("10:00:00"), monday("10:06:00"))
+  schedule = booked_at([late])
+  :allowed(quote) = schedule.at(early) else panic("it should be allowed")
+  expect quote.slots.map(slot => slot.delay.charge) == [11_250, 24_750]
+  expect schedule.cost(quote) == 24_750
+  expect booked_at([early, late]).slots.map(slot => slot.delay.charge) == [11_250, 24_750]
+}
+
+test "an opening is refused if its queue would take tomorrow over its allowance" {
+  midnight = monday("23:59:59") + 1
+  schedule = booked_at([midnight], 4_500)
+  expect schedule.at(midnight - 300) is :refused(:over_allowance, _)
+  expect schedule.at(midnight - 360) is :allowed(_)
+}
