@@ -5,10 +5,12 @@ import server/http { Request, Response }
 import server/verbs { Verbs }
 import ./accounts { Keeper }
 import ./boats { Boat, Direction, PassageSeconds }
+import ./dutch_time
 import ./plan { Centimeters, Name, Plan }
 import ./state { BridgeId, database }
 
-const max_waiting_boats = 100
+// This counts the boats whose opening hasn't begun, so it also limits the size of a schedule.
+const max_waiting_boats = 200
 
 pub fn add_routes(edit router: http.Router<Text>) {
   router.read("GET /bridges/:bridge/boats", list)
@@ -54,9 +56,11 @@ fn list(_: Keeper, request: Request, bridge: BridgeId) -> BoatList {
 }
 
 fn add(keeper: Keeper, request: Request, bridge: BridgeId, new: NewBoat) -> Response {
-  database.write(request, keeper, (state, _) => {
+  database.write(request, keeper, (state, tx) => {
     plan = state.plan(bridge)
-    if state.waiting.count_under(bridge) >= max_waiting_boats {
+    coming = state.openings_after(bridge, dutch_time.second_of(tx.now))
+    if state.waiting.count_under(bridge) + coming.sum(opening => opening.boats.size)
+        >= max_waiting_boats {
       fail error.conflict("Too many boats are waiting.", code: "too_many_boats")
     }
 

@@ -1,6 +1,6 @@
 // These tests run the real server on a simulated network, disk and clock.
 import json
-import server/scenarios { TestClient, anonymous, as_user, kill, start }
+import server/scenarios { Reply, TestClient, anonymous, as_user, kill, power_loss, start, wait }
 import ./samples { plan_json }
 
 with scenarios
@@ -98,5 +98,81 @@ test "a keeper lists the waiting boats, and is told which need an opening" {
     expect keeper.get("{magere}/boats").int_at("boats.0.id") == tall
     expect keeper.post("/bridges/other/boats", boat_json()).status() == 404
     expect keeper.post("{magere}/boats", boat_json(height_cm: -1)).status() == 400
+  })
+}
+
+// The time is on the scene's first day, whose clocks show 10:00 as it begins.
+fn wanted_json(boats: [Int], clock: Str) -> Text {
+  json.object().put("boats", boats).put("at", "2027-03-01T{clock}+01:00").finish()
+}
+
+fn ask(keeper: TestClient, boats: [Int], clock: Str) -> Reply {
+  keeper.post("{magere}/openings", wanted_json(boats, clock))
+}
+
+fn ask_now(keeper: TestClient, boat: Int) -> Reply {
+  keeper.post("{magere}/openings", json.object().put("boats", [boat]).finish())
+}
+
+fn opening_path(allowed: Reply) -> Text { "{magere}/openings/{allowed.int_at("id")}" }
+
+test "openings are charged, with the cars left over, until the allowance is gone" {
+  with_server(() => {
+    keeper = set_up_bridge()
+    first = ask_now(keeper, add_boat(keeper))
+    expect first.status() == 201 and first.int_at("opening.charge") == 11_250
+
+    late = ask(keeper, [add_boat(keeper)], "11:06:00")
+    early = ask(keeper, [add_boat(keeper)], "11:00:00")
+    expect early.int_at("opening.charge") == 11_250 and early.int_at("added_waiting") == 24_750
+    expect early.int_at("allowance_left") == 2_750
+
+    power_loss()
+    start([])
+    recharged = keeper.get(opening_path(late))
+    expect recharged.int_at("charge") == 24_750 and recharged.int_at("vehicles_left_over") == 30
+    expect recharged.text_at("queue_clears") == "2027-03-01T11:15:00+01:00"
+    expect recharged.text_at("keeper") == "kees"
+
+    refused = ask(keeper, [add_boat(keeper)], "13:00:00")
+    expect refused.status() == 409 and refused.text_at("reason") == "over_allowance"
+    expect keeper.get("{magere}/boats").int_at("boats.size") == 1
+  })
+}
+
+test "an opening that's under way blocks the next, and its queue adds to the next one's charge" {
+  with_server(() => {
+    keeper = set_up_bridge()
+    expect ask(keeper, [add_boat(keeper)], "10:01:00").status() == 201
+    wait(2m)
+    boat = add_boat(keeper)
+    expect ask_now(keeper, boat).text_at("reason") == "bridge_busy"
+    expect ask(keeper, [boat], "10:07:00").int_at("opening.charge") == 24_750
+  })
+}
+
+test "a low boat is sent underneath, and a boat gets only one opening" {
+  with_server(() => {
+    keeper = set_up_bridge()
+    (low, tall) = (add_boat(keeper, height_cm: 249), add_boat(keeper))
+    needless = ask_now(keeper, low)
+    expect needless.status() == 200 and needless.text_at("decision") == "no_opening_needed"
+
+    both = ask(keeper, [low, tall], "11:00:00")
+    expect both.int_at("opening.charge") == 11_250 and both.int_at("pass_underneath.0.id") == low
+    expect keeper.get(opening_path(both)).int_at("boats.size") == 1
+    expect ask(keeper, [tall], "12:00:00").text_at("error") == "not_waiting"
+  })
+}
+
+test "a request needs distinct boats and a time in the coming week" {
+  with_server(() => {
+    keeper = set_up_bridge()
+    boat = add_boat(keeper)
+    expect ask(keeper, [], "11:00:00").status() == 400
+    expect ask(keeper, [boat, boat], "11:00:00").status() == 400
+    expect ask(keeper, [boat], "09:59:59").text_at("error") == "in_the_past"
+    far = wanted_json([boat], "11:00:00").replace("2027", "9999")
+    expect keeper.post("{magere}/openings", far).text_at("error") == "too_far_ahead"
   })
 }

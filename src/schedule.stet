@@ -75,7 +75,7 @@ fn Schedule.is_busy_during(self, span: Span) -> Bool {
 // Every day counts, since a queue can run past midnight and make the next day's openings dearer.
 fn Schedule.is_overspent_by(self, slots: [Slot]) -> Bool {
   Set.of(slots.map(slot => slot.day)).any(day => {
-    added = charges_on(slots, day) - charges_on(@slots, day)
+    added = @added_on(day, slots)
     added > 0 and added > @allowance_left(day)
   })
 }
@@ -83,6 +83,14 @@ fn Schedule.is_overspent_by(self, slots: [Slot]) -> Bool {
 // This is negative for a day that's overspent.
 pub fn Schedule.allowance_left(self, day: Date) -> Int {
   @plan.daily_allowance - (@charged.get(day) else 0)
+}
+
+pub fn Schedule.allowance_left_after(self, quote: Quote) -> Int {
+  @allowance_left(quote.slot.day) - @added_on(quote.slot.day, quote.slots)
+}
+
+fn Schedule.added_on(self, day: Date, slots: [Slot]) -> Int {
+  charges_on(slots, day) - charges_on(@slots, day)
 }
 
 // All that a quote adds: its own charge, and what it adds to the charges of later openings.

@@ -1,10 +1,14 @@
 // The stored data, and the rules that every change to it has to follow.
 import error
+import time { Date }
 import server/saved_state { Tx }
 import server/store
 import ./accounts
 import ./boats { Boat }
+import ./dutch_time
 import ./plan { Plan }
+import ./queue
+import ./schedule { Schedule, Slot }
 
 const bridge_id_characters = ascii_set("abcdefghijklmnopqrstuvwxyz0123456789-")
 
@@ -12,9 +16,26 @@ const bridge_id_characters = ascii_set("abcdefghijklmnopqrstuvwxyz0123456789-")
 pub type BridgeId = Text
   where 1 <= it.size <= 64 and it.bytes.all(byte => bridge_id_characters.has(byte))
 
+// `keeper` is a name, so that the record still says who asked once their account is gone.
+pub data Opening { bridge: Text, slot: Slot, boats: List<Boat>, keeper: Text, requested_at: Int }
+
+// The bridge, the start and the id, which is the order in which openings are charged.
+type OpeningKey = (Text, Int, Int)
+
+fn key_of(bridge: Str, slot: Slot) -> OpeningKey { (bridge, slot.span.start, slot.span.id) }
+
+pub data OpeningIndexes { id: store.Index<(Text, Int)> }
+
+pub OpeningIndexes is store.Indexes<OpeningKey, Opening> {
+  fn add_keys(edit self, key: OpeningKey, _opening: Opening) { @id.add_unique((key.0, key.2)) }
+}
+
 pub type State {
   pub bridges: store.Table<Text, Plan> = store.Table(),
   pub waiting: store.Table<(Text, Int), Boat> = store.Table(),  // by bridge and id
+  pub readonly openings: store.Table<OpeningKey, Opening, store.OnDisk, OpeningIndexes> =
+    store.Table(),
+  charged: store.Table<(Text, Date), Int> = store.Table(),  // each day's total
   last_id: Int = 0,
 }
 
@@ -35,15 +56,75 @@ pub fn State.new_id(edit self) -> Int {
   @last_id
 }
 
+pub fn State.opening(self, bridge: Str, id: Int) -> Opening {
+  error.found(@openings.find(it => it.id, (bridge, id))).1
+}
+
+pub fn State.openings_after(self, bridge: Str, second: Int) -> List<Opening> {
+  @openings.all().under(bridge).after((bridge, second)).values()
+}
+
+pub fn State.charged_on(self, bridge: Str, day: Date) -> Int { @charged.get((bridge, day)) else 0 }
+
+// The schedule of the openings that start after this second.
+pub fn State.schedule_after(self, bridge: Str, second: Int) -> Schedule {
+  latest = @openings.all().under(bridge).through((bridge, second)).reversed().limit(1).values()
+  totals = @charged.all().under(bridge).from((bridge, dutch_time.date(second))).to_list()
+  Schedule {
+    plan: @plan(bridge),
+    previous: latest.first()?.slot.delay.longest else queue.never_stopped,
+    slots: @openings_after(bridge, second).map(opening => opening.slot),
+    charged: Map.of(totals, (((_, day), total)) => (day, total)),
+  }
+}
+
+// Adds or replaces an opening, and keeps its day's total right.
+pub fn State.save(edit self, take opening: Opening) {
+  key = key_of(opening.bridge, opening.slot)
+  old_charge = @openings.get(key)?.slot.delay.charge else 0
+  @add_charge(opening.bridge, opening.slot.day, opening.slot.delay.charge - old_charge)
+  @openings.put(key, opening)
+}
+
+// Gives saved openings their new charges.
+pub fn State.save_slots(edit self, bridge: Str, slots: [Slot]) {
+  for slot in slots {
+    opening = @openings.get(key_of(bridge, slot)) else panic("a slot belongs to a saved opening")
+    if opening.slot != slot { @save(Opening { ..opening, slot }) }
+  }
+}
+
+fn State.add_charge(edit self, bridge: Str, day: Date, amount: Int) {
+  @charged.put((bridge, day), @charged_on(bridge, day) + amount)
+}
+
 pub State is saved_state.Stored {
   keeps_members = true
 
   // This runs after every change. If a rule is broken, nothing is saved.
   fn rules(before: State, after: State, edit tx: Tx) {
-    State { bridges, waiting: _, last_id: _ } = after
+    State { bridges, waiting: _, openings, charged, last_id: _ } = after
 
     is_engineer = tx.role >= accounts.Role.engineer.rank
     keeps_plans = bridges.all_changes(before.bridges, (_, _, _) => false)
     tx.guard_rule("only an engineer changes a plan", is_engineer or keeps_plans)
+
+    totals_add_up = openings.totals_match(
+      before.openings,
+      key: opening => (opening.bridge, opening.slot.day),
+      amount: opening => opening.slot.delay.charge,
+      totals: charged,
+      totals_before: before.charged,
+      total: total => total,
+    )
+    tx.guard_rule("a day's total is the sum of its charges", totals_add_up)
+
+    within_allowance = charged.all_changes(before.charged, ((bridge, _), old_total, new_total) => {
+      total = new_total else 0
+      total <= (old_total else 0)
+        or (bridges.get(bridge) is some(plan) and total <= plan.daily_allowance)
+    })
+
+    tx.guard_rule("no day is taken over its allowance", within_allowance)
   }
 }

@@ -1,0 +1,80 @@
+// The routes by which keepers ask for openings.
+import error
+import json { Json }
+import server/http { Request, Response }
+import server/saved_state { Tx }
+import server/verbs { Verbs }
+import ./accounts { Keeper }
+import ./boats { Boat }
+import ./dutch_time
+import ./state { BridgeId, Opening, State, database }
+import ./views { OpeningView }
+
+const max_days_ahead = 7
+
+pub fn add_routes(edit router: http.Router<Text>) {
+  router.write("POST /bridges/:bridge/openings", request_opening)
+  router.read("GET /bridges/:bridge/openings/:id", show)
+}
+
+type BoatIds = List<Int>
+  where not it.is_empty() and Set.of(it).size == it.size, "must name at least one boat, each once"
+
+// Without `at`, the opening is for now.
+data Wanted is Json { boats: BoatIds, at: Moment? = none }
+
+fn Wanted.start(self, now: Int) -> Int {
+  start = dutch_time.second_of(@at else return now)
+  error.check(start >= now, "That time has passed.", code: "in_the_past")
+  error.check(
+    start <= now + max_days_ahead * 86_400,
+    "That's over {max_days_ahead} days away.",
+    code: "too_far_ahead",
+  )
+  start
+}
+
+fn find_waiting(state: State, bridge: Str, ids: [Int]) -> List<Boat> {
+  ids.map(id => {
+    state.waiting.get((bridge, id))
+      else fail error.conflict("Boat {id} isn't waiting here.", code: "not_waiting")
+  })
+}
+
+fn keeper_name(tx: Tx) -> Text {
+  tx.members.get(tx.user_id)?.name else panic("a write's caller is a member")
+}
+
+fn request_opening(keeper: Keeper, request: Request, bridge: BridgeId, wanted: Wanted) -> Response {
+  database.write(request, keeper, (state, tx) => {
+    now = dutch_time.second_of(tx.now)
+    schedule = state.schedule_after(bridge, now)
+    start = wanted.start(now)
+    boats = find_waiting(state, bridge, wanted.boats)
+    id = state.new_id()
+    decision = schedule.decide(id, start, boats)
+    view = views.decision_view(schedule, boats, decision)
+    match decision {
+      :no_opening_needed => http.json_of(200, view)
+      :refused(_, _) => http.json(409, json.encode(view))
+      :allowed(quote) => {
+        tall = boats.filter(boat => boat.needs_opening(schedule.plan))
+        for boat in tall { state.waiting.remove((bridge, boat.id)) }
+        state.save(Opening {
+          bridge,
+          slot: quote.slot,
+          boats: tall,
+          keeper: keeper_name(tx),
+          requested_at: now,
+        })
+
+        state.save_slots(bridge, quote.slots)
+        http.json_of(201, views.DecisionView { ..view, id })
+      }
+    }
+  })
+}
+
+fn show(_: Keeper, request: Request, bridge: BridgeId, id: Int) -> OpeningView {
+  database.read(request, state => views.opening_view(state.opening(bridge, id)))
+}

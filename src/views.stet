@@ -1,0 +1,91 @@
+// What replies show of openings and decisions.
+import format
+import json { Json }
+import time { Date }
+import ./boats { Boat }
+import ./dutch_time
+import ./queue
+import ./schedule { Decision, Quote, Refusal, Schedule, Slot }
+import ./state { Opening }
+
+pub data SlotView {
+  start: Text,
+  end: Text,
+  day: Date,
+  charge: Int,
+  vehicles_left_over: Int,
+  longest_queue: Int,
+  queue_clears: Text,
+}
+
+pub SlotView is Json
+
+fn slot_view(slot: Slot) -> SlotView {
+  SlotView {
+    start: dutch_time.format(slot.span.start),
+    end: dutch_time.format(slot.span.end),
+    day: slot.day,
+    charge: slot.delay.charge,
+    vehicles_left_over: queue.vehicles(slot.delay.left_over),
+    longest_queue: queue.vehicles(slot.delay.longest.parts),
+    queue_clears: dutch_time.format(slot.delay.clears_at),
+  }
+}
+
+pub data BoatName is Json { id: Int, name: Text }
+
+fn names(boats: [Boat]) -> List<BoatName> {
+  boats.map(boat => BoatName { id: boat.id, name: boat.name })
+}
+
+pub data OpeningView is Json {
+  id: Int,
+  slot: format.Flat<SlotView>,
+  boats: List<BoatName>,
+  keeper: Text,
+  requested_at: Text,
+}
+
+pub fn opening_view(opening: Opening) -> OpeningView {
+  OpeningView {
+    id: opening.slot.span.id,
+    slot: format.Flat(slot_view(opening.slot)),
+    boats: names(opening.boats),
+    keeper: opening.keeper,
+    requested_at: dutch_time.format(opening.requested_at),
+  }
+}
+
+pub type Outcome = allowed | refused | no_opening_needed
+
+pub data DecisionView is Json {
+  decision: Outcome,
+  reason: Refusal? = none,
+  id: Int? = none,  // Only an opening that has been saved has one.
+  opening: SlotView? = none,
+  added_waiting: Int? = none,
+  allowance_left: Int? = none,
+  pass_underneath: List<BoatName>,
+}
+
+pub fn decision_view(schedule: Schedule, boats: [Boat], decision: Decision) -> DecisionView {
+  pass_underneath = names(boats.filter(boat => not boat.needs_opening(schedule.plan)))
+  match decision {
+    :no_opening_needed => DecisionView { decision: :no_opening_needed, pass_underneath }
+    :allowed(quote) => DecisionView {
+      decision: :allowed,
+      opening: slot_view(quote.slot),
+      added_waiting: schedule.cost(quote),
+      allowance_left: schedule.allowance_left_after(quote),
+      pass_underneath,
+    }
+    :refused(reason, quote) => DecisionView {
+      decision: :refused,
+      reason,
+      opening: slot_view(quote.slot),
+      added_waiting: schedule.cost(quote),
+      allowance_left: schedule.allowance_left(quote.slot.day),
+      pass_underneath,
+    }
+  }
+}
