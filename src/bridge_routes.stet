@@ -1,15 +1,36 @@
-// The routes by which engineers enter bridges.
+// The routes by which engineers enter bridges, and anyone on the staff reads their days.
+import error
+import json { Json }
+import time { Date }
 import server/http { Request, Response }
 import server/verbs { Verbs }
 import ./accounts { Engineer, Keeper }
+import ./dutch_time
 import ./plan { Plan }
 import ./state { BridgeId, database }
+import ./views { OpeningView }
 
 pub fn add_routes(edit router: http.Router<Text>) {
+  router.read("GET /bridges", list)
   router.read("GET /bridges/:bridge", show)
+  router.read("GET /bridges/:bridge/days/:day", show_day)
 
   // allow(mass-assignment): a plan holds only what an engineer enters.
   router.write("PUT /bridges/:bridge", set_plan)
+}
+
+type PageSize = Int where 1 <= it <= 200
+data Paging is http.Query { from: Text = "", limit: PageSize = 200 }
+
+data BridgeName is Json { id: Text, name: Text }
+data BridgeList is Json { bridges: List<BridgeName>, next: Text? }
+
+fn list(_: Keeper, request: Request, paging: Paging) -> BridgeList {
+  database.read(request, state => {
+    page = state.bridges.all()
+      .page(paging.from, paging.limit, (id, plan) => BridgeName { id, name: plan.name })
+    BridgeList { bridges: page.items, next: page.next }
+  })
 }
 
 fn show(_: Keeper, request: Request, bridge: BridgeId) -> Plan {
@@ -17,9 +38,35 @@ fn show(_: Keeper, request: Request, bridge: BridgeId) -> Plan {
 }
 
 fn set_plan(engineer: Engineer, request: Request, bridge: BridgeId, plan: Plan) -> Response {
-  database.write(request, engineer.caller, (state, _) => {
+  database.write(request, engineer.caller, (state, tx) => {
     is_new = not state.bridges.has(bridge)
-    state.bridges.put(bridge, plan)
+    state.set_plan(bridge, plan, dutch_time.second_of(tx.now))
     http.json_of(if is_new { 201 } else { 200 }, plan)
+  })
+}
+
+data DayView is Json {
+  day: Date,
+  allowance: Int,
+  charged: Int,
+  allowance_left: Int,
+  openings: List<OpeningView>,
+  next: Text?,
+}
+
+fn show_day(_: Keeper, request: Request, bridge: BridgeId, day: Date, paging: Paging) -> DayView {
+  database.read(request, state => {
+    allowance = error.found(state.allowance_on(bridge, day))
+    charged = state.charged_on(bridge, day)
+    rows = state.openings.all_with_key(it => it.day, (bridge, day))
+    page = rows.page(paging.from, paging.limit, (_, opening) => views.opening_view(opening))
+    DayView {
+      day,
+      allowance,
+      charged,
+      allowance_left: allowance - charged,
+      openings: page.items,
+      next: page.next,
+    }
   })
 }

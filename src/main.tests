@@ -176,3 +176,39 @@ test "a request needs distinct boats and a time in the coming week" {
     expect keeper.post("{magere}/openings", far).text_at("error") == "too_far_ahead"
   })
 }
+
+fn first_day(client: TestClient) -> Reply { client.get("{magere}/days/2027-03-01") }
+
+test "a day's report lists its openings in order, and keeps its allowance" {
+  with_server(() => {
+    keeper = set_up_bridge()
+    for clock in ["23:59:00", "11:00:00"] { _ = ask(keeper, [add_boat(keeper)], clock) }
+    wait(24h)
+    expect log_in("admin").put(magere, plan_json.replace("50000", "70000")).status() == 200
+
+    report = first_day(keeper)
+    expect report.int_at("allowance") == 50_000 and report.int_at("charged") == 11_250 + 4_500
+    expect report.int_at("allowance_left") == 34_250
+    expect report.text_at("openings.1.start") == "2027-03-01T23:59:00+01:00"
+
+    next = keeper.get("{magere}/days/2027-03-01?limit=1").text_at("next")
+    expect keeper.get("{magere}/days/2027-03-01?from={next}").int_at("openings.0.charge") == 4_500
+    expect keeper.get("{magere}/days/2027-03-02").int_at("allowance_left") == 70_000
+    expect keeper.get("{magere}/days/2027-02-28").status() == 404
+  })
+}
+
+test "each bridge has its own boats, queue and allowance" {
+  with_server(() => {
+    keeper = set_up_bridge()
+    expect log_in("admin").put("{magere}-2", plan_json).status() == 201
+    expect keeper.get("/bridges").int_at("bridges.size") == 2
+    first = ask(keeper, [add_boat(keeper)], "11:00:00")
+
+    boat = keeper.post("{magere}-2/boats", boat_json()).int_at("id")
+    expect ask(keeper, [boat], "12:00:00").text_at("error") == "not_waiting"
+    other = keeper.post("{magere}-2/openings", wanted_json([boat], "11:01:00"))
+    expect other.int_at("allowance_left") == 50_000 - 11_250
+    expect keeper.get("{magere}-2/openings/{first.int_at("id")}").status() == 404
+  })
+}

@@ -24,18 +24,22 @@ type OpeningKey = (Text, Int, Int)
 
 fn key_of(bridge: Str, slot: Slot) -> OpeningKey { (bridge, slot.span.start, slot.span.id) }
 
-pub data OpeningIndexes { id: store.Index<(Text, Int)> }
+pub data OpeningIndexes { id: store.Index<(Text, Int)>, day: store.Index<(Text, Date)> }
 
 pub OpeningIndexes is store.Indexes<OpeningKey, Opening> {
-  fn add_keys(edit self, key: OpeningKey, _opening: Opening) { @id.add_unique((key.0, key.2)) }
+  fn add_keys(edit self, key: OpeningKey, opening: Opening) {
+    @id.add_unique((key.0, key.2))
+    @day.add((key.0, opening.slot.day))
+  }
 }
 
 pub type State {
-  pub bridges: store.Table<Text, Plan> = store.Table(),
+  pub readonly bridges: store.Table<Text, Plan> = store.Table(),
   pub waiting: store.Table<(Text, Int), Boat> = store.Table(),  // by bridge and id
   pub readonly openings: store.Table<OpeningKey, Opening, store.OnDisk, OpeningIndexes> =
     store.Table(),
-  charged: store.Table<(Text, Date), Int> = store.Table(),  // each day's total
+  charged: store.Table<(Text, Date), Int> = store.Table(),     // each day's total
+  allowances: store.Table<(Text, Date), Int> = store.Table(),  // by the day they were set
   last_id: Int = 0,
 }
 
@@ -44,6 +48,17 @@ pub State is store.Tables
 pub const database = saved_state.Database<State>.new()
 
 pub fn State.plan(self, bridge: Str) -> Plan { error.found(@bridges.get(bridge)) }
+
+pub fn State.set_plan(edit self, bridge: Str, take plan: Plan, now: Int) {
+  @allowances.put((bridge, dutch_time.date(now)), plan.daily_allowance)
+  @bridges.put(bridge, plan)
+}
+
+// A past day keeps the allowance that it ended with. A day before the bridge was entered has none.
+pub fn State.allowance_on(self, bridge: Str, day: Date) -> Int? {
+  latest = @allowances.all().under(bridge).through((bridge, day)).reversed().limit(1).values()
+  latest.first()
+}
 
 // In order of arrival.
 pub fn State.waiting_boats(self, bridge: Str) -> List<Boat> {
@@ -103,7 +118,7 @@ pub State is saved_state.Stored {
 
   // This runs after every change. If a rule is broken, nothing is saved.
   fn rules(before: State, after: State, edit tx: Tx) {
-    State { bridges, waiting: _, openings, charged, last_id: _ } = after
+    State { bridges, waiting: _, openings, charged, allowances: _, last_id: _ } = after
 
     is_engineer = tx.role >= accounts.Role.engineer.rank
     keeps_plans = bridges.all_changes(before.bridges, (_, _, _) => false)
