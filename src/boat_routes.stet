@@ -59,7 +59,7 @@ fn add(keeper: Keeper, request: Request, bridge: BridgeId, new: NewBoat) -> Resp
   database.write(request, keeper, (state, tx) => {
     plan = state.plan(bridge)
     coming = state.openings_after(bridge, dutch_time.second_of(tx.now))
-    if state.waiting.count_under(bridge) + coming.sum(opening => opening.boats.size)
+    if state.waiting.count_under(bridge) + coming.sum(opening => opening.boats().size)
         >= max_waiting_boats {
       fail error.conflict("Too many boats are waiting.", code: "too_many_boats")
     }

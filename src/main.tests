@@ -1,7 +1,7 @@
 // These tests run the real server on a simulated network, disk and clock.
 import json
 import server/scenarios { Reply, TestClient, anonymous, as_user, kill, power_loss, start, wait }
-import ./samples { plan_json }
+import ./samples { monday, plan_json, second }
 
 with scenarios
 
@@ -210,5 +210,41 @@ test "each bridge has its own boats, queue and allowance" {
     other = keeper.post("{magere}-2/openings", wanted_json([boat], "11:01:00"))
     expect other.int_at("allowance_left") == 50_000 - 11_250
     expect keeper.get("{magere}-2/openings/{first.int_at("id")}").status() == 404
+  })
+}
+
+fn emergency(keeper: TestClient, passage_seconds: Int = 180) -> Reply {
+  body = json.object().put("passage_seconds", passage_seconds).put("reason", "fireboat")
+  keeper.post("{magere}/emergencies", body.finish())
+}
+
+test "an emergency is allowed and recorded in a ban, and when the allowance is gone" {
+  with_server(() => {
+    keeper = set_up_bridge()
+    wait(7h)
+    expect emergency(keeper, 480).int_at("charge") == 600 * 600 / 2
+    wait(45m)
+    expect emergency(keeper).int_at("charge") == 300 * 300 / 2
+
+    power_loss()
+    start([])
+    report = first_day(keeper)
+    expect report.int_at("allowance_left") == 50_000 - 180_000 - 45_000
+    expect report.text_at("openings.1.emergency_reason") == "fireboat"
+    expect ask(keeper, [add_boat(keeper)], "22:00:00").text_at("reason") == "over_allowance"
+  })
+}
+
+test "an emergency may overlap other openings, which stand, and no second is charged twice" {
+  with_server(() => {
+    keeper = set_up_bridge()
+    expect ask(keeper, [add_boat(keeper)], "10:05:00").status() == 201
+    started = emergency(keeper, 360)
+    expect emergency(keeper).int_at("charge") == 0
+
+    // The road is stopped from the emergency's start until 10:10.
+    stopped = monday("10:10:00") - second(started.text_at("start"))
+    charged = first_day(keeper).int_at("charged")
+    expect charged == 480 * 480 / 8 + (stopped * stopped - 480 * 480).ceil_div(8)
   })
 }

@@ -7,6 +7,7 @@ import server/verbs { Verbs }
 import ./accounts { Keeper }
 import ./boats { Boat }
 import ./dutch_time
+import ./schedule { Span }
 import ./state { BridgeId, Opening, State, database }
 import ./views { OpeningView }
 
@@ -14,6 +15,7 @@ const max_days_ahead = 7
 
 pub fn add_routes(edit router: http.Router<Text>) {
   router.write("POST /bridges/:bridge/openings", request_opening)
+  router.write("POST /bridges/:bridge/emergencies", open_for_emergency)
   router.read("GET /bridges/:bridge/openings/:id", show)
 }
 
@@ -63,7 +65,7 @@ fn request_opening(keeper: Keeper, request: Request, bridge: BridgeId, wanted: W
         state.save(Opening {
           bridge,
           slot: quote.slot,
-          boats: tall,
+          purpose: :boats(tall),
           keeper: keeper_name(tx),
           requested_at: now,
         })
@@ -72,6 +74,37 @@ fn request_opening(keeper: Keeper, request: Request, bridge: BridgeId, wanted: W
         http.json_of(201, views.DecisionView { ..view, id })
       }
     }
+  })
+}
+
+type EmergencySeconds = Int where 1 <= it <= 86_400
+
+// It names no boats, so that nothing on the waiting list can stand in its way.
+data Emergency is Json { passage_seconds: EmergencySeconds, reason: Text = "" }
+
+fn open_for_emergency(
+  keeper: Keeper,
+  request: Request,
+  bridge: BridgeId,
+  sent: Emergency,
+) -> Response {
+  database.write(request, keeper, (state, tx) => {
+    tx.allow_when_full()
+    now = dutch_time.second_of(tx.now)
+    schedule = state.schedule_after(bridge, now)
+    end = now + schedule.plan.stop_seconds(sent.passage_seconds)
+    quote = schedule.quote(Span { id: state.new_id(), start: now, end })
+    opening = Opening {
+      bridge,
+      slot: quote.slot,
+      purpose: :emergency(sent.reason),
+      keeper: keeper_name(tx),
+      requested_at: now,
+    }
+
+    state.save(opening)
+    state.save_slots(bridge, quote.slots)
+    http.json_of(201, views.opening_view(opening))
   })
 }
 

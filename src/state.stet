@@ -16,8 +16,19 @@ const bridge_id_characters = ascii_set("abcdefghijklmnopqrstuvwxyz0123456789-")
 pub type BridgeId = Text
   where 1 <= it.size <= 64 and it.bytes.all(byte => bridge_id_characters.has(byte))
 
+pub type Purpose = boats(List<Boat>) | emergency(reason: Text)
+
 // `keeper` is a name, so that the record still says who asked once their account is gone.
-pub data Opening { bridge: Text, slot: Slot, boats: List<Boat>, keeper: Text, requested_at: Int }
+pub data Opening { bridge: Text, slot: Slot, purpose: Purpose, keeper: Text, requested_at: Int }
+
+pub fn Opening.boats(self) -> List<Boat> {
+  match @purpose {
+    :boats(boats) => boats
+    :emergency(_) => []
+  }
+}
+
+pub fn Opening.is_emergency(self) -> Bool { @purpose is :emergency(_) }
 
 // The bridge, the start and the id, which is the order in which openings are charged.
 type OpeningKey = (Text, Int, Int)
@@ -140,6 +151,21 @@ pub State is saved_state.Stored {
         or (bridges.get(bridge) is some(plan) and total <= plan.daily_allowance)
     })
 
-    tx.guard_rule("no day is taken over its allowance", within_allowance)
+    has_new_emergency = not openings.all_changes(before.openings, (_, old_row, new_row) => {
+      old_row is not none or new_row?.is_emergency() != true
+    })
+
+    tx.guard_rule(
+      "only an emergency takes a day over its allowance",
+      within_allowance or has_new_emergency,
+    )
+
+    keeps_emergencies = openings.all_changes(before.openings, (_, old_row, new_row) => {
+      was = old_row else return true
+      not was.is_emergency()
+        or (new_row is some(row) and row.slot.span == was.slot.span and row.purpose == was.purpose)
+    })
+
+    tx.guard_rule("an emergency stays on record", keeps_emergencies)
   }
 }

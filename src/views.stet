@@ -42,6 +42,8 @@ pub data OpeningView is Json {
   id: Int,
   slot: format.Flat<SlotView>,
   boats: List<BoatName>,
+  is_emergency: Bool,
+  emergency_reason: Text?,
   keeper: Text,
   requested_at: Text,
 }
@@ -50,7 +52,9 @@ pub fn opening_view(opening: Opening) -> OpeningView {
   OpeningView {
     id: opening.slot.span.id,
     slot: format.Flat(slot_view(opening.slot)),
-    boats: names(opening.boats),
+    boats: names(opening.boats()),
+    is_emergency: opening.is_emergency(),
+    emergency_reason: if opening.purpose is :emergency(reason) { reason } else { none },
     keeper: opening.keeper,
     requested_at: dutch_time.format(opening.requested_at),
   }
