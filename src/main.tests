@@ -1,6 +1,8 @@
 // These tests run the real server on a simulated network, disk and clock.
 import json
-import server/scenarios { Reply, TestClient, anonymous, as_user, kill, power_loss, start, wait }
+import server/scenarios {
+  Reply, TestClient, anonymous, as_user, kill, move_clock, power_loss, start, wait,
+}
 import ./samples { monday, plan_json, second }
 
 with scenarios
@@ -246,5 +248,24 @@ test "an emergency may overlap other openings, which stand, and no second is cha
     stopped = monday("10:10:00") - second(started.text_at("start"))
     charged = first_day(keeper).int_at("charged")
     expect charged == 480 * 480 / 8 + (stopped * stopped - 480 * 480).ceil_div(8)
+  })
+}
+
+test "canceling an opening gives back all that it added, until it begins" {
+  with_server(() => {
+    keeper = set_up_bridge()
+    boat = add_boat(keeper)
+    (early, late) = (ask(keeper, [boat], "10:04:00"), ask(keeper, [add_boat(keeper)], "10:10:00"))
+    expect keeper.delete(opening_path(early)).status() == 204
+    expect keeper.delete(opening_path(early)).status() == 404
+    expect first_day(keeper).int_at("charged") == 11_250
+    expect keeper.get(opening_path(late)).int_at("vehicles_left_over") == 0
+    expect keeper.get("{magere}/boats").int_at("boats.0.id") == boat
+
+    wait(10m)
+    expect keeper.delete(opening_path(late)).text_at("error") == "begun"
+    recorded = emergency(keeper)
+    move_clock(-1h)
+    expect keeper.delete(opening_path(recorded)).text_at("error") == "begun"
   })
 }

@@ -17,6 +17,7 @@ pub fn add_routes(edit router: http.Router<Text>) {
   router.write("POST /bridges/:bridge/openings", request_opening)
   router.write("POST /bridges/:bridge/emergencies", open_for_emergency)
   router.read("GET /bridges/:bridge/openings/:id", show)
+  router.write("DELETE /bridges/:bridge/openings/:id", cancel)
 }
 
 type BoatIds = List<Int>
@@ -110,4 +111,21 @@ fn open_for_emergency(
 
 fn show(_: Keeper, request: Request, bridge: BridgeId, id: Int) -> OpeningView {
   database.read(request, state => views.opening_view(state.opening(bridge, id)))
+}
+
+fn cancel(keeper: Keeper, request: Request, bridge: BridgeId, id: Int) -> Response {
+  database.write(request, keeper, (state, tx) => {
+    now = dutch_time.second_of(tx.now)
+    opening = state.opening(bridge, id)
+
+    // An emergency has always begun, even if the machine's clock has since been set back.
+    if opening.slot.span.start <= now or opening.is_emergency() {
+      fail error.conflict("The opening has begun.", code: "begun")
+    }
+
+    schedule = state.schedule_after(bridge, now)
+    state.cancel(opening)
+    state.save_slots(bridge, schedule.charge(schedule.spans_without(id)))
+    http.empty(204)
+  })
 }

@@ -112,6 +112,13 @@ pub fn State.save(edit self, take opening: Opening) {
   @openings.put(key, opening)
 }
 
+// Removes an opening, and puts its boats back on the waiting list.
+pub fn State.cancel(edit self, opening: Opening) {
+  @openings.remove(key_of(opening.bridge, opening.slot))
+  @add_charge(opening.bridge, opening.slot.day, -opening.slot.delay.charge)
+  for boat in opening.boats() { @waiting.insert((opening.bridge, boat.id), boat) }
+}
+
 // Gives saved openings their new charges.
 pub fn State.save_slots(edit self, bridge: Str, slots: [Slot]) {
   for slot in slots {
@@ -167,5 +174,12 @@ pub State is saved_state.Stored {
     })
 
     tx.guard_rule("an emergency stays on record", keeps_emergencies)
+
+    now = dutch_time.second_of(tx.now)
+    keeps_past = openings.all_changes(
+      before.openings,
+      ((_, start, _), _, new_row) => new_row is not none or start > now,
+    )
+    tx.guard_rule("an opening that has begun is never removed", keeps_past)
   }
 }
