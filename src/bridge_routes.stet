@@ -5,9 +5,11 @@ import time { Date }
 import server/http { Request, Response }
 import server/verbs { Verbs }
 import ./accounts { Engineer, Keeper }
+import ./boats
 import ./dutch_time
 import ./plan { Plan }
-import ./state { BridgeId, database }
+import ./schedule { Span }
+import ./state { BridgeId, Opening, database }
 import ./views { OpeningView }
 
 pub fn add_routes(edit router: http.Router<Text>) {
@@ -37,12 +39,34 @@ fn show(_: Keeper, request: Request, bridge: BridgeId) -> Plan {
   database.read(request, state => state.plan(bridge))
 }
 
+// Openings that haven't begun keep their start, and are timed and charged again by the new plan.
 fn set_plan(engineer: Engineer, request: Request, bridge: BridgeId, plan: Plan) -> Response {
   database.write(request, engineer.caller, (state, tx) => {
     is_new = not state.bridges.has(bridge)
-    state.set_plan(bridge, plan, dutch_time.second_of(tx.now))
+    now = dutch_time.second_of(tx.now)
+    spans = state.openings_after(bridge, now).map(opening => span_under(plan, opening))
+    state.set_plan(bridge, plan, now)
+    state.save_slots(bridge, state.schedule_after(bridge, now).charge(spans))
     http.json_of(if is_new { 201 } else { 200 }, plan)
   })
+}
+
+// A skipper has been promised this opening, so if the plan rules it out, someone has to cancel it.
+fn span_under(plan: Plan, opening: Opening) -> Span {
+  Span { id, start, .. } = opening.slot.span
+  if opening.is_emergency() { return opening.slot.span }
+  seconds = boats.opening_seconds(plan, opening.boats()) else fail error.conflict(
+    "Opening {id} wouldn't be needed. Cancel it first.",
+    code: "opening_conflicts",
+  )
+  if plan.has_ban_during(start, start + seconds) {
+    fail error.conflict(
+      "Opening {id} would be in a ban. Cancel it first.",
+      code: "opening_conflicts",
+    )
+  }
+
+  Span { id, start, end: start + seconds }
 }
 
 data DayView is Json {

@@ -269,3 +269,28 @@ test "canceling an opening gives back all that it added, until it begins" {
     expect keeper.delete(opening_path(recorded)).text_at("error") == "begun"
   })
 }
+
+test "a new plan times and charges the coming openings again, and leaves the past alone" {
+  with_server(() => {
+    keeper = set_up_bridge()
+    past = ask_now(keeper, add_boat(keeper))
+    coming = ask(keeper, [add_boat(keeper)], "12:00:00")
+    wait(1h)
+    slower = plan_json.replace(`"raising_seconds":60`, `"raising_seconds":360`)
+    expect log_in("admin").put(magere, slower).status() == 200
+    expect keeper.get(opening_path(past)).int_at("charge") == 11_250
+    expect keeper.get(opening_path(coming)).text_at("end") == "2027-03-01T12:10:00+01:00"
+    expect first_day(keeper).int_at("allowance_left") == 50_000 - 11_250 - 45_000
+  })
+}
+
+test "a plan that rules out a coming opening is refused until that's canceled" {
+  with_server(() => {
+    (keeper, admin) = (set_up_bridge(), log_in("admin"))
+    coming = ask(keeper, [add_boat(keeper)], "12:00:00")
+    changed = each(plan_json.replace("16:30", "12:04"), plan_json.replace(":250", ":901"))
+    expect admin.put(magere, changed).text_at("error") == "opening_conflicts"
+    expect keeper.delete(opening_path(coming)).status() == 204
+    expect admin.put(magere, changed).status() == 200
+  })
+}

@@ -158,14 +158,22 @@ pub State is saved_state.Stored {
         or (bridges.get(bridge) is some(plan) and total <= plan.daily_allowance)
     })
 
-    has_new_emergency = not openings.all_changes(before.openings, (_, old_row, new_row) => {
-      old_row is not none or new_row?.is_emergency() != true
+    // An emergency may overspend a day, and so may recharging openings that were already allowed.
+    admits_no_boat = openings.all_changes(before.openings, (_, old_row, new_row) => {
+      (new_row?.boats().size else 0) <= (old_row?.boats().size else 0)
     })
 
-    tx.guard_rule(
-      "only an emergency takes a day over its allowance",
-      within_allowance or has_new_emergency,
-    )
+    tx.guard_rule("no boat takes a day over its allowance", within_allowance or admits_no_boat)
+
+    follows_plan = openings.all_changes(before.openings, ((bridge, start, _), old_row, new_row) => {
+      row = new_row else return true
+      if row.is_emergency() or old_row?.slot.span == row.slot.span { return true }
+      plan = bridges.get(bridge) else return false
+      row.boats().any(boat => boat.needs_opening(plan))
+        and not plan.has_ban_during(start, row.slot.span.end)
+    })
+
+    tx.guard_rule("an ordinary opening is for a tall boat, and outside the bans", follows_plan)
 
     keeps_emergencies = openings.all_changes(before.openings, (_, old_row, new_row) => {
       was = old_row else return true
