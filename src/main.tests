@@ -126,7 +126,8 @@ test "openings are charged, with the cars left over, until the allowance is gone
 
     late = ask(keeper, [add_boat(keeper)], "11:06:00")
     early = ask(keeper, [add_boat(keeper)], "11:00:00")
-    expect early.int_at("opening.charge") == 11_250 and early.int_at("added_waiting") == 24_750
+    expect early.int_at("opening.charge") == 11_250
+      and early.int_at("opening.added_waiting") == 24_750
     expect early.int_at("allowance_left") == 2_750
 
     power_loss()
@@ -292,5 +293,21 @@ test "a plan that rules out a coming opening is refused until that's canceled" {
     expect admin.put(magere, changed).text_at("error") == "opening_conflicts"
     expect keeper.delete(opening_path(coming)).status() == 204
     expect admin.put(magere, changed).status() == 200
+  })
+}
+
+test "a preview saves nothing, and the cheaper time that a refusal offers can be taken" {
+  with_server(() => {
+    keeper = set_up_bridge()
+    boat = add_boat(keeper)
+    previewed = keeper.post("{magere}/previews", wanted_json([boat], "11:00:00"))
+    expect previewed.text_at("decision") == "allowed" and first_day(keeper).int_at("charged") == 0
+
+    refused = ask(keeper, [boat], "17:00:00")
+    expect refused.body == keeper.post("{magere}/previews", wanted_json([boat], "17:00:00")).body
+    expect refused.text_at("reason") == "banned" and refused.int_at("opening.charge") == 45_000
+    expect refused.text_at("next_time.start") == "2027-03-01T18:00:00+01:00"
+    expect refused.text_at("cheaper_time.start") == "2027-03-01T18:50:00+01:00"
+    expect ask(keeper, [boat], "18:50:00").json_at("opening") == refused.json_at("cheaper_time")
   })
 }

@@ -5,15 +5,17 @@ import server/http { Request, Response }
 import server/saved_state { Tx }
 import server/verbs { Verbs }
 import ./accounts { Keeper }
+import ./advice
 import ./boats { Boat }
 import ./dutch_time
-import ./schedule { Span }
+import ./schedule { Decision, Span }
 import ./state { BridgeId, Opening, State, database }
-import ./views { OpeningView }
+import ./views { DecisionView, OpeningView }
 
 const max_days_ahead = 7
 
 pub fn add_routes(edit router: http.Router<Text>) {
+  router.read("POST /bridges/:bridge/previews", preview)
   router.write("POST /bridges/:bridge/openings", request_opening)
   router.write("POST /bridges/:bridge/emergencies", open_for_emergency)
   router.read("GET /bridges/:bridge/openings/:id", show)
@@ -26,11 +28,13 @@ type BoatIds = List<Int>
 // Without `at`, the opening is for now.
 data Wanted is Json { boats: BoatIds, at: Moment? = none }
 
+fn latest_start(now: Int) -> Int { now + max_days_ahead * 86_400 }
+
 fn Wanted.start(self, now: Int) -> Int {
   start = dutch_time.second_of(@at else return now)
   error.check(start >= now, "That time has passed.", code: "in_the_past")
   error.check(
-    start <= now + max_days_ahead * 86_400,
+    start <= latest_start(now),
     "That's over {max_days_ahead} days away.",
     code: "too_far_ahead",
   )
@@ -48,31 +52,48 @@ fn keeper_name(tx: Tx) -> Text {
   tx.members.get(tx.user_id)?.name else panic("a write's caller is a member")
 }
 
+// A decision on a request, and the reply that explains it.
+data Answer { decision: Decision, tall_boats: List<Boat>, view: DecisionView }
+
+fn answer(state: State, bridge: Str, wanted: Wanted, now: Int) -> Answer {
+  schedule = state.schedule_after(bridge, now)
+  start = wanted.start(now)
+  boats = find_waiting(state, bridge, wanted.boats)
+  decision = schedule.decide(state.next_id(), start, boats)
+  var view = views.decision_view(schedule, boats, decision)
+  if decision is :refused(_, quote) {
+    view.add_offers(schedule, advice.offers(schedule, quote, boats, latest_start(now)))
+  }
+
+  Answer { decision, tall_boats: boats.filter(boat => boat.needs_opening(schedule.plan)), view }
+}
+
+// Answers as `request_opening` would, but saves nothing.
+fn preview(_: Keeper, request: Request, bridge: BridgeId, wanted: Wanted) -> DecisionView {
+  now = dutch_time.second_of(Clock.now())
+  database.read(request, state => answer(state, bridge, wanted, now).view)
+}
+
 fn request_opening(keeper: Keeper, request: Request, bridge: BridgeId, wanted: Wanted) -> Response {
   database.write(request, keeper, (state, tx) => {
     now = dutch_time.second_of(tx.now)
-    schedule = state.schedule_after(bridge, now)
-    start = wanted.start(now)
-    boats = find_waiting(state, bridge, wanted.boats)
-    id = state.new_id()
-    decision = schedule.decide(id, start, boats)
-    view = views.decision_view(schedule, boats, decision)
+    Answer { decision, tall_boats, view } = answer(state, bridge, wanted, now)
     match decision {
       :no_opening_needed => http.json_of(200, view)
       :refused(_, _) => http.json(409, json.encode(view))
       :allowed(quote) => {
-        tall = boats.filter(boat => boat.needs_opening(schedule.plan))
-        for boat in tall { state.waiting.remove((bridge, boat.id)) }
+        id = state.new_id()
+        for boat in tall_boats { state.waiting.remove((bridge, boat.id)) }
         state.save(Opening {
           bridge,
           slot: quote.slot,
-          purpose: :boats(tall),
+          purpose: :boats(tall_boats),
           keeper: keeper_name(tx),
           requested_at: now,
         })
 
         state.save_slots(bridge, quote.slots)
-        http.json_of(201, views.DecisionView { ..view, id })
+        http.json_of(201, DecisionView { ..view, id })
       }
     }
   })

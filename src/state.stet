@@ -77,8 +77,10 @@ pub fn State.waiting_boats(self, bridge: Str) -> List<Boat> {
 }
 
 // Ids count up, so they give the order in which things were entered.
+pub fn State.next_id(self) -> Int { @last_id + 1 }
+
 pub fn State.new_id(edit self) -> Int {
-  @last_id += 1
+  @last_id = @next_id()
   @last_id
 }
 

@@ -2,6 +2,7 @@
 import format
 import json { Json }
 import time { Date }
+import ./advice { Offers }
 import ./boats { Boat }
 import ./dutch_time
 import ./queue
@@ -60,16 +61,24 @@ pub fn opening_view(opening: Opening) -> OpeningView {
   }
 }
 
+// `added_waiting` is the opening's charge, and what it adds to those of later openings.
+pub data QuoteView is Json { slot: format.Flat<SlotView>, added_waiting: Int }
+
+fn quote_view(schedule: Schedule, quote: Quote) -> QuoteView {
+  QuoteView { slot: format.Flat(slot_view(quote.slot)), added_waiting: schedule.cost(quote) }
+}
+
 pub type Outcome = allowed | refused | no_opening_needed
 
 pub data DecisionView is Json {
   decision: Outcome,
   reason: Refusal? = none,
   id: Int? = none,  // Only an opening that has been saved has one.
-  opening: SlotView? = none,
-  added_waiting: Int? = none,
+  opening: QuoteView? = none,
   allowance_left: Int? = none,
   pass_underneath: List<BoatName>,
+  next_time: QuoteView? = none,
+  cheaper_time: QuoteView? = none,
 }
 
 pub fn decision_view(schedule: Schedule, boats: [Boat], decision: Decision) -> DecisionView {
@@ -78,18 +87,21 @@ pub fn decision_view(schedule: Schedule, boats: [Boat], decision: Decision) -> D
     :no_opening_needed => DecisionView { decision: :no_opening_needed, pass_underneath }
     :allowed(quote) => DecisionView {
       decision: :allowed,
-      opening: slot_view(quote.slot),
-      added_waiting: schedule.cost(quote),
+      opening: quote_view(schedule, quote),
       allowance_left: schedule.allowance_left_after(quote),
       pass_underneath,
     }
     :refused(reason, quote) => DecisionView {
       decision: :refused,
       reason,
-      opening: slot_view(quote.slot),
-      added_waiting: schedule.cost(quote),
+      opening: quote_view(schedule, quote),
       allowance_left: schedule.allowance_left(quote.slot.day),
       pass_underneath,
     }
   }
+}
+
+pub fn DecisionView.add_offers(edit self, schedule: Schedule, offers: Offers) {
+  @next_time = offers.next.map(quote => quote_view(schedule, quote))
+  @cheaper_time = offers.cheaper.map(quote => quote_view(schedule, quote))
 }

@@ -1,0 +1,25 @@
+// What a keeper could ask for instead. Each suggestion is put to `Schedule.decide`, so there's no
+// second copy of the rules here.
+import ./boats { Boat }
+import ./schedule { Quote, Schedule }
+
+// Times are offered on the five-minute marks, for long enough to see all of the next day.
+const offer_step = 300
+const offer_window = 48 * 3_600
+
+// The first later time that's allowed, and the first that's also cheaper.
+pub data Offers { next: Quote? = none, cheaper: Quote? = none }
+
+// Offers for the boats that were refused this opening, which start no later than `latest`.
+pub fn offers(schedule: Schedule, refused: Quote, boats: [Boat], latest: Int) -> Offers {
+  asked = refused.slot.span
+  last_start = min(asked.start + offer_window, latest)
+  var next: Quote? = none
+  for mark in asked.start.floor_div(offer_step) + 1..last_start.floor_div(offer_step) + 1 {
+    :allowed(quote) = schedule.decide(asked.id, mark * offer_step, boats) else continue
+    if next is none { next = quote }
+    if schedule.cost(quote) < schedule.cost(refused) { return Offers { next, cheaper: quote } }
+  }
+
+  Offers { next }
+}
