@@ -23,3 +23,22 @@ pub fn offers(schedule: Schedule, refused: Quote, boats: [Boat], latest: Int) ->
 
   Offers { next }
 }
+
+// Boats that could all join an opening, and the opening with them.
+pub data Sharing { boats: List<Boat>, quote: Quote }
+
+// Goes through the waiting boats in order, and takes each that the opening can still be allowed
+// with. `allowed` is the opening for `boats` alone.
+pub fn sharing(schedule: Schedule, allowed: Quote, boats: [Boat], waiting: [Boat]) -> Sharing {
+  span = allowed.slot.span
+  var found = Sharing { boats: [], quote: allowed }
+  for boat in waiting {
+    if not boat.needs_opening(schedule.plan) or boats.any(other => other.id == boat.id) { continue }
+    more = found.boats + [boat]
+    if schedule.decide(span.id, span.start, boats + more) is :allowed(quote) {
+      found = Sharing { boats: more, quote }
+    }
+  }
+
+  found
+}

@@ -28,3 +28,23 @@ test "nothing is offered that couldn't be asked for" {
   expect offered(booked_at([], 4_499), monday("10:00:00")) == (none, none)
   expect offered(booked_at([]), monday("17:00:00"), latest: monday("17:59:59")) == (none, none)
 }
+
+// The ids of the boats that could share boat 1's opening.
+fn sharers(schedule: Schedule, start: Str, waiting: [Boat]) -> List<Int> {
+  :allowed(quote) = schedule.decide(99, monday(start), [boat(1)]) else panic("it should be allowed")
+  sharing(schedule, quote, [boat(1)], waiting).boats.map(boat => boat.id)
+}
+
+test "tall boats share in order of arrival, as far as the allowance goes" {
+  low = Boat { ..boat(2), height_cm: 100 }
+  slow = Boat { ..boat(3), passage_seconds: 600 }
+  waiting = [boat(1), low, slow, boat(4), boat(5), boat(6)]
+  expect sharers(booked_at([], 100_000), "10:00:00", waiting) == [3, 4, 5, 6]
+  expect sharers(booked_at([], 340 * 340 / 8), "10:00:00", waiting) == [4, 5]
+}
+
+test "no boat shares an opening that it would stretch into a ban or the next opening" {
+  expect sharers(booked_at([]), "16:24:40", [boat(2)]) == []
+  expect sharers(booked_at([], 100_000), "16:24:40", [boat(2), boat(3)]) == [2]
+  expect sharers(booked_at([monday("10:05:00")]), "10:00:00", [boat(2)]) == []
+}

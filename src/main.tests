@@ -311,3 +311,17 @@ test "a preview saves nothing, and the cheaper time that a refusal offers can be
     expect ask(keeper, [boat], "18:50:00").json_at("opening") == refused.json_at("cheaper_time")
   })
 }
+
+test "an opening and an offer both say which boats could share them" {
+  with_server(() => {
+    keeper = set_up_bridge()
+    (first, other) = (add_boat(keeper), add_boat(keeper))
+    _ = add_boat(keeper, height_cm: 100)
+    expect ask(keeper, [first], "17:00:00").int_at("cheaper_time.could_share.0.id") == other
+
+    alone = keeper.post("{magere}/previews", wanted_json([first], "11:00:00"))
+    expect alone.int_at("opening.could_share.size") == 1
+    expect alone.int_at("opening.added_waiting_if_shared") == 320 * 320 / 8
+    expect ask(keeper, [first, other], "11:00:00").int_at("opening.charge") == 320 * 320 / 8
+  })
+}

@@ -5,12 +5,12 @@ import server/http { Request, Response }
 import server/saved_state { Tx }
 import server/verbs { Verbs }
 import ./accounts { Keeper }
-import ./advice
+import ./answers { Answer, Question }
 import ./boats { Boat }
 import ./dutch_time
-import ./schedule { Decision, Span }
-import ./state { BridgeId, Opening, State, database }
-import ./views { DecisionView, OpeningView }
+import ./schedule { Span }
+import ./state { BridgeId, Opening, Purpose, State, database }
+import ./views { OpeningView }
 
 const max_days_ahead = 7
 
@@ -52,48 +52,48 @@ fn keeper_name(tx: Tx) -> Text {
   tx.members.get(tx.user_id)?.name else panic("a write's caller is a member")
 }
 
-// A decision on a request, and the reply that explains it.
-data Answer { decision: Decision, tall_boats: List<Boat>, view: DecisionView }
-
-fn answer(state: State, bridge: Str, wanted: Wanted, now: Int) -> Answer {
-  schedule = state.schedule_after(bridge, now)
-  start = wanted.start(now)
-  boats = find_waiting(state, bridge, wanted.boats)
-  decision = schedule.decide(state.next_id(), start, boats)
-  var view = views.decision_view(schedule, boats, decision)
-  if decision is :refused(_, quote) {
-    view.add_offers(schedule, advice.offers(schedule, quote, boats, latest_start(now)))
+fn question_for(state: State, bridge: Str, wanted: Wanted, now: Int) -> Question {
+  Question {
+    schedule: state.schedule_after(bridge, now),
+    id: state.next_id(),
+    start: wanted.start(now),
+    boats: find_waiting(state, bridge, wanted.boats),
+    waiting: state.waiting_boats(bridge),
+    latest_offer: latest_start(now),
   }
-
-  Answer { decision, tall_boats: boats.filter(boat => boat.needs_opening(schedule.plan)), view }
 }
 
 // Answers as `request_opening` would, but saves nothing.
-fn preview(_: Keeper, request: Request, bridge: BridgeId, wanted: Wanted) -> DecisionView {
+fn preview(_: Keeper, request: Request, bridge: BridgeId, wanted: Wanted) -> Answer {
   now = dutch_time.second_of(Clock.now())
-  database.read(request, state => answer(state, bridge, wanted, now).view)
+  database.read(request, state => {
+    question = question_for(state, bridge, wanted, now)
+    question.answer(question.decide())
+  })
 }
 
 fn request_opening(keeper: Keeper, request: Request, bridge: BridgeId, wanted: Wanted) -> Response {
   database.write(request, keeper, (state, tx) => {
     now = dutch_time.second_of(tx.now)
-    Answer { decision, tall_boats, view } = answer(state, bridge, wanted, now)
+    question = question_for(state, bridge, wanted, now)
+    decision = question.decide()
+    answer = question.answer(decision)
     match decision {
-      :no_opening_needed => http.json_of(200, view)
-      :refused(_, _) => http.json(409, json.encode(view))
+      :no_opening_needed => http.json_of(200, answer)
+      :refused(_, _) => http.json(409, json.encode(answer))
       :allowed(quote) => {
         id = state.new_id()
-        for boat in tall_boats { state.waiting.remove((bridge, boat.id)) }
+        purpose = Purpose.boats(state.take_tall_boats(bridge, question.boats))
         state.save(Opening {
           bridge,
           slot: quote.slot,
-          purpose: :boats(tall_boats),
+          purpose,
           keeper: keeper_name(tx),
           requested_at: now,
         })
 
         state.save_slots(bridge, quote.slots)
-        http.json_of(201, DecisionView { ..view, id })
+        http.json_of(201, Answer { ..answer, id })
       }
     }
   })

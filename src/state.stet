@@ -76,6 +76,14 @@ pub fn State.waiting_boats(self, bridge: Str) -> List<Boat> {
   @waiting.all().under(bridge).values()
 }
 
+// Takes those of these boats that need an opening off the waiting list, and returns them.
+pub fn State.take_tall_boats(edit self, bridge: Str, boats: [Boat]) -> List<Boat> {
+  plan = @plan(bridge)
+  tall = boats.filter(boat => boat.needs_opening(plan))
+  for boat in tall { @waiting.remove((bridge, boat.id)) }
+  tall
+}
+
 // Ids count up, so they give the order in which things were entered.
 pub fn State.next_id(self) -> Int { @last_id + 1 }
 

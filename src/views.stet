@@ -1,12 +1,11 @@
-// What replies show of openings and decisions.
+// What replies show of openings.
 import format
 import json { Json }
 import time { Date }
-import ./advice { Offers }
 import ./boats { Boat }
 import ./dutch_time
 import ./queue
-import ./schedule { Decision, Quote, Refusal, Schedule, Slot }
+import ./schedule { Slot }
 import ./state { Opening }
 
 pub data SlotView {
@@ -21,7 +20,7 @@ pub data SlotView {
 
 pub SlotView is Json
 
-fn slot_view(slot: Slot) -> SlotView {
+pub fn slot_view(slot: Slot) -> SlotView {
   SlotView {
     start: dutch_time.format(slot.span.start),
     end: dutch_time.format(slot.span.end),
@@ -35,7 +34,7 @@ fn slot_view(slot: Slot) -> SlotView {
 
 pub data BoatName is Json { id: Int, name: Text }
 
-fn names(boats: [Boat]) -> List<BoatName> {
+pub fn names(boats: [Boat]) -> List<BoatName> {
   boats.map(boat => BoatName { id: boat.id, name: boat.name })
 }
 
@@ -59,49 +58,4 @@ pub fn opening_view(opening: Opening) -> OpeningView {
     keeper: opening.keeper,
     requested_at: dutch_time.format(opening.requested_at),
   }
-}
-
-// `added_waiting` is the opening's charge, and what it adds to those of later openings.
-pub data QuoteView is Json { slot: format.Flat<SlotView>, added_waiting: Int }
-
-fn quote_view(schedule: Schedule, quote: Quote) -> QuoteView {
-  QuoteView { slot: format.Flat(slot_view(quote.slot)), added_waiting: schedule.cost(quote) }
-}
-
-pub type Outcome = allowed | refused | no_opening_needed
-
-pub data DecisionView is Json {
-  decision: Outcome,
-  reason: Refusal? = none,
-  id: Int? = none,  // Only an opening that has been saved has one.
-  opening: QuoteView? = none,
-  allowance_left: Int? = none,
-  pass_underneath: List<BoatName>,
-  next_time: QuoteView? = none,
-  cheaper_time: QuoteView? = none,
-}
-
-pub fn decision_view(schedule: Schedule, boats: [Boat], decision: Decision) -> DecisionView {
-  pass_underneath = names(boats.filter(boat => not boat.needs_opening(schedule.plan)))
-  match decision {
-    :no_opening_needed => DecisionView { decision: :no_opening_needed, pass_underneath }
-    :allowed(quote) => DecisionView {
-      decision: :allowed,
-      opening: quote_view(schedule, quote),
-      allowance_left: schedule.allowance_left_after(quote),
-      pass_underneath,
-    }
-    :refused(reason, quote) => DecisionView {
-      decision: :refused,
-      reason,
-      opening: quote_view(schedule, quote),
-      allowance_left: schedule.allowance_left(quote.slot.day),
-      pass_underneath,
-    }
-  }
-}
-
-pub fn DecisionView.add_offers(edit self, schedule: Schedule, offers: Offers) {
-  @next_time = offers.next.map(quote => quote_view(schedule, quote))
-  @cheaper_time = offers.cheaper.map(quote => quote_view(schedule, quote))
 }
