@@ -325,3 +325,36 @@ test "an opening and an offer both say which boats could share them" {
     expect ask(keeper, [first, other], "11:00:00").int_at("opening.charge") == 320 * 320 / 8
   })
 }
+
+fn join(keeper: TestClient, opening: Reply, boat: Int) -> Reply {
+  keeper.post("{opening_path(opening)}/boats", json.object().put("boats", [boat]).finish())
+}
+
+test "a boat can join an opening until the bridge is up, and pays only for what it adds" {
+  with_server(() => {
+    keeper = set_up_bridge()
+    (first, other) = (add_boat(keeper), add_boat(keeper))
+    opening = ask_now(keeper, first)
+    wait(30s)
+    joined = join(keeper, opening, other)
+    expect joined.status() == 200 and joined.int_at("opening.added_waiting") == 12_800 - 11_250
+    expect keeper.get(opening_path(opening)).int_at("boats.size") == 2
+    expect first_day(keeper).int_at("charged") == 12_800
+    expect join(keeper, opening, other).text_at("error") == "not_waiting"
+
+    wait(30s)
+    expect join(keeper, opening, add_boat(keeper)).text_at("error") == "too_late"
+  })
+}
+
+test "joining is no way round a ban or the allowance" {
+  with_server(() => {
+    keeper = set_up_bridge()
+    slow = add_boat(keeper, passage_seconds: 600)
+    before_ban = ask(keeper, [add_boat(keeper)], "16:25:00")
+    expect join(keeper, before_ban, slow).text_at("reason") == "banned"
+    evening = ask(keeper, [add_boat(keeper)], "21:00:00")
+    expect join(keeper, evening, slow).text_at("reason") == "over_allowance"
+    expect join(keeper, emergency(keeper), slow).text_at("error") == "emergency"
+  })
+}

@@ -20,6 +20,7 @@ pub fn add_routes(edit router: http.Router<Text>) {
   router.write("POST /bridges/:bridge/emergencies", open_for_emergency)
   router.read("GET /bridges/:bridge/openings/:id", show)
   router.write("DELETE /bridges/:bridge/openings/:id", cancel)
+  router.write("POST /bridges/:bridge/openings/:id/boats", join)
 }
 
 type BoatIds = List<Int>
@@ -94,6 +95,49 @@ fn request_opening(keeper: Keeper, request: Request, bridge: BridgeId, wanted: W
 
         state.save_slots(bridge, quote.slots)
         http.json_of(201, Answer { ..answer, id })
+      }
+    }
+  })
+}
+
+data Joining is Json { boats: BoatIds }
+
+// Adds boats to an opening, which is decided again at its new length.
+fn join(keeper: Keeper, request: Request, bridge: BridgeId, id: Int, sent: Joining) -> Response {
+  database.write(request, keeper, (state, tx) => {
+    now = dutch_time.second_of(tx.now)
+    opening = state.opening(bridge, id)
+    span = opening.slot.span
+    schedule = state.schedule_after(bridge, min(now, span.start - 1))
+    if opening.is_emergency() {
+      fail error.conflict("An emergency can't be shared.", code: "emergency")
+    }
+
+    // An opening's length supposes that all of its boats are there once the bridge is up.
+    if now >= min(span.start + schedule.plan.raising_seconds, span.end) {
+      fail error.conflict("The bridge is already up.", code: "too_late")
+    }
+
+    joining = find_waiting(state, bridge, sent.boats)
+    question = Question {
+      schedule,
+      id,
+      start: span.start,
+      boats: opening.boats() + joining,
+      waiting: state.waiting_boats(bridge),
+      latest_offer: span.start,  // Other boats count on this time, so no other is offered.
+    }
+
+    decision = question.decide()
+    answer = question.answer(decision)
+    match decision {
+      :no_opening_needed => http.json_of(200, answer)
+      :refused(_, _) => http.json(409, json.encode(answer))
+      :allowed(quote) => {
+        purpose = Purpose.boats(opening.boats() + state.take_tall_boats(bridge, joining))
+        state.save(Opening { ..opening, slot: quote.slot, purpose })
+        state.save_slots(bridge, quote.slots)
+        http.json_of(200, Answer { ..answer, id })
       }
     }
   })
