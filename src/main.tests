@@ -1,5 +1,8 @@
 // These tests run the real server on a simulated network, disk and clock.
 import json
+import tasks
+import server/access_test { Customer }
+import server/request_search
 import server/scenarios {
   Reply, TestClient, anonymous, as_user, kill, move_clock, power_loss, start, wait,
 }
@@ -357,4 +360,73 @@ test "joining is no way round a ban or the allowance" {
     expect join(keeper, evening, slow).text_at("reason") == "over_allowance"
     expect join(keeper, emergency(keeper), slow).text_at("error") == "emergency"
   })
+}
+
+test "of keepers who ask at once, only as many get an opening as the allowance covers" {
+  with_server(() => {
+    keeper = set_up_bridge()
+    boats = List.filled_by(3, _ => add_boat(keeper, passage_seconds: 300))
+    statuses = simulate(
+      only: [],
+      () => tasks.map_index(3, i => ask(keeper, [boats[i]], "1{i + 1}:00:00").status()),
+    )
+    expect statuses.sorted() == [201, 201, 409]
+    expect first_day(keeper).int_at("charged") == 2 * 420 * 420 / 8
+  })
+}
+
+test "of keepers who ask at once for the same boat, only one gets an opening" {
+  with_server(() => {
+    keeper = set_up_bridge()
+    boat = add_boat(keeper)
+    statuses = simulate(
+      only: [],
+      () => tasks.map_index(2, i => ask(keeper, [boat], "1{i + 1}:00:00").status()),
+    )
+    expect statuses.sorted() == [201, 409]
+  })
+}
+
+// Each run has a different fault: a crash, a power loss, a full disk or a failed sync.
+test "whatever fails, an acknowledged emergency is kept, and a retry doesn't record it twice" {
+  set_time_limit(120s)
+  with_server(() => {
+    keeper = set_up_bridge().with_header("idempotency-key", "fire")
+    reply = simulate(() => emergency(keeper))
+    if reply.end is :status(201) { expect first_day(keeper).int_at("openings.size") == 1 }
+    expect emergency(keeper).status() == 201
+    report = first_day(keeper)
+    expect report.int_at("openings.size") == 1 and report.int_at("charged") == 11_250
+  })
+}
+
+// All of the staff share every bridge, so a customer here is one keeper and one engineer.
+fn set_up_staff(name: Str) -> Customer {
+  (engineer, keeper) =
+    (add_staff("{name}-engineer", "engineer"), add_staff("{name}-keeper", "keeper"))
+  bridge = "/bridges/{name}"
+  _ = engineer.put(bridge, plan_json)
+  boats = List.filled_by(4, _ => keeper.post("{bridge}/boats", boat_json()).int_at("id"))
+  _ = keeper.post("{bridge}/previews", wanted_json([boats[0]], "11:00:00"))
+  id = keeper.post("{bridge}/openings", wanted_json([boats[0]], "11:00:00")).int_at("id")
+  _ = keeper.post("{bridge}/openings/{id}/boats", json.object().put("boats", [boats[1]]).finish())
+  _ = keeper.post("{bridge}/emergencies", `{"passage_seconds":60}`)
+  _ = keeper.get("{bridge}/days/2027-03-01")
+  Customer {
+    people: [engineer, keeper],
+    staff: [log_in("admin")],
+    staff_only: ["/staff/*"],
+    refused: [(keeper, "PUT /bridges/:bridge")],
+  }
+}
+
+test "each route keeps out strangers and lower roles" {
+  set_time_limit(5m)
+  access_test.run(with_server, set_up_staff, [:shared("/*")])
+}
+
+// This sends thousands of generated requests, and fails if one breaks a rule in state.stet, causes
+// a panic or gets a 500.
+test "no sequence of requests breaks a rule" (seed: request_search.Seed) {
+  request_search.run(with_server, seed, set_up_staff)
 }

@@ -1,0 +1,57 @@
+// These tests break each rule in `State.rules` on purpose. The routes never do, so nothing else
+// would notice if a rule were weakened or removed.
+import ./samples { boat, monday }
+import ./schedule { Span }
+
+// Saves an opening without asking whether it's allowed.
+fn State.force(edit self, id: Int, start: Str, purpose: Purpose, seconds: Int = 300) {
+  span = Span { id, start: monday(start), end: monday(start) + seconds }
+  slot = @schedule_after("magere", span.start).quote(span).slot
+  @save(Opening { bridge: "magere", slot, purpose, keeper: "kees", requested_at: 0 })
+}
+
+// The rule that a keeper's edit breaks at 10:30, when opening 1 is over and 2 and 3 are to come.
+fn broken_rule(make_edit: fn(edit State) fails error.Error) -> Text? {
+  var before = State {}
+  before.set_plan("magere", samples.plan(), monday("00:00:00"))
+  before.force(1, "10:00:00", :boats([boat(1)]))
+  before.force(2, "11:00:00", :boats([boat(2)]))
+  before.force(3, "12:00:00", :emergency("the clock was ahead"))
+  var after = copy before, tx = saved_state.fake_tx("kees", Moment.from_seconds(monday("10:30:00")))
+  make_edit(edit after)
+  saved_state.run_rules(before, after, edit tx)
+  tx.broken_rule.map(broken => copy Str(broken.text()))
+}
+
+test "only an engineer changes a plan" {
+  renamed = Plan { ..samples.plan(), name: "Blauwbrug" }
+  expect broken_rule(state => state.set_plan("magere", renamed, 0))
+    == "only an engineer changes a plan"
+}
+
+test "a day's total is the sum of its charges" {
+  day = dutch_time.date(monday("10:00:00"))
+  expect broken_rule(state => state.add_charge("magere", day, -1))
+    == "a day's total is the sum of its charges"
+}
+
+test "no boat takes a day over its allowance" {
+  expect broken_rule(state => state.force(4, "13:00:00", :boats([boat(4)]))) is none
+  expect broken_rule(state => state.force(4, "13:00:00", :emergency(""), 600)) is none
+  expect broken_rule(state => state.force(4, "13:00:00", :boats([boat(4)]), 600))
+    == "no boat takes a day over its allowance"
+}
+
+test "an ordinary opening is for a tall boat, and outside the bans" {
+  (start, height_cm) = each(("13:00:00", 249), ("17:00:00", 900))
+  expect broken_rule(state => state.force(4, start, :boats([Boat { ..boat(4), height_cm }]), 10))
+    == "an ordinary opening is for a tall boat, and outside the bans"
+}
+
+test "only an ordinary opening that hasn't begun can be removed" {
+  expect broken_rule(state => state.cancel(state.opening("magere", 1)))
+    == "an opening that has begun is never removed"
+  expect broken_rule(state => state.cancel(state.opening("magere", 2))) is none
+  expect broken_rule(state => state.cancel(state.opening("magere", 3)))
+    == "an emergency stays on record"
+}
