@@ -430,3 +430,15 @@ test "each route keeps out strangers and lower roles" {
 test "no sequence of requests breaks a rule" (seed: request_search.Seed) {
   request_search.run(with_server, seed, set_up_staff)
 }
+
+test "a repeat of an allowed request gets the first reply, even after its time" {
+  with_server(() => {
+    keeper = set_up_bridge()
+    boat = add_boat(keeper)
+    retrying = keeper.with_header("idempotency-key", "once")
+    first = ask(retrying, [boat], "11:00:00")
+    wait(each(1s, 2h))
+    expect ask(retrying, [boat], "11:00:00").body == first.body
+    expect first_day(keeper).int_at("charged") == 11_250
+  })
+}

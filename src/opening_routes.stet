@@ -73,7 +73,23 @@ fn preview(_: Keeper, request: Request, bridge: BridgeId, wanted: Wanted) -> Ans
   })
 }
 
+// The answer to a request that would be refused, or else none.
+fn find_refusal(state: State, bridge: Str, wanted: Wanted, now: Int) -> Answer? {
+  // A request that no longer fits may repeat one that was allowed, which only the write can tell.
+  question = question_for(state, bridge, wanted, now) catch error.Error { status: 400 | 409, .. } {
+    return none
+  }
+
+  decision = question.decide()
+  if decision is :refused(_, _) { question.answer(decision) } else { none }
+}
+
 fn request_opening(keeper: Keeper, request: Request, bridge: BridgeId, wanted: Wanted) -> Response {
+  // Looking for other times can be slow, and in a write it would hold up emergencies.
+  asked_at = dutch_time.second_of(Clock.now())
+  refusal = database.read(request, state => find_refusal(state, bridge, wanted, asked_at))
+  if refusal is some(answer) { return http.json(409, json.encode(answer)) }
+
   database.write(request, keeper, (state, tx) => {
     now = dutch_time.second_of(tx.now)
     question = question_for(state, bridge, wanted, now)
