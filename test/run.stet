@@ -1,0 +1,97 @@
+// Runs the built server with the largest plan and the most boats that it accepts, on a road that's
+// as busy as a plan allows. Tests of behavior, races and failures are in src/main.tests.
+import exec
+import json
+import settings
+import time
+import unix
+import web
+
+const most_boats = 200
+
+// Starts the server, and waits until it says that it's ready.
+fn start() -> exec.Child {
+  program = settings.program("PROGRAM") else panic("PROGRAM isn't set")
+  options = exec.Start {
+    output: :pipe,
+    error: :inherit,
+    env: [
+      exec.Variable { name: "ADMIN_NAME", value: "admin" },
+      exec.Variable { name: "ADMIN_PASSWORD", value: "a long password" },
+    ],
+    overrides: exec.any_environment(),
+  }
+
+  :started(server) = exec.start(program, options) else panic("the server didn't start")
+  if Exec.stream(server, :output)?.next() is none { panic("the server didn't start") }
+  server
+}
+
+fn clock(minute: Int) -> Text { "{(minute / 60).zero_pad(2)}:{(minute % 60).zero_pad(2)}" }
+
+fn largest_plan() -> Text {
+  flows = List.filled_by(
+    96,
+    i => json.object().put("from", clock(i * 15)).put("vehicles_per_hour", 18_000).finish(),
+  )
+  bans = List.filled_by(
+    50,
+    i => json.object().put("from", clock(180 + i)).put("until", clock(181 + i)).finish(),
+  )
+  """
+    \{"name":"Busiest","clearance_cm":100,"raising_seconds":1,"lowering_seconds":1,
+    "boat_gap_seconds":1,"daily_allowance":1000000000000,"bans":[{bans.join(",")}],
+    "traffic":\{"capacity_per_hour":20000,"flows":[{flows.join(",")}]}}
+    """
+}
+
+fn wanted(boat: Int, at: Moment) -> Text {
+  json.object().put("boats", [boat]).put("at", time.format(at)).finish()
+}
+
+data Session is json.Json { token: Text }
+data Saved is json.Json { id: Int }
+data Refused is json.Json { reason: Text }
+data Day is json.Json { charged: Int }
+
+fn main() {
+  url = settings.url("URL") else panic("URL isn't set")
+  var api = web.Client { site: web.site(url) }, server = start()
+  token = api.post_json<Session>("/login", `{"name":"admin","password":"a long password"}`).token
+  api.auth = web.bearer_from_secret(copy token, url)
+  _ = api.request("/bridges/busiest", web.Request { method: "PUT", body: :json(largest_plan()) })
+
+  boat = `{"name":"Jacoba","height_cm":900,"direction":"upstream","passage_seconds":60}`
+  boats = List.filled_by(most_boats, _ => api.post_json<Saved>("/bridges/busiest/boats", boat).id)
+
+  // Each opening's queue reaches the next, so all of them are charged again at every step.
+  day = time.date(Clock.now() + 72h)
+  first = day.start_of_day() + 3h
+  for index, id in boats[1..] {
+    _ = api.post_json<Saved>("/bridges/busiest/openings", wanted(id, first + 5m * index))
+  }
+
+  refused = api.post_json<Refused>("/bridges/busiest/previews", wanted(boats[0], first))
+  if refused.reason != "bridge_busy" { panic("an overlapping opening wasn't refused") }
+  before = api.get_json<Day>("/bridges/busiest/days/{day}").charged
+  emergency = api.post_json<Saved>("/bridges/busiest/emergencies", `{"passage_seconds":86400}`)
+  after = api.get_json<Day>("/bridges/busiest/days/{day}").charged
+  if after <= before {
+    panic("the emergency's queue didn't reach the other openings")
+  }
+
+  // It's all really on the disk.
+  _ = exec.stop(server, :kill, 0s)
+  server = start()
+  if api.get_json<Day>("/bridges/busiest/days/{day}").charged != after {
+    panic("charges were lost")
+  }
+
+  _ = api.get_json<Saved>("/bridges/busiest/openings/{emergency.id}")
+
+  // On Windows, :term is a kill.
+  stopped = exec.stop(server, :term, 10s)
+  if stopped is not :exited(0) and Process.system() is not :windows {
+    panic("the server didn't stop cleanly")
+  }
+}
