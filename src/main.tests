@@ -1,11 +1,13 @@
 // These tests run the real server on a simulated network, disk and clock.
 import json
 import tasks
+import time
 import server/access_test { Customer }
 import server/request_search
 import server/scenarios {
   Reply, TestClient, anonymous, as_user, kill, move_clock, power_loss, start, wait,
 }
+import ./road_model
 import ./samples { monday, plan_json, second }
 
 with scenarios
@@ -440,5 +442,79 @@ test "a repeat of an allowed request gets the first reply, even after its time" 
     wait(each(1s, 2h))
     expect ask(retrying, [boat], "11:00:00").body == first.body
     expect first_day(keeper).int_at("charged") == 11_250
+  })
+}
+
+type Minutes = Int where 0 <= it <= 20
+type Passage = Int where 1 <= it <= 200
+type Pick = Int where 0 <= it <= 3
+
+type Step =
+  | book(Minutes, Passage)
+  | add_to(Pick, Passage)
+  | drop(Pick)
+  | alarm(Passage)
+  | idle(Minutes)
+
+data Recorded is json.Json { id: Int, start: Text, end: Text, charge: Int, is_emergency: Bool }
+
+fn recorded(report: Reply) -> List<Recorded> {
+  json.try_decode<List<Recorded>>(report.json_at("openings")) else panic("a report has openings")
+}
+
+// The path of one of the day's openings, if there are any.
+fn pick_opening(keeper: TestClient, pick: Pick) -> Text? {
+  openings = recorded(first_day(keeper))
+  if openings.is_empty() { return none }
+  "{magere}/openings/{openings[pick % openings.size].id}"
+}
+
+// Asks for an opening, and takes the next time if it's refused and that's on the same day.
+fn book(keeper: TestClient, boat: Int, at: Moment) {
+  wanted = json.object().put("boats", [boat]).put("at", time.format(at)).finish()
+  reply = keeper.post("{magere}/openings", wanted)
+  if reply.status() == 201 or reply.text_at("next_time.day") != "2027-03-01" { return }
+  taken = ask(keeper, [boat], reply.text_at("next_time.start")[11..19])
+  expect taken.json_at("opening") == reply.json_at("next_time")
+}
+
+fn take_step(keeper: TestClient, step: Step) {
+  match step {
+    :book(minutes, passage) =>
+      book(keeper, add_boat(keeper, 900, passage), Clock.now() + 1s + 1m * minutes)
+    :add_to(pick, passage) => {
+      boats = json.object().put("boats", [add_boat(keeper, 900, passage)]).finish()
+      expect keeper.post("{pick_opening(keeper, pick) else return}/boats", boats).status() is 200
+        | 409
+    }
+    :drop(pick) =>
+      expect keeper.delete(pick_opening(keeper, pick) else return).status() is 204 | 409
+    :alarm(passage) => expect emergency(keeper, passage).status() == 201
+    :idle(minutes) => wait(15s * minutes)
+  }
+}
+
+test "whatever keepers do, the day's charges agree with a count of each second" (steps: [Step; 8]) {
+  set_time_limit(120s)
+  with_server(() => {
+    keeper = set_up_bridge()
+    wait(5h + 50m)  // The flow doubles in ten minutes, and a ban begins in forty.
+    var charged_before = 0
+    for step in steps {
+      take_step(keeper, step)
+      charged = first_day(keeper).int_at("charged")
+      expect step is :alarm(_) or charged <= max(charged_before, 50_000)
+      charged_before = charged
+    }
+
+    openings = recorded(first_day(keeper))
+    stops = openings.map(opening => (second(opening.start), second(opening.end)))
+    charges = road_model.charges(samples.plan().traffic, stops)
+    expect openings.map(opening => opening.charge) == charges and charges.sum() == charged_before
+    for index, (start, end) in stops {
+      expect openings[index].is_emergency
+        or end <= monday("16:30:00")
+        or start >= monday("18:00:00")
+    }
   })
 }
