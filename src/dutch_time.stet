@@ -13,17 +13,45 @@ pub fn second_of(moment: Moment) -> Int { moment.ms().floor_div(1_000) }
 // RFC 3339, with the offset that Dutch clocks have at that second.
 pub fn format(second: Int) -> Text { amsterdam.format("%FT%T%:z", Moment.from_seconds(second)) }
 
-// Dutch clocks only change on the hour, so one offset holds for all of an hour.
-fn offset_minutes(hour: Int) -> Int {
-  amsterdam.offset_at(Moment.from_seconds(hour * 3_600)).seconds / 60
+// Dutch clocks only change on the hour, so one offset holds for all of an hour. It's none for an
+// hour that's beyond the calendar.
+fn offset_minutes(hour: Int) -> Int? {
+  amsterdam.offset_at(try Moment.checked_from_seconds(try hour.checked_mul(3_600))).seconds / 60
 }
 
 // The minutes since 1970 that a Dutch clock and calendar show.
-fn clock_minutes(second: Int) -> Int {
-  second.floor_div(60) + offset_minutes(second.floor_div(3_600))
+pub spec fn minutes_shown(second: Int) -> Int {
+  hour = second.floor_div(3_600)
+  offset = if Int.min_value() <= hour <= Int.max_value() { offset_minutes(hour) else 0 } else { 0 }
+  second.floor_div(60) + offset
 }
 
-pub fn minute_of_day(second: Int) -> Int { clock_minutes(second).floor_mod(minutes_per_day) }
+// Within an hour, and up to midnight, the clock keeps step with the seconds.
+pub proof fn keeps_step(second: Int, later: Int) {
+  spec minute = minutes_shown(second).floor_mod(minutes_per_day)
+  spec passed = later.floor_div(60) - second.floor_div(60)
+
+  require second <= later < (second.floor_div(3_600) + 1) * 3_600
+  require minute + passed < minutes_per_day
+
+  claim passed >= 0 and minutes_shown(later).floor_mod(minutes_per_day) == minute + passed
+
+  prove later.floor_div(3_600) == second.floor_div(3_600)
+  prove minutes_shown(later) == minutes_shown(second) + passed
+}
+
+fn clock_minutes(second: Int) -> Int {
+  claim result == minutes_shown(second)
+
+  offset = offset_minutes(second.floor_div(3_600)) else panic("the time is beyond the calendar")
+  second.floor_div(60) + offset
+}
+
+pub fn minute_of_day(second: Int) -> Int {
+  claim result == minutes_shown(second).floor_mod(minutes_per_day)
+
+  clock_minutes(second).floor_mod(minutes_per_day)
+}
 
 pub fn date(second: Int) -> Date {
   Date.from_day_number(clock_minutes(second).floor_div(minutes_per_day))

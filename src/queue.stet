@@ -5,6 +5,8 @@
 //
 // Queues are counted in parts of a vehicle, so that a flow per hour adds a whole number of parts
 // each second. Waiting is counted in half parts for a second, so nothing is rounded until the end.
+part proofs/queue
+
 import ./traffic { Traffic }
 
 const parts_per_vehicle = 3_600
@@ -21,6 +23,36 @@ pub data Queue { at: Int, parts: Parts }
 // The queue on a road that has never been stopped.
 pub const never_stopped = Queue { at: 0, parts: 0 }
 
+// The road as the claims see it, a second at a time. It has a queue of `parts` at `from`, and is
+// stopped until `reopens`.
+pub spec data Road { traffic: Traffic, from: Int, parts: Int, reopens: Int }
+
+pub spec fn open_road(traffic: Traffic, queue: Queue) -> Road {
+  Road { traffic, from: queue.at, parts: queue.parts, reopens: queue.at }
+}
+
+pub spec fn stopped_road(traffic: Traffic, queue: Queue, reopens: Int) -> Road {
+  Road { ..open_road(traffic, queue), reopens }
+}
+
+pub spec fn Road.leaving_in(self, second: Int) -> Int {
+  if second < @reopens { 0 } else { @traffic.capacity_per_hour }
+}
+
+pub spec fn Road.queue_at(self, second: Int) -> Int {
+  decreases second - @from
+
+  if second <= @from { return @parts }
+  max(@queue_at(second - 1) + @traffic.flow_at(second - 1) - @leaving_in(second - 1), 0)
+}
+
+pub spec fn Road.waiting_until(self, second: Int) -> Int {
+  decreases second - @from
+
+  if second <= @from { return 0 }
+  @waiting_until(second - 1) + @queue_at(second - 1) + @queue_at(second)
+}
+
 // What one opening does to the road.
 pub data Delay {
   charge: Int,       // The waiting that it adds, rounded up to whole vehicle-seconds.
@@ -33,15 +65,63 @@ pub data Delay {
 // reopens after the openings that start earlier. If that's after `start`, as it may be around an
 // emergency, the seconds that they share aren't charged again.
 pub fn delay(traffic: Traffic, previous: Queue, start: Int, end: Int) -> Delay {
+  spec stopped_from = max(start, previous.at)
+  spec stopped_until = max(end, stopped_from)
+  spec with_it = Road {
+    traffic,
+    from: stopped_from,
+    parts: result.left_over,
+    reopens: stopped_until,
+  }
+
+  spec without_it = Road { ..with_it, reopens: stopped_from }
+
+  claim result.left_over == open_road(traffic, previous).queue_at(stopped_from)
+  claim result.longest.at == stopped_until
+    and result.longest.parts == with_it.queue_at(stopped_until)
+  claim result.clears_at >= stopped_until and with_it.queue_at(result.clears_at) == 0
+
+  // Counting on past the time that the queue clears would add nothing.
+  claim every horizon: Int {
+    if horizon >= result.clears_at {
+      added = with_it.waiting_until(horizon) - without_it.waiting_until(horizon)
+      result.charge == added.ceil_div(units_per_vehicle_second)
+    }
+  }
+
+  // No opening earns allowance back.
+  claim result.charge >= 0
+
   stops_at = max(start, previous.at)
   reopens_at = max(end, stops_at)
-  left_over = drain(traffic, previous, until: stops_at).queue.parts
+  earlier = drain(traffic, previous, until: stops_at).queue
+  proof if earlier.parts == 0 {
+    stays_clear(open_road(traffic, previous), earlier.at, stops_at)
+  }
+
+  left_over = earlier.parts
   found = Queue { at: stops_at, parts: left_over }
 
   stopped = fill(traffic, found, reopens_at)
   cleared = drain(traffic, stopped.queue)
-  waiting_anyway = drain(traffic, found).waiting
-  added = stopped.waiting + cleared.waiting - waiting_anyway
+  anyway = drain(traffic, found)
+  added = stopped.waiting + cleared.waiting - anyway.waiting
+
+  spec (open, closed) = (open_road(traffic, found), stopped_road(traffic, found, reopens_at))
+  spec clear = cleared.queue.at
+  proof resumes(closed, open_road(traffic, stopped.queue), clear)
+  proof longer_is_worse(open, closed, clear)
+  proof stays_clear(open, min(clear, anyway.queue.at), max(clear, anyway.queue.at))
+  prove every horizon: Int {
+    if horizon >= clear {
+      closed.waiting_until(horizon) - open.waiting_until(horizon) == added
+    }
+  } by {
+    if horizon >= clear {
+      stays_clear(closed, clear, horizon)
+      stays_clear(open, clear, horizon)
+    }
+  }
 
   Delay {
     charge: Int((added + units_per_vehicle_second - 1) / units_per_vehicle_second),
@@ -54,30 +134,53 @@ pub fn delay(traffic: Traffic, previous: Queue, start: Int, end: Int) -> Delay {
 // A queue that has been followed for a while, and all the waiting in it so far.
 data Run { queue: Queue, waiting: i128 = 0 }
 
+spec fn Run.is_on(self, road: Road) -> Bool {
+  @queue.at >= road.from
+    and @queue.parts == road.queue_at(@queue.at)
+    and @waiting == road.waiting_until(@queue.at)
+}
+
 // Follows a queue while the road is stopped.
 fn fill(traffic: Traffic, from: Queue, until: Int) -> Run {
+  require from.at <= until
+
+  spec road = stopped_road(traffic, from, until)
+  claim result.is_on(road) and result.queue.at == until
+
   var run = Run { queue: from }
   while run.queue.at < until {
+    invariant run.is_on(road) and run.queue.at <= until
+
     stretch = traffic.stretch_from(run.queue.at)
-    run = run.advanced(min(stretch.until, until) - run.queue.at, stretch.flow)
+    seconds = min(stretch.until, until) - run.queue.at
+    proof steady(road, run.queue.at, seconds, stretch.flow)
+    run = run.advanced(seconds, stretch.flow)
   }
 
   run
 }
 
-// Follows a queue on the open road, and stops early if it clears.
-fn drain(traffic: Traffic, from: Queue, until: Int = Int.max_value()) -> Run {
+// Follows a queue on the open road until it clears, or to `until` if that comes first.
+fn drain(traffic: Traffic, from: Queue, until: Int? = none) -> Run {
+  spec road = open_road(traffic, from)
+  claim result.is_on(road) and result.queue.at <= max(until else result.queue.at, from.at)
+  claim result.queue.parts == 0 or (until is some(limit) and result.queue.at >= limit)
+
   var run = Run { queue: from }
-  while run.queue.parts > 0 and run.queue.at < until {
+  while run.queue.parts > 0 {
+    invariant run.is_on(road) and run.queue.at <= max(until else run.queue.at, from.at)
+
     stretch = traffic.stretch_from(run.queue.at)
+    available = min(stretch.until, until else stretch.until) - run.queue.at
+    if available <= 0 { break }
+
     spare = traffic.capacity_per_hour - stretch.flow
-    seconds = min(stretch.until, until) - run.queue.at
-    run = if run.queue.parts < spare {
-      run.advanced(1, -run.queue.parts)  // The last of the queue leaves.
-    } else if spare == 0 {
-      run.advanced(seconds, 0)
+    if run.queue.parts < spare {
+      run = run.advanced(1, -run.queue.parts)  // The last of the queue leaves.
     } else {
-      run.advanced(min(seconds, run.queue.parts / spare), -spare)
+      seconds = if spare == 0 { available } else { min(available, run.queue.parts / spare) }
+      proof steady(road, run.queue.at, seconds, -spare)
+      run = run.advanced(seconds, -spare)
     }
   }
 

@@ -35,15 +35,47 @@ fn end_of_band(flows: Bands, index: Size) -> Int {
   if index + 1 < flows.size { flows[index + 1].from.minute } else { minutes_per_day }
 }
 
+// The flow of the last band that has begun by this second.
+pub spec fn Traffic.flow_at(self, second: Int) -> Int {
+  claim 0 <= result <= @capacity_per_hour
+
+  minute = dutch_time.minutes_shown(second).floor_mod(minutes_per_day)
+  index = @flows.find_last_where(band => band.from.minute <= minute) else return 0
+  @flows[index].vehicles_per_hour
+}
+
 // A span of time in which the flow doesn't change.
 pub data Stretch { flow: Flow, until: Int }
 
 // A stretch never runs past the hour, when the clocks may change.
 pub fn Traffic.stretch_from(self, second: Int) -> Stretch {
+  claim second < result.until
+  claim every each in second..result.until { @flow_at(each) == result.flow }
+
   minute = dutch_time.minute_of_day(second)
   index = @flows.find_last_where(band => band.from.minute <= minute)
     else panic("the first band is from midnight")
   band_ends = (second.floor_div(60) + end_of_band(@flows, index) - minute) * 60
   hour_ends = (second.floor_div(3_600) + 1) * 3_600
+  prove every each in second..min(band_ends, hour_ends) {
+    @flow_at(each) == @flows[index].vehicles_per_hour
+  } by {
+    dutch_time.keeps_step(second, each)
+    in_band(self, index, each)
+  }
+
   Stretch { flow: @flows[index].vehicles_per_hour, until: min(band_ends, hour_ends) }
+}
+
+proof fn in_band(traffic: Traffic, index: Size, second: Int) {
+  spec minute = dutch_time.minutes_shown(second).floor_mod(minutes_per_day)
+
+  require index < traffic.flows.size
+  require traffic.flows[index].from.minute <= minute < end_of_band(traffic.flows, index)
+
+  claim traffic.flow_at(second) == traffic.flows[index].vehicles_per_hour
+
+  prove every later in index + 1..traffic.flows.size {
+    traffic.flows[index + 1].from.minute <= traffic.flows[later].from.minute
+  }
 }
