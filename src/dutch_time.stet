@@ -59,7 +59,16 @@ pub fn date(second: Int) -> Date {
 
 pub type Weekday = monday | tuesday | wednesday | thursday | friday | saturday | sunday
 
-pub fn weekday(second: Int) -> Weekday { Weekday.all[date(second).weekday() - 1] }
+// 1970 began on a Thursday.
+pub spec fn weekday_shown(second: Int) -> Weekday {
+  Weekday.all[(minutes_shown(second).floor_div(minutes_per_day) + 3).floor_mod(7)]
+}
+
+pub fn weekday(second: Int) -> Weekday {
+  claim result == weekday_shown(second)
+
+  Weekday.all[(clock_minutes(second).floor_div(minutes_per_day) + 3).floor_mod(7)]
+}
 
 // A time of day from "00:00" to "24:00".
 pub data ClockTime { minute: Int } where 0 <= minute <= minutes_per_day

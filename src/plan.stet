@@ -34,17 +34,38 @@ pub fn Plan.stop_seconds(self, passage_seconds: Int) -> Int {
   @raising_seconds + passage_seconds + @lowering_seconds
 }
 
+pub spec fn Plan.forbids(self, second: Int) -> Bool {
+  minute = dutch_time.minutes_shown(second).floor_mod(dutch_time.minutes_per_day)
+  any ban in @bans {
+    ban.from.minute <= minute < ban.until.minute and ban.days.has(dutch_time.weekday_shown(second))
+  }
+}
+
 fn Plan.is_banned_at(self, second: Int) -> Bool {
+  claim result == @forbids(second)
+
   (minute, weekday) = (dutch_time.minute_of_day(second), dutch_time.weekday(second))
   @bans.any(ban => ban.from.minute <= minute < ban.until.minute and ban.days.has(weekday))
 }
 
 // Whether a ban covers any second from `start` up to, but not including, `end`.
 pub fn Plan.has_ban_during(self, start: Int, end: Int) -> Bool {
+  claim result == any each in start..end { @forbids(each) }
+
   var second = start
   while second < end {
+    invariant second >= start and every each in start..second { not @forbids(each) }
+
     if @is_banned_at(second) { return true }
-    second = (second.floor_div(60) + 1) * 60  // Bans begin on the minute.
+
+    // Bans begin on the minute.
+    next_minute = (second.floor_div(60) + 1) * 60
+    prove every each in second..next_minute { not @forbids(each) } by {
+      prove each.floor_div(3_600) == second.floor_div(3_600)
+      prove dutch_time.minutes_shown(each) == dutch_time.minutes_shown(second)
+    }
+
+    second = next_minute
   }
 
   false

@@ -13,6 +13,7 @@ const parts_per_vehicle = 3_600
 const units_per_vehicle_second = 7_200
 
 pub type Parts = Int where it >= 0
+pub type Charge = Int where it >= 0  // No opening earns allowance back.
 
 // To the nearest vehicle.
 pub fn vehicles(parts: Parts) -> Int { (parts + parts_per_vehicle / 2) / parts_per_vehicle }
@@ -55,7 +56,7 @@ pub spec fn Road.waiting_until(self, second: Int) -> Int {
 
 // What one opening does to the road.
 pub data Delay {
-  charge: Int,       // The waiting that it adds, rounded up to whole vehicle-seconds.
+  charge: Charge,    // The waiting that it adds, rounded up to whole vehicle-seconds.
   left_over: Parts,  // What earlier openings had left of their queue.
   longest: Queue,    // The queue as the road reopens, which the next opening starts from.
   clears_at: Int,
@@ -88,9 +89,6 @@ pub fn delay(traffic: Traffic, previous: Queue, start: Int, end: Int) -> Delay {
       result.charge == added.ceil_div(units_per_vehicle_second)
     }
   }
-
-  // No opening earns allowance back.
-  claim result.charge >= 0
 
   stops_at = max(start, previous.at)
   reopens_at = max(end, stops_at)

@@ -28,8 +28,80 @@ pub data Quote { slot: Slot, slots: List<Slot> }
 pub type Refusal = banned | bridge_busy | over_allowance
 pub type Decision = no_opening_needed | allowed(Quote) | refused(Refusal, Quote)
 
+spec fn Schedule.queue_before(self, slots: [Slot], index: Int) -> Queue {
+  if 0 < index <= slots.size { slots[index - 1].delay.longest } else { @previous }
+}
+
+// Each slot is charged from the queue that the one before it leaves.
+pub spec fn Schedule.is_charged(self, slots: [Slot]) -> Bool {
+  every i, slot in slots {
+    (before, span) = (@queue_before(slots, i), slot.span)
+    queue.delay(@plan.traffic, before, span.start, span.end) returns _
+      and queue.delay(@plan.traffic, before, span.start, span.end) == slot.delay
+  }
+}
+
+// The quote has this span and every other opening, and all of them are charged.
+pub spec fn Schedule.is_quote_for(self, span: Span, quote: Quote) -> Bool {
+  quote.slot.span == span
+    and quote.slots.has(quote.slot)
+    and @is_charged(quote.slots)
+    and every old_slot in @slots {
+      old_slot.span.id == span.id or any slot in quote.slots { slot.span == old_slot.span }
+    }
+}
+
+pub spec fn Schedule.breaks_ban(self, span: Span) -> Bool {
+  any second in span.start..span.end { @plan.forbids(second) }
+}
+
+pub spec fn Schedule.overlaps(self, span: Span) -> Bool {
+  span.start < @previous.at or any slot in @slots {
+    slot.span.id != span.id and not (slot.span.end <= span.start or span.end <= slot.span.start)
+  }
+}
+
+spec fn total_on(slots: [Slot], day: Date) -> Int {
+  slots.sum(slot => if slot.day == day { slot.delay.charge } else { 0 })
+}
+
+// With these slots in place of the present ones, the day's total goes up and is over the allowance.
+pub spec fn Schedule.overspends(self, day: Date, slots: [Slot]) -> Bool {
+  before = @charged.get(day) else 0
+  after = before - total_on(@slots, day) + total_on(slots, day)
+  after > before and after > @plan.daily_allowance
+}
+
 // Decides on an ordinary opening. It takes the place of any opening that has the same id.
 pub fn Schedule.decide(self, id: Int, start: Int, boats: [Boat]) -> Decision {
+  claim (result is :no_opening_needed)
+    == every boat in boats { boat.height_cm < @plan.clearance_cm }
+  claim match result {
+    :no_opening_needed => true
+    :allowed(quote) => {
+      span = quote.slot.span
+      span.id == id
+        and span.start == start
+        and opening_seconds(@plan, boats) == span.end - start
+        and @is_quote_for(span, quote)
+        and not @breaks_ban(span)
+        and not @overlaps(span)
+        and every day: Date { not @overspends(day, quote.slots) }
+    }
+    :refused(reason, quote) => {
+      span = quote.slot.span
+      span.id == id
+        and span.start == start
+        and opening_seconds(@plan, boats) == span.end - start
+        and @is_quote_for(span, quote)
+        and match reason {
+          :banned => @breaks_ban(span)
+          :bridge_busy => @overlaps(span)
+          :over_allowance => any day: Date { @overspends(day, quote.slots) }
+        }
+    }
+  }
+
   seconds = opening_seconds(@plan, boats) else return :no_opening_needed
   span = Span { id, start, end: start + seconds }
   quote = @quote(span)
@@ -41,6 +113,8 @@ pub fn Schedule.decide(self, id: Int, start: Int, boats: [Boat]) -> Decision {
 
 // Charges an opening and those after it, without asking whether it's allowed.
 pub fn Schedule.quote(self, span: Span) -> Quote {
+  claim @is_quote_for(span, result)
+
   var spans = @spans_without(span.id)
   position =
     spans.find_where(other => (other.start, other.id) > (span.start, span.id)) else spans.size
@@ -55,8 +129,14 @@ pub fn Schedule.spans_without(self, id: Int) -> List<Span> {
 
 // Charges each of these openings for what it adds to the one before.
 pub fn Schedule.charge(self, spans: [Span]) -> List<Slot> {
+  claim result.size == spans.size and every i, slot in result { slot.span == spans[i] }
+  claim @is_charged(result)
+
   var slots = List<Slot>(), previous = @previous
-  for span in spans {
+  for at, span in spans {
+    invariant slots.size == at and every i, slot in slots { slot.span == spans[i] }
+    invariant @is_charged(slots) and previous == @queue_before(slots, at)
+
     delay = queue.delay(@plan.traffic, previous, span.start, span.end)
     slots.push(Slot { span, day: dutch_time.date(span.start), delay })
     previous = delay.longest
@@ -66,6 +146,8 @@ pub fn Schedule.charge(self, spans: [Span]) -> List<Slot> {
 }
 
 fn Schedule.is_busy_during(self, span: Span) -> Bool {
+  claim result == @overlaps(span)
+
   span.start < @previous.at
     or @slots.any(
       slot => slot.span.id != span.id and slot.span.start < span.end and span.start < slot.span.end
@@ -74,6 +156,8 @@ fn Schedule.is_busy_during(self, span: Span) -> Bool {
 
 // Every day counts, since a queue can run past midnight and make the next day's openings dearer.
 fn Schedule.is_overspent_by(self, slots: [Slot]) -> Bool {
+  claim result == any day: Date { @overspends(day, slots) }
+
   Set.of(slots.map(slot => slot.day)).any(day => {
     added = @added_on(day, slots)
     added > 0 and added > @allowance_left(day)
