@@ -26,20 +26,6 @@ pub spec fn minutes_shown(second: Int) -> Int {
   second.floor_div(60) + offset
 }
 
-// Within an hour, and up to midnight, the clock keeps step with the seconds.
-pub proof fn keeps_step(second: Int, later: Int) {
-  spec minute = minutes_shown(second).floor_mod(minutes_per_day)
-  spec passed = later.floor_div(60) - second.floor_div(60)
-
-  require second <= later < (second.floor_div(3_600) + 1) * 3_600
-  require minute + passed < minutes_per_day
-
-  claim passed >= 0 and minutes_shown(later).floor_mod(minutes_per_day) == minute + passed
-
-  prove later.floor_div(3_600) == second.floor_div(3_600)
-  prove minutes_shown(later) == minutes_shown(second) + passed
-}
-
 fn clock_minutes(second: Int) -> Int {
   claim result == minutes_shown(second)
 

@@ -60,10 +60,7 @@ pub fn Plan.has_ban_during(self, start: Int, end: Int) -> Bool {
 
     // Bans begin on the minute.
     next_minute = (second.floor_div(60) + 1) * 60
-    prove every each in second..next_minute { not @forbids(each) } by {
-      prove each.floor_div(3_600) == second.floor_div(3_600)
-      prove dutch_time.minutes_shown(each) == dutch_time.minutes_shown(second)
-    }
+    prove every each in second..next_minute { not @forbids(each) }
 
     second = next_minute
   }

@@ -105,6 +105,7 @@ pub fn delay(traffic: Traffic, previous: Queue, start: Int, end: Int) -> Delay {
   anyway = drain(traffic, found)
   added = stopped.waiting + cleared.waiting - anyway.waiting
 
+  // Both roads are empty from `clear` on, so the difference in their waiting stops growing.
   spec (open, closed) = (open_road(traffic, found), stopped_road(traffic, found, reopens_at))
   spec clear = cleared.queue.at
   proof resumes(closed, open_road(traffic, stopped.queue), clear)
@@ -147,8 +148,6 @@ fn fill(traffic: Traffic, from: Queue, until: Int) -> Run {
 
   var run = Run { queue: from }
   while run.queue.at < until {
-    invariant run.is_on(road) and run.queue.at <= until
-
     stretch = traffic.stretch_from(run.queue.at)
     seconds = min(stretch.until, until) - run.queue.at
     proof steady(road, run.queue.at, seconds, stretch.flow)

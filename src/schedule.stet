@@ -76,30 +76,22 @@ pub spec fn Schedule.overspends(self, day: Date, slots: [Slot]) -> Bool {
 pub fn Schedule.decide(self, id: Int, start: Int, boats: [Boat]) -> Decision {
   claim (result is :no_opening_needed)
     == every boat in boats { boat.height_cm < @plan.clearance_cm }
+  claim if result is :allowed(quote) | :refused(_, quote) {
+    span = quote.slot.span
+    span.id == id
+      and span.start == start
+      and opening_seconds(@plan, boats) == span.end - start
+      and @is_quote_for(span, quote)
+  }
+
   claim match result {
     :no_opening_needed => true
-    :allowed(quote) => {
-      span = quote.slot.span
-      span.id == id
-        and span.start == start
-        and opening_seconds(@plan, boats) == span.end - start
-        and @is_quote_for(span, quote)
-        and not @breaks_ban(span)
-        and not @overlaps(span)
-        and every day: Date { not @overspends(day, quote.slots) }
-    }
-    :refused(reason, quote) => {
-      span = quote.slot.span
-      span.id == id
-        and span.start == start
-        and opening_seconds(@plan, boats) == span.end - start
-        and @is_quote_for(span, quote)
-        and match reason {
-          :banned => @breaks_ban(span)
-          :bridge_busy => @overlaps(span)
-          :over_allowance => any day: Date { @overspends(day, quote.slots) }
-        }
-    }
+    :allowed(quote) => not @breaks_ban(quote.slot.span)
+      and not @overlaps(quote.slot.span)
+      and every day: Date { not @overspends(day, quote.slots) }
+    :refused(:banned, quote) => @breaks_ban(quote.slot.span)
+    :refused(:bridge_busy, quote) => @overlaps(quote.slot.span)
+    :refused(:over_allowance, quote) => any day: Date { @overspends(day, quote.slots) }
   }
 
   seconds = opening_seconds(@plan, boats) else return :no_opening_needed
@@ -111,7 +103,7 @@ pub fn Schedule.decide(self, id: Int, start: Int, boats: [Boat]) -> Decision {
   :allowed(quote)
 }
 
-// Charges an opening and those after it, without asking whether it's allowed.
+// Charges the whole schedule with this opening in it, without asking whether it's allowed.
 pub fn Schedule.quote(self, span: Span) -> Quote {
   claim @is_quote_for(span, result)
 
@@ -127,14 +119,13 @@ pub fn Schedule.spans_without(self, id: Int) -> List<Span> {
   @slots.map(slot => slot.span).filter(span => span.id != id)
 }
 
-// Charges each of these openings for what it adds to the one before.
+// Charges each of these openings for what it adds to those before it.
 pub fn Schedule.charge(self, spans: [Span]) -> List<Slot> {
   claim result.size == spans.size and every i, slot in result { slot.span == spans[i] }
   claim @is_charged(result)
 
   var slots = List<Slot>(), previous = @previous
   for at, span in spans {
-    invariant slots.size == at and every i, slot in slots { slot.span == spans[i] }
     invariant @is_charged(slots) and previous == @queue_before(slots, at)
 
     delay = queue.delay(@plan.traffic, previous, span.start, span.end)

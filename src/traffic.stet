@@ -60,7 +60,6 @@ pub fn Traffic.stretch_from(self, second: Int) -> Stretch {
   prove every each in second..min(band_ends, hour_ends) {
     @flow_at(each) == @flows[index].vehicles_per_hour
   } by {
-    dutch_time.keeps_step(second, each)
     in_band(self, index, each)
   }
 
@@ -74,8 +73,4 @@ proof fn in_band(traffic: Traffic, index: Size, second: Int) {
   require traffic.flows[index].from.minute <= minute < end_of_band(traffic.flows, index)
 
   claim traffic.flow_at(second) == traffic.flows[index].vehicles_per_hour
-
-  prove every later in index + 1..traffic.flows.size {
-    traffic.flows[index + 1].from.minute <= traffic.flows[later].from.minute
-  }
 }
