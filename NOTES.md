@@ -6,7 +6,12 @@
 - **Which day pays for a queue that runs past midnight?** Here it's the day on which the opening
   starts, by Dutch clocks.
 - **How fast does a queue clear?** The spec gives no rate, so engineers also enter the road's
-  capacity. Both directions of the road count as one queue.
+  capacity. Both directions of the road count as one queue. No flow may be over the capacity,
+  nor the day's average over 90% of it, so there's no queue but an opening's, and each one clears.
+- **Should openings that were already allowed give way?** Here they stand, even if an emergency or
+  a new plan then leaves their day overspent, since a skipper has been promised the time.
+- **Should keepers report how long an opening really took?** Here it's charged as it was asked for.
+  One that has begun can't be shortened, even an emergency whose length was mistyped.
 
 ## Rules that must always hold
 1. An opening is charged for all the waiting that it adds until its queue clears, counting the cars
@@ -17,3 +22,28 @@
 5. An emergency opening is always allowed, and its record is never lost.
 6. A time that's offered, or a boat that's said to be able to share, is allowed if the keeper asks
    for it before anything else changes.
+
+## Other rules
+- A boat exactly as high as the clearance needs an opening. A lower one stays on the waiting list
+  until a keeper removes it.
+- Openings are charged in the order that they start. So adding, lengthening or canceling one changes
+  the charges of the later ones that its queue reaches, and the allowance has to cover that too.
+- An opening that adds no waiting is allowed even on a day that's overspent.
+- An emergency starts at once and names no boats, and none can join it. It may overlap other
+  openings, and the seconds that they share are charged to the one that starts first.
+- An opening can be asked for up to 7 days ahead, and not in the past. Parts of a second are dropped.
+- Offers are on the five-minute marks in the 48 hours after the time that was asked for, within
+  those 7 days. An offer holds nothing.
+- The boats that could share are picked in order of arrival, skipping any that would get the opening
+  refused. A boat can join until the bridge is fully up, and is offered no other time if it can't.
+- Canceling an opening removes it from the record, and puts its boats back on the waiting list.
+- A ban includes its `from` and not its `until`, and holds every day unless it names `days`. One that
+  runs past midnight is entered as two. Flows are the same on every day of the week.
+- A new plan applies at once, even to today's allowance and to what's left of the last queue.
+  Openings that haven't begun keep their start, and are timed and charged again. The plan is refused
+  while one of them would be in a ban or wouldn't be needed.
+- All staff can work every bridge. An admin can't remove an admin.
+- A bridge has at most 96 flows, 50 bans and 200 boats whose opening hasn't begun. A boat's passage
+  takes at most an hour, and an emergency's a day.
+- If a queue lasts for days and a hundred or so openings are booked, an ordinary request or a new plan
+  can run out of CPU time. It then gets an error and saves nothing.
