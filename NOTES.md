@@ -22,6 +22,7 @@
 5. An emergency opening is always allowed, and its record is never lost.
 6. A time that's offered, or a boat that's said to be able to share, is allowed if the keeper asks
    for it before anything else changes.
+7. No two ordinary openings of a bridge overlap.
 
 ## Other rules
 - A boat exactly as high as the clearance needs an opening. A lower one stays on the waiting list
@@ -41,7 +42,7 @@
   runs past midnight is entered as two. Flows are the same on every day of the week.
 - A new plan applies at once, even to today's allowance and to what's left of the last queue.
   Openings that haven't begun keep their start, and are timed and charged again. The plan is refused
-  while one of them would be in a ban or wouldn't be needed.
+  while one of them would be in a ban, would run into the next ordinary one or wouldn't be needed.
 - All staff can work every bridge. An admin can't remove an admin.
 - A bridge has at most 96 flows, 50 bans and 200 boats whose opening hasn't begun. A boat's passage
   takes at most an hour, and an emergency's a day.

@@ -44,29 +44,40 @@ fn set_plan(engineer: Engineer, request: Request, bridge: BridgeId, plan: Plan) 
   database.write(request, engineer.caller, (state, tx) => {
     is_new = not state.bridges.has(bridge)
     now = dutch_time.second_of(tx.now)
-    spans = state.openings_after(bridge, now).map(opening => span_under(plan, opening))
+    spans = spans_under(plan, state.openings_after(bridge, now))
     state.set_plan(bridge, plan, now)
     state.save_slots(bridge, state.schedule_after(bridge, now).charge(spans))
     http.json_of(if is_new { 201 } else { 200 }, plan)
   })
 }
 
-// A skipper has been promised this opening, so if the plan rules it out, someone has to cancel it.
-fn span_under(plan: Plan, opening: Opening) -> Span {
-  Span { id, start, .. } = opening.slot.span
-  if opening.is_emergency() { return opening.slot.span }
-  seconds = boats.opening_seconds(plan, opening.boats()) else fail error.conflict(
-    "Opening {id} wouldn't be needed. Cancel it first.",
-    code: "opening_conflicts",
-  )
-  if plan.has_ban_during(start, start + seconds) {
-    fail error.conflict(
-      "Opening {id} would be in a ban. Cancel it first.",
-      code: "opening_conflicts",
-    )
+// A skipper has been promised each opening, so if the plan rules one out, someone has to cancel it.
+fn spans_under(plan: Plan, openings: [Opening]) -> List<Span> {
+  var spans = List<Span>(), last_ordinary: Span? = none
+  for opening in openings {
+    if opening.is_emergency() {
+      spans.push(opening.slot.span)
+      continue
+    }
+
+    Span { id, start, .. } = opening.slot.span
+    seconds =
+      boats.opening_seconds(plan, opening.boats()) else fail conflict(id, "wouldn't be needed")
+    span = Span { id, start, end: start + seconds }
+    if plan.has_ban_during(start, span.end) { fail conflict(id, "would be in a ban") }
+    if last_ordinary is some(earlier) and start < earlier.end {
+      fail conflict(earlier.id, "would run into the next one")
+    }
+
+    spans.push(span)
+    last_ordinary = span
   }
 
-  Span { id, start, end: start + seconds }
+  spans
+}
+
+fn conflict(id: Int, problem: Literal) -> error.Error {
+  error.conflict("Opening {id} {problem}. Cancel it first.", code: "opening_conflicts")
 }
 
 data DayView is Json {

@@ -276,14 +276,17 @@ test "canceling an opening gives back all that it added, until it begins" {
   })
 }
 
+fn raising_in(seconds: Int) -> Text {
+  plan_json.replace(`"raising_seconds":60`, "\"raising_seconds\":{seconds}")
+}
+
 test "a new plan times and charges the coming openings again, and leaves the past alone" {
   with_server(() => {
     keeper = set_up_bridge()
     past = ask_now(keeper, add_boat(keeper))
     coming = ask(keeper, [add_boat(keeper)], "12:00:00")
     wait(1h)
-    slower = plan_json.replace(`"raising_seconds":60`, `"raising_seconds":360`)
-    expect log_in("admin").put(magere, slower).status() == 200
+    expect log_in("admin").put(magere, raising_in(360)).status() == 200
     expect keeper.get(opening_path(past)).int_at("charge") == 11_250
     expect keeper.get(opening_path(coming)).text_at("end") == "2027-03-01T12:10:00+01:00"
     expect first_day(keeper).int_at("allowance_left") == 50_000 - 11_250 - 45_000
@@ -298,6 +301,29 @@ test "a plan that rules out a coming opening is refused until that's canceled" {
     expect admin.put(magere, changed).text_at("error") == "opening_conflicts"
     expect keeper.delete(opening_path(coming)).status() == 204
     expect admin.put(magere, changed).status() == 200
+  })
+}
+
+test "a plan may make ordinary openings touch, but not overlap" {
+  with_server(() => {
+    (keeper, admin) = (set_up_bridge(), log_in("admin"))
+    first = ask(keeper, [add_boat(keeper)], "11:00:00")
+    next = ask(keeper, [add_boat(keeper)], "11:07:00")
+    expect admin.put(magere, raising_in(181)).text_at("error") == "opening_conflicts"
+    expect keeper.get(opening_path(first)).text_at("end") == "2027-03-01T11:05:00+01:00"
+    expect admin.put(magere, raising_in(180)).status() == 200
+    expect keeper.delete(opening_path(next)).status() == 204
+    expect admin.put(magere, raising_in(181)).status() == 200
+  })
+}
+
+test "an emergency that overlaps an opening doesn't hold up a new plan" {
+  with_server(() => {
+    keeper = set_up_bridge()
+    coming = ask(keeper, [add_boat(keeper)], "10:05:00")
+    expect emergency(keeper, 600).status() == 201
+    expect log_in("admin").put(magere, raising_in(200)).status() == 200
+    expect keeper.get(opening_path(coming)).text_at("end") == "2027-03-01T10:12:20+01:00"
   })
 }
 

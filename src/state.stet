@@ -8,7 +8,7 @@ import ./boats { Boat }
 import ./dutch_time
 import ./plan { Plan }
 import ./queue
-import ./schedule { Schedule, Slot }
+import ./schedule { Schedule, Slot, Span }
 
 const bridge_id_characters = ascii_set("abcdefghijklmnopqrstuvwxyz0123456789-")
 
@@ -141,6 +141,23 @@ fn State.add_charge(edit self, bridge: Str, day: Date, amount: Int) {
   @charged.put((bridge, day), @charged_on(bridge, day) + amount)
 }
 
+// Whether this opening is clear of the ordinary ones that come just before and after it.
+fn State.is_clear_of_neighbors(self, key: OpeningKey, span: Span) -> Bool {
+  for row in @openings.all().under(key.0).before(key).reversed() {
+    earlier = row.value()
+    if earlier.is_emergency() { continue }
+    if earlier.slot.span.end > span.start { return false }
+    break
+  }
+
+  @openings.all()
+    .under(key.0)
+    .after(key)
+    .before((key.0, span.end))
+    .values()
+    .all(later => later.is_emergency())
+}
+
 pub State is saved_state.Stored {
   keeps_members = true
 
@@ -184,6 +201,15 @@ pub State is saved_state.Stored {
     })
 
     tx.guard_rule("an ordinary opening is for a tall boat, and outside the bans", follows_plan)
+
+    keeps_apart = openings.all_changes(before.openings, (key, old_row, new_row) => {
+      row = new_row else return true
+      row.is_emergency()
+        or old_row?.slot.span == row.slot.span
+        or after.is_clear_of_neighbors(key, row.slot.span)
+    })
+
+    tx.guard_rule("ordinary openings don't overlap", keeps_apart)
 
     keeps_emergencies = openings.all_changes(before.openings, (_, old_row, new_row) => {
       was = old_row else return true

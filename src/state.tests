@@ -1,7 +1,6 @@
 // These tests break each rule in `State.rules` on purpose. The routes never do, so nothing else
 // would notice if a rule were weakened or removed.
 import ./samples { boat, monday }
-import ./schedule { Span }
 
 // Saves an opening without asking whether it's allowed.
 fn State.force(edit self, id: Int, start: Str, purpose: Purpose, seconds: Int = 300) {
@@ -11,9 +10,13 @@ fn State.force(edit self, id: Int, start: Str, purpose: Purpose, seconds: Int = 
 }
 
 // The rule that a keeper's edit breaks at 10:30, when opening 1 is over and 2 and 3 are to come.
-fn broken_rule(make_edit: fn(edit State) fails error.Error) -> Text? {
+fn broken_rule(make_edit: fn(edit State) fails error.Error, allowance: Int = 50_000) -> Text? {
   var before = State {}
-  before.set_plan("magere", samples.plan(), monday("00:00:00"))
+  before.set_plan(
+    "magere",
+    Plan { ..samples.plan(), daily_allowance: allowance },
+    monday("00:00:00"),
+  )
   before.force(1, "10:00:00", :boats([boat(1)]))
   before.force(2, "11:00:00", :boats([boat(2)]))
   before.force(3, "12:00:00", :emergency("the clock was ahead"))
@@ -46,6 +49,18 @@ test "an ordinary opening is for a tall boat, and outside the bans" {
   (start, height_cm) = each(("13:00:00", 249), ("17:00:00", 900))
   expect broken_rule(state => state.force(4, start, :boats([Boat { ..boat(4), height_cm }]), 10))
     == "an ordinary opening is for a tall boat, and outside the bans"
+}
+
+test "ordinary openings don't overlap, even with an emergency between them" {
+  (start, is_clear) =
+    each(("10:55:00", true), ("10:55:01", false), ("11:04:59", false), ("11:05:00", true))
+  broken = broken_rule(allowance: 1_000_000, make_edit: state => {
+    state.force(4, "10:56:00", :emergency(""), 10)
+    state.force(5, "11:01:00", :emergency(""), 10)
+    state.force(6, start, :boats([boat(6)]))
+  })
+
+  expect broken == if is_clear { none } else { some("ordinary openings don't overlap") }
 }
 
 test "only an ordinary opening that hasn't begun can be removed" {
