@@ -37,6 +37,8 @@
   those 7 days. An offer holds nothing.
 - The boats that could share are picked in order of arrival, skipping any that would get the opening
   refused. A boat can join until the bridge is fully up, and is offered no other time if it can't.
+  The opening is then timed by the present plan, even if it began under another. If only low boats
+  ask to join, the answer is `no_opening_needed` and nothing changes.
 - Canceling an opening removes it from the record, and puts its boats back on the waiting list.
 - A ban includes its `from` and not its `until`, and holds every day unless it names `days`. One that
   runs past midnight is entered as two. Flows are the same on every day of the week.

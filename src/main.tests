@@ -378,6 +378,21 @@ test "a boat can join an opening until the bridge is up, and pays only for what 
   })
 }
 
+test "a low boat that asks to join changes nothing, even if the bridge has since got slower" {
+  with_server(() => {
+    keeper = set_up_bridge()
+    opening = ask_now(keeper, add_boat(keeper))
+    before = keeper.get(opening_path(opening)).body
+    expect log_in("admin").put(magere, raising_in(200)).status() == 200
+
+    low = add_boat(keeper, height_cm: 249)
+    joined = join(keeper, opening, low)
+    expect keeper.get(opening_path(opening)).body == before
+    expect joined.status() == 200 and joined.text_at("decision") == "no_opening_needed"
+    expect joined.int_at("pass_underneath.0.id") == low
+  })
+}
+
 test "joining is no way round a ban or the allowance" {
   with_server(() => {
     keeper = set_up_bridge()

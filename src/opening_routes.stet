@@ -135,11 +135,14 @@ fn join(keeper: Keeper, request: Request, bridge: BridgeId, id: Int, sent: Joini
     }
 
     joining = find_waiting(state, bridge, sent.boats)
+
+    // Low boats alone mustn't get the opening timed again, since the plan may have changed.
+    adds_tall_boat = joining.any(boat => boat.needs_opening(schedule.plan))
     question = Question {
       schedule,
       id,
       start: span.start,
-      boats: opening.boats() + joining,
+      boats: if adds_tall_boat { opening.boats() + joining } else { joining },
       waiting: state.waiting_boats(bridge),
       latest_offer: span.start,  // Other boats count on this time, so no other is offered.
     }
