@@ -4,7 +4,7 @@ import time { Date }
 import server/saved_state { Tx }
 import server/store
 import ./accounts
-import ./boats { Boat }
+import ./boats { Boat, opening_seconds }
 import ./dutch_time
 import ./plan { Plan }
 import ./queue
@@ -29,6 +29,12 @@ pub fn Opening.boats(self) -> List<Boat> {
 }
 
 pub fn Opening.is_emergency(self) -> Bool { @purpose is :emergency(_) }
+
+fn Opening.follows(self, plan: Plan) -> Bool {
+  Span { start, end, .. } = @slot.span
+  @is_emergency()
+    or (opening_seconds(plan, @boats()) == end - start and not plan.has_ban_during(start, end))
+}
 
 // The bridge, the start and the id, which is the order in which openings are charged.
 type OpeningKey = (Text, Int, Int)
@@ -192,15 +198,30 @@ pub State is saved_state.Stored {
 
     tx.guard_rule("no boat takes a day over its allowance", within_allowance or admits_no_boat)
 
-    follows_plan = openings.all_changes(before.openings, ((bridge, start, _), old_row, new_row) => {
+    now = dutch_time.second_of(tx.now)
+    follows_plan = openings.all_changes(before.openings, (_, old_row, new_row) => {
       row = new_row else return true
-      if row.is_emergency() or old_row?.slot.span == row.slot.span { return true }
-      plan = bridges.get(bridge) else return false
-      row.boats().any(boat => boat.needs_opening(plan))
-        and not plan.has_ban_during(start, row.slot.span.end)
+      (old_row?.slot.span == row.slot.span and old_row?.purpose == row.purpose)
+        or (bridges.get(row.bridge) is some(plan) and row.follows(plan))
     })
 
-    tx.guard_rule("an ordinary opening is for a tall boat, and outside the bans", follows_plan)
+    // A new plan could also break that rule by leaving an opening as it was.
+    suits_openings = bridges.all_changes(before.bridges, (bridge, _, new_plan) => {
+      plan = new_plan else return false
+      after.openings_after(bridge, now).all(opening => opening.follows(plan))
+    })
+
+    tx.guard_rule(
+      "an ordinary opening is as long as its tall boats need, and outside the bans",
+      follows_plan and suits_openings,
+    )
+
+    is_filed_by_start = openings.all_changes(before.openings, (key, _, new_row) => {
+      row = new_row else return true
+      key == key_of(row.bridge, row.slot) and row.slot.day == dutch_time.date(row.slot.span.start)
+    })
+
+    tx.guard_rule("an opening is charged to the day on which it starts", is_filed_by_start)
 
     keeps_apart = openings.all_changes(before.openings, (key, old_row, new_row) => {
       row = new_row else return true
@@ -219,7 +240,6 @@ pub State is saved_state.Stored {
 
     tx.guard_rule("an emergency stays on record", keeps_emergencies)
 
-    now = dutch_time.second_of(tx.now)
     keeps_past = openings.all_changes(
       before.openings,
       ((_, start, _), _, new_row) => new_row is not none or start > now,

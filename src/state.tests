@@ -1,5 +1,6 @@
 // These tests break each rule in `State.rules` on purpose. The routes never do, so nothing else
 // would notice if a rule were weakened or removed.
+import json
 import ./samples { boat, monday }
 
 // Saves an opening without asking whether it's allowed.
@@ -9,18 +10,19 @@ fn State.force(edit self, id: Int, start: Str, purpose: Purpose, seconds: Int = 
   @save(Opening { bridge: "magere", slot, purpose, keeper: "kees", requested_at: 0 })
 }
 
-// The rule that a keeper's edit breaks at 10:30, when opening 1 is over and 2 and 3 are to come.
-fn broken_rule(make_edit: fn(edit State) fails error.Error, allowance: Int = 50_000) -> Text? {
+// The rule that an edit breaks at 10:30, when opening 1 is over and 2 and 3 are to come.
+fn broken_rule(
+  make_edit: fn(edit State) fails error.Error,
+  daily_allowance: Int = 50_000,
+  by: accounts.Role = :keeper,
+) -> Text? {
   var before = State {}
-  before.set_plan(
-    "magere",
-    Plan { ..samples.plan(), daily_allowance: allowance },
-    monday("00:00:00"),
-  )
+  before.set_plan("magere", Plan { ..samples.plan(), daily_allowance }, monday("00:00:00"))
   before.force(1, "10:00:00", :boats([boat(1)]))
   before.force(2, "11:00:00", :boats([boat(2)]))
   before.force(3, "12:00:00", :emergency("the clock was ahead"))
-  var after = copy before, tx = saved_state.fake_tx("kees", Moment.from_seconds(monday("10:30:00")))
+  var after = copy before
+  var tx = saved_state.fake_tx("kees", Moment.from_seconds(monday("10:30:00")), by.rank)
   make_edit(edit after)
   saved_state.run_rules(before, after, edit tx)
   tx.broken_rule.map(broken => copy Str(broken.text()))
@@ -45,16 +47,49 @@ test "no boat takes a day over its allowance" {
     == "no boat takes a day over its allowance"
 }
 
+const follows_plan = "an ordinary opening is as long as its tall boats need, and outside the bans"
+
 test "an ordinary opening is for a tall boat, and outside the bans" {
   (start, height_cm) = each(("13:00:00", 249), ("17:00:00", 900))
-  expect broken_rule(state => state.force(4, start, :boats([Boat { ..boat(4), height_cm }]), 10))
-    == "an ordinary opening is for a tall boat, and outside the bans"
+  purpose = Purpose.boats([Boat { ..boat(4), height_cm }])
+  expect broken_rule(state => state.force(4, start, purpose), 1_000_000) == follows_plan
+}
+
+test "an ordinary opening is no shorter or longer than its tall boats need" {
+  low = Boat { ..boat(5), height_cm: 249 }
+  expect broken_rule(state => state.force(2, "11:00:00", :boats([boat(2), low]))) is none
+  expect broken_rule(state => state.force(2, "11:00:00", :boats([boat(2), low]), each(299, 320)))
+    == follows_plan
+  expect broken_rule(state => state.force(2, "11:00:00", :boats([boat(2), boat(5)])))
+    == follows_plan
+}
+
+test "a new plan has to suit the coming ordinary openings, and no others" {
+  (from, to, expected) = each(
+    ("16:30", "11:04", some(follows_plan)),
+    ("16:30", "11:05", none),
+    (`"raising_seconds":60`, `"raising_seconds":61`, some(follows_plan)),
+    (`"16:30","until":"18:00"`, `"10:00","until":"11:00"`, none),
+  )
+  changed = json.decode<Plan>(samples.plan_json.replace(from, to))
+  expect broken_rule(state => state.set_plan("magere", changed, 0), by: :engineer) == expected
+}
+
+test "an opening is charged to the day on which it starts" {
+  broken = broken_rule(state => {
+    opening = state.opening("magere", 2)
+    tomorrow = dutch_time.date(monday("11:00:00") + 86_400)
+    state.cancel(opening)
+    state.save(Opening { ..opening, slot: Slot { ..opening.slot, day: tomorrow } })
+  })
+
+  expect broken == "an opening is charged to the day on which it starts"
 }
 
 test "ordinary openings don't overlap, even with an emergency between them" {
   (start, is_clear) =
     each(("10:55:00", true), ("10:55:01", false), ("11:04:59", false), ("11:05:00", true))
-  broken = broken_rule(allowance: 1_000_000, make_edit: state => {
+  broken = broken_rule(daily_allowance: 1_000_000, make_edit: state => {
     state.force(4, "10:56:00", :emergency(""), 10)
     state.force(5, "11:01:00", :emergency(""), 10)
     state.force(6, start, :boats([boat(6)]))
