@@ -13,11 +13,33 @@ pub fn second_of(moment: Moment) -> Int { moment.ms().floor_div(1_000) }
 // RFC 3339, with the offset that Dutch clocks have at that second.
 pub fn format(second: Int) -> Text { amsterdam.format("%FT%T%:z", Moment.from_seconds(second)) }
 
-// Dutch clocks only change on the hour, so one offset holds for all of an hour. It's none for an
-// hour that's beyond the calendar.
-fn offset_minutes(hour: Int) -> Int? {
-  amsterdam.offset_at(try Moment.checked_from_seconds(try hour.checked_mul(3_600))).seconds / 60
+// The hours in which the clocks keep one offset, from the end of the season before. Dutch clocks
+// only change on the hour.
+data Season { until_hour: Int, offset_minutes: Int }
+type Seasons = List<Season> where every i in 1..it.size { it[i - 1].until_hour < it[i].until_hour }
+
+// Unlike a zone, this list lets a proof see for how long an offset holds.
+const seasons = list_seasons()
+
+fn list_seasons() -> Seasons {
+  end_of_calendar = time.parse("9999-12-31T00:00:00Z") else panic("that's a time")
+  var found = List<Season>(), from = Moment.epoch()
+  while from < end_of_calendar {
+    until = amsterdam.next_change(from) else end_of_calendar
+    offset_minutes = amsterdam.offset_at(from).seconds / 60
+    found.push(Season { until_hour: second_of(until) / 3_600, offset_minutes })
+    from = until
+  }
+
+  found
 }
+
+// It's none for an hour that's beyond the calendar.
+fn season_of(hour: Int) -> Season? {
+  seasons.get(seasons.partition_point(season => season.until_hour <= hour))
+}
+
+fn offset_minutes(hour: Int) -> Int? { season_of(hour)?.offset_minutes }
 
 // The minutes since 1970 that a Dutch clock and calendar show.
 pub spec fn minutes_shown(second: Int) -> Int {
@@ -31,6 +53,17 @@ fn clock_minutes(second: Int) -> Int {
 
   offset = offset_minutes(second.floor_div(3_600)) else panic("the time is beyond the calendar")
   second.floor_div(60) + offset
+}
+
+// The second at which the clocks next change.
+pub fn next_change(second: Int) -> Int {
+  claim second < result
+  claim every each in second..result {
+    minutes_shown(each) - each.floor_div(60) == minutes_shown(second) - second.floor_div(60)
+  }
+
+  season = season_of(second.floor_div(3_600)) else panic("the time is beyond the calendar")
+  season.until_hour * 3_600
 }
 
 pub fn minute_of_day(second: Int) -> Int {

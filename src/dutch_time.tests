@@ -20,3 +20,22 @@ test "the clocks skip an hour in March, and repeat one in October" {
   expect minute_of_day(second("2027-10-31T00:59:59Z")) == 179
   expect minute_of_day(second("2027-10-31T01:00:00Z")) == 120
 }
+
+test "the next change of the clocks is found from both ends of a season" {
+  (spring, autumn) = (second("2027-03-28T01:00:00Z"), second("2027-10-31T01:00:00Z"))
+  expect next_change(spring - 1) == spring
+  expect next_change(each(spring, autumn - 1)) == autumn
+}
+
+test "on both sides of every change, the clocks show what the time zone does" {
+  var change = amsterdam.next_change(Moment.epoch())
+  while change is some(moment) {
+    for near in [moment - 1s, moment] {
+      shown = amsterdam.to_local(near)
+      expect date(second_of(near)) == shown.date
+      expect minute_of_day(second_of(near)) == shown.time.hour * 60 + shown.time.minute
+    }
+
+    change = amsterdam.next_change(moment)
+  }
+}
