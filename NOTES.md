@@ -48,5 +48,6 @@
 - All staff can work every bridge. An admin can't remove an admin.
 - A bridge has at most 96 flows, 50 bans and 200 boats whose opening hasn't begun. A boat's passage
   takes at most an hour, and an emergency's a day.
-- If a queue lasts for days and a hundred or so openings are booked, an ordinary request or a new plan
-  can run out of CPU time. It then gets an error and saves nothing.
+- If a queue lasts for days, with a hundred or so openings booked and as many boats waiting, the search
+  for offers and sharers can run an ordinary request out of CPU time. It then gets an error and saves
+  nothing. An emergency makes no such search.

@@ -55,12 +55,16 @@ fn clock_minutes(second: Int) -> Int {
   second.floor_div(60) + offset
 }
 
+// The clocks don't change from `start` up to, but not including, `end`.
+pub spec fn keeps_offset(start: Int, end: Int) -> Bool {
+  every each in start..end {
+    minutes_shown(each) - each.floor_div(60) == minutes_shown(start) - start.floor_div(60)
+  }
+}
+
 // The second at which the clocks next change.
 pub fn next_change(second: Int) -> Int {
-  claim second < result
-  claim every each in second..result {
-    minutes_shown(each) - each.floor_div(60) == minutes_shown(second) - second.floor_div(60)
-  }
+  claim second < result and keeps_offset(second, result)
 
   season = season_of(second.floor_div(3_600)) else panic("the time is beyond the calendar")
   season.until_hour * 3_600
@@ -70,6 +74,16 @@ pub fn minute_of_day(second: Int) -> Int {
   claim result == minutes_shown(second).floor_mod(minutes_per_day)
 
   clock_minutes(second).floor_mod(minutes_per_day)
+}
+
+pub spec fn second_of_day_shown(second: Int) -> Int {
+  minutes_shown(second).floor_mod(minutes_per_day) * 60 + second.floor_mod(60)
+}
+
+pub fn second_of_day(second: Int) -> Int {
+  claim result == second_of_day_shown(second)
+
+  minute_of_day(second) * 60 + second.floor_mod(60)
 }
 
 pub fn date(second: Int) -> Date {

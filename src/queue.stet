@@ -7,10 +7,12 @@
 // each second. Waiting is counted in half parts for a second, so nothing is rounded until the end.
 part proofs/queue
 
+import ./dutch_time
 import ./traffic { Traffic }
 
 const parts_per_vehicle = 3_600
 const units_per_vehicle_second = 7_200
+const seconds_per_day = 86_400
 
 pub type Parts = Int where it >= 0
 pub type Charge = Int where it >= 0  // No opening earns allowance back.
@@ -158,19 +160,59 @@ fn fill(traffic: Traffic, from: Queue, until: Int) -> Run {
 }
 
 // Follows a queue on the open road until it clears, or to `until` if that comes first.
+//
+// A queue can last for years, as when a plan cuts the capacity after a long emergency, and the next
+// emergency still has to charge every booked opening in one write. So a day is only followed if no
+// day like it has been.
 fn drain(traffic: Traffic, from: Queue, until: Int? = none) -> Run {
   spec road = open_road(traffic, from)
   claim result.is_on(road) and result.queue.at <= max(until else result.queue.at, from.at)
   claim result.queue.parts == 0 or (until is some(limit) and result.queue.at >= limit)
 
-  var run = Run { queue: from }
+  var run = Run { queue: from }, followed = List<Day>()
   while run.queue.parts > 0 {
     invariant run.is_on(road) and run.queue.at <= max(until else run.queue.at, from.at)
+    invariant every day in followed { day.is_on(road) }
+
+    now = run.queue.at
+    clocks_change = dutch_time.next_change(now)
+    stop = min(clocks_change, until else clocks_change)
+    if stop <= now { break }
+
+    if followed.first_where(day => day.begins_like(now)) is some(day) {
+      days = min((stop - now) / seconds_per_day, (run.queue.parts - 1) / day.cleared())
+      if days > 0 {
+        proof repeats(road, day, now, days)
+        run = run.after_days(day, days)
+        continue
+      }
+    }
+
+    next = follow(traffic, from, run, min(now + seconds_per_day, stop))
+    if next.queue.at == now + seconds_per_day and next.queue.parts > 0 {
+      followed.push(Day { first: run, last: next })
+    }
+
+    run = next
+  }
+
+  run
+}
+
+// Follows a run that began with the queue `from` a stretch at a time, until it clears or to
+// `until`.
+fn follow(traffic: Traffic, from: Queue, so_far: Run, until: Int) -> Run {
+  spec road = open_road(traffic, from)
+  proved require so_far.is_on(road) and so_far.queue.at <= until
+  claim result.is_on(road) and result.queue.at <= until
+  claim result.queue.parts == 0 or result.queue.at == until
+
+  var run = so_far
+  while run.queue.parts > 0 and run.queue.at < until {
+    invariant run.is_on(road) and run.queue.at <= until
 
     stretch = traffic.stretch_from(run.queue.at)
-    available = min(stretch.until, until else stretch.until) - run.queue.at
-    if available <= 0 { break }
-
+    available = min(stretch.until, until) - run.queue.at
     spare = traffic.capacity_per_hour - stretch.flow
     if run.queue.parts < spare {
       run = run.advanced(1, -run.queue.parts)  // The last of the queue leaves.
@@ -182,6 +224,37 @@ fn drain(traffic: Traffic, from: Queue, until: Int? = none) -> Run {
   }
 
   run
+}
+
+// 24 hours on the open road, in which the queue didn't clear and the clocks didn't change.
+data Day { first: Run, last: Run }
+
+spec fn Day.is_on(self, road: Road) -> Bool {
+  @first.is_on(road)
+    and @last.is_on(road)
+    and @last.queue.at == @first.queue.at + seconds_per_day
+    and @last.queue.parts > 0
+    and dutch_time.keeps_offset(@first.queue.at, @last.queue.at)
+}
+
+fn Day.begins_like(self, second: Int) -> Bool {
+  dutch_time.second_of_day(@first.queue.at) == dutch_time.second_of_day(second)
+}
+
+// This is over 0, since every plan leaves the road some room.
+fn Day.cleared(self) -> Int { @first.queue.parts - @last.queue.parts }
+
+// The run after some days like this one. In each, the queue differs from that day's by a constant.
+fn Run.after_days(self, day: Day, days: Int) -> Run {
+  parts = @queue.parts - days * day.cleared()
+  first_excess = @queue.parts - day.first.queue.parts
+  last_excess = parts - day.last.queue.parts
+  average_day =
+    day.last.waiting - day.first.waiting + i128(first_excess + last_excess) * seconds_per_day
+  Run {
+    queue: Queue { at: @queue.at + days * seconds_per_day, parts },
+    waiting: @waiting + average_day * i128(days),
+  }
 }
 
 // The run after some seconds, in each of which the queue grows by `growth` parts.

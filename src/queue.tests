@@ -77,3 +77,17 @@ test "charges agree with a count of each second" (
 
   expect charges == road_model.charges(traffic, stops)
 }
+
+test "a queue that lasts for days, and past a change of the clocks, agrees with that count too" {
+  flows: List<Band> = [
+    Band { from: ClockTime { minute: 0 }, vehicles_per_hour: 53 },
+    Band { from: ClockTime { minute: 150 }, vehicles_per_hour: 100 },
+    Band { from: ClockTime { minute: 1_200 }, vehicles_per_hour: 67 },
+  ]
+
+  traffic = Traffic { capacity_per_hour: 100, flows }
+  start = second(each("2027-03-23T09:12:34Z", "2027-10-26T21:43:21Z"))
+  found = delay(traffic, never_stopped, start, start + 86_400)
+  expect found.clears_at > start + 8 * 86_400
+  expect [found.charge] == road_model.charges(traffic, [(start, start + 86_400)])
+}

@@ -1,4 +1,6 @@
+import ./dutch_time { ClockTime }
 import ./samples { boat, monday }
+import ./traffic { Band, Traffic }
 
 // The sample bridge, after it has allowed a five-minute opening at each of these times.
 pub fn booked_at(starts: [Int], daily_allowance: Int = 50_000) -> Schedule {
@@ -55,4 +57,26 @@ test "an opening is refused if its queue would take tomorrow over its allowance"
   schedule = booked_at([midnight], 4_500)
   expect schedule.at(midnight - 300) is :refused(:over_allowance, _)
   expect schedule.at(midnight - 360) is :allowed(_)
+}
+
+// Following each day of these queues would take hours, so this would reach its time limit.
+test "an emergency charges 200 openings again, behind a queue that lasts for centuries" {
+  flows =
+    List.filled_by(96, i => Band { from: ClockTime { minute: i * 15 }, vehicles_per_hour: 90 })
+  plan = Plan { ..samples.plan(), traffic: Traffic { capacity_per_hour: 100, flows } }
+
+  // The widest road has been stopped for 60 days.
+  now = monday("10:00:00")
+  previous = Queue { at: now, parts: 18_000 * 60 * 86_400 }
+  var schedule = Schedule { plan, previous, slots: [], charged: Map() }
+  spans = List.filled_by(200, id => Span {
+    id,
+    start: now + 600 * (id + 1),
+    end: now + 600 * (id + 1) + 300,
+  })
+
+  schedule.slots = schedule.charge(spans)
+
+  quote = schedule.quote(Span { id: 200, start: now, end: now + 240 })
+  expect quote.slots.size == 201 and quote.slot.delay.clears_at > now + 290 * 365 * 86_400
 }

@@ -53,8 +53,7 @@ pub fn Traffic.stretch_from(self, second: Int) -> Stretch {
   claim every each in second..result.until { @flow_at(each) == result.flow }
 
   minute = dutch_time.minute_of_day(second)
-  index = @flows.find_last_where(band => band.from.minute <= minute)
-    else panic("the first band is from midnight")
+  index = @flows.partition_point(band => band.from.minute <= minute) - 1
   band_ends = (second.floor_div(60) + end_of_band(@flows, index) - minute) * 60
   hour_ends = (second.floor_div(3_600) + 1) * 3_600
   prove every each in second..min(band_ends, hour_ends) {

@@ -29,10 +29,14 @@ fn start() -> exec.Child {
 
 fn clock(minute: Int) -> Text { "{(minute / 60).zero_pad(2)}:{(minute % 60).zero_pad(2)}" }
 
-fn largest_plan() -> Text {
+// The road is 90% full all day.
+fn largest_plan(capacity: Int) -> Text {
   flows = List.filled_by(
     96,
-    i => json.object().put("from", clock(i * 15)).put("vehicles_per_hour", 18_000).finish(),
+    i => json.object()
+      .put("from", clock(i * 15))
+      .put("vehicles_per_hour", capacity * 9 / 10)
+      .finish(),
   )
   bans = List.filled_by(
     50,
@@ -41,7 +45,7 @@ fn largest_plan() -> Text {
   """
     \{"name":"Busiest","clearance_cm":100,"raising_seconds":1,"lowering_seconds":1,
     "boat_gap_seconds":1,"daily_allowance":1000000000000,"bans":[{bans.join(",")}],
-    "traffic":\{"capacity_per_hour":20000,"flows":[{flows.join(",")}]}}
+    "traffic":\{"capacity_per_hour":{capacity},"flows":[{flows.join(",")}]}}
     """
 }
 
@@ -49,6 +53,41 @@ fn wanted(boat: Int, at: Moment) -> Text {
   json.object().put("boats", [boat]).put("at", time.format(at)).finish()
 }
 
+fn set_plan(api: web.Client, bridge: Str, capacity: Int) {
+  _ = api.request("/bridges/{bridge}", web.Request {
+    method: "PUT",
+    body: :json(largest_plan(capacity)),
+  })
+}
+
+fn add_boat(api: web.Client, bridge: Str) -> Int {
+  boat = `{"name":"Jacoba","height_cm":900,"direction":"upstream","passage_seconds":60}`
+  api.post_json<Saved>("/bridges/{bridge}/boats", boat).id
+}
+
+// The heaviest work for an emergency. The longest one on the widest road leaves a queue that takes
+// five years to clear on the narrowest, and so reaches every opening that can be booked.
+fn check_emergency_behind_longest_queue(api: web.Client, first: Moment) {
+  bridge = "narrowed"
+  set_plan(api, bridge, 20_000)
+  _ = api.post_json<Saved>("/bridges/{bridge}/emergencies", `{"passage_seconds":86400}`)
+  set_plan(api, bridge, 100)
+  var last = 0
+  for index in 0..most_boats {
+    id = add_boat(api, bridge)
+    last = api.post_json<Saved>("/bridges/{bridge}/openings", wanted(id, first + 5m * index)).id
+  }
+
+  for seconds in [240, 86_400] {
+    body = json.object().put("passage_seconds", seconds).finish()
+    _ = api.post_json<Saved>("/bridges/{bridge}/emergencies", body)
+  }
+
+  clears = api.get_json<Charged>("/bridges/{bridge}/openings/{last}").queue_clears
+  if clears < first + 24h * 4 * 365 { panic("the queue should last for years") }
+}
+
+data Charged is json.Json { queue_clears: Moment }
 data Session is json.Json { token: Text }
 data Saved is json.Json { id: Int }
 data Refused is json.Json { reason: Text }
@@ -59,10 +98,8 @@ fn main() {
   var api = web.Client { site: web.site(url) }, server = start()
   token = api.post_json<Session>("/login", `{"name":"admin","password":"a long password"}`).token
   api.auth = web.bearer_from_secret(copy token, url)
-  _ = api.request("/bridges/busiest", web.Request { method: "PUT", body: :json(largest_plan()) })
-
-  boat = `{"name":"Jacoba","height_cm":900,"direction":"upstream","passage_seconds":60}`
-  boats = List.filled_by(most_boats, _ => api.post_json<Saved>("/bridges/busiest/boats", boat).id)
+  set_plan(api, "busiest", 20_000)
+  boats = List.filled_by(most_boats, _ => add_boat(api, "busiest"))
 
   // Each opening's queue reaches the next, so all of them are charged again at every step.
   day = time.date(Clock.now() + 72h)
@@ -79,6 +116,8 @@ fn main() {
   if after <= before {
     panic("the emergency's queue didn't reach the other openings")
   }
+
+  check_emergency_behind_longest_queue(api, first)
 
   // It's all really on the disk.
   _ = exec.stop(server, :kill, 0s)

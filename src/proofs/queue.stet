@@ -51,3 +51,72 @@ proof fn longer_is_worse(shorter: Road, longer: Road, second: Int) {
 
   if second > shorter.from { longer_is_worse(shorter, longer, second - 1) }
 }
+
+// While two stretches of the open road have the same flows and neither queue clears, the queues
+// stay the same distance apart.
+proof fn in_step(road: Road, one: Int, other: Int, seconds: Int) {
+  spec excess = road.queue_at(other) - road.queue_at(one)
+
+  require road.from <= road.reopens <= min(one, other), seconds >= 0
+  require road.queue_at(one + seconds) > 0, road.queue_at(one + seconds) + excess > 0
+  require every each in 0..seconds {
+    road.traffic.flow_at(one + each) == road.traffic.flow_at(other + each)
+  }
+
+  claim road.queue_at(other + seconds) == road.queue_at(one + seconds) + excess
+  claim road.waiting_until(other + seconds) - road.waiting_until(other)
+    == road.waiting_until(one + seconds) - road.waiting_until(one) + 2 * excess * seconds
+
+  decreases seconds
+
+  if seconds > 0 { in_step(road, one, other, seconds - 1) }
+}
+
+// Until the clocks change, a second has the same flow as one at the same time on another day.
+proof fn same_flow(traffic: Traffic, one: Int, other: Int, days: Int, seconds: Int) {
+  spec later = other + days * seconds_per_day + seconds
+
+  require days >= 0, seconds >= 0
+  require dutch_time.second_of_day_shown(one) == dutch_time.second_of_day_shown(other)
+  require dutch_time.keeps_offset(one, one + seconds + 1), dutch_time.keeps_offset(other, later + 1)
+
+  claim traffic.flow_at(one + seconds) == traffic.flow_at(later)
+
+  prove one.floor_mod(60) == other.floor_mod(60)
+  spec minutes = (one.floor_mod(60) + seconds).floor_div(60)
+  prove dutch_time.minutes_shown(one + seconds) == dutch_time.minutes_shown(one) + minutes
+  prove dutch_time.minutes_shown(later) == dutch_time.minutes_shown(other) + minutes + days * 1_440
+  prove dutch_time.minutes_shown(one + seconds).floor_mod(1_440)
+    == dutch_time.minutes_shown(later).floor_mod(1_440)
+}
+
+// Each day that begins like this one clears as much of the queue, as long as some of it is left.
+proof fn repeats(road: Road, day: Day, start: Int, days: Int) {
+  spec (first, last) = (day.first.queue, day.last.queue)
+  spec end = start + days * seconds_per_day
+  spec parts = road.queue_at(start) - days * (first.parts - last.parts)
+
+  require road.from == road.reopens, road.from <= start, days >= 0, day.is_on(road)
+  require dutch_time.second_of_day_shown(first.at) == dutch_time.second_of_day_shown(start)
+  require dutch_time.keeps_offset(start, end), first.parts >= last.parts, parts > 0
+
+  claim road.queue_at(end) == parts
+  claim road.waiting_until(end) - road.waiting_until(start)
+    == days * (
+      day.last.waiting - day.first.waiting
+        + (road.queue_at(start) - first.parts + parts - last.parts) * seconds_per_day
+    )
+
+  decreases days
+
+  if days > 0 {
+    repeats(road, day, start, days - 1)
+    prove every each in 0..seconds_per_day {
+      road.traffic.flow_at(first.at + each) == road.traffic.flow_at(end - seconds_per_day + each)
+    } by {
+      same_flow(road.traffic, first.at, start, days - 1, each)
+    }
+
+    in_step(road, first.at, end - seconds_per_day, seconds_per_day)
+  }
+}
