@@ -15,10 +15,35 @@ pub data Boat {
 // A boat exactly as high as the clearance would touch the bridge.
 pub fn Boat.needs_opening(self, plan: Plan) -> Bool { @height_cm >= plan.clearance_cm }
 
+// The longest passage of these boats, or 0 if there are none.
+spec fn slowest_passage(boats: [Boat]) -> Int {
+  claim every boat in boats { boat.passage_seconds <= result }
+  claim if boats.size == 0 {
+    result == 0
+  } else {
+    any boat in boats { boat.passage_seconds == result }
+  }
+
+  last = boats.last() else return 0
+  max(slowest_passage(boats[..boats.size - 1]), last.passage_seconds)
+}
+
+// The tall boats that go one way take the slowest one's time, and a gap for each of the others.
+spec fn turn_seconds(plan: Plan, boats: [Boat], direction: Direction) -> Int {
+  convoy = boats
+    .filter(boat => boat.height_cm >= plan.clearance_cm)
+    .filter(boat => boat.direction == direction)
+  slowest_passage(convoy) + plan.boat_gap_seconds * max(convoy.size - 1, 0)
+}
+
 // How long the road is stopped for these boats, or none if they all pass underneath. Those that go
 // the same way follow each other, and the two ways take turns.
 pub fn opening_seconds(plan: Plan, boats: [Boat]) -> Int? {
   claim (result is none) == every boat in boats { boat.height_cm < plan.clearance_cm }
+  claim if result is some(seconds) {
+    passing = turn_seconds(plan, boats, :upstream) + turn_seconds(plan, boats, :downstream)
+    seconds == plan.raising_seconds + passing + plan.lowering_seconds
+  }
 
   // The bridge never comes down on a boat that's still passing.
   claim if result is some(seconds) {
@@ -35,6 +60,8 @@ pub fn opening_seconds(plan: Plan, boats: [Boat]) -> Int? {
 }
 
 fn convoy_seconds(plan: Plan, boats: [Boat], direction: Direction) -> Int {
+  spec convoy = boats.filter(boat => boat.direction == direction)
+  claim result == slowest_passage(convoy) + plan.boat_gap_seconds * max(convoy.size - 1, 0)
   claim result >= 0
   claim every boat in boats {
     if boat.direction == direction { result >= boat.passage_seconds }
@@ -49,4 +76,14 @@ pub proof fn low_boat_adds_no_time(plan: Plan, before: [Boat], low: Boat, after:
   require low.height_cm < plan.clearance_cm, before.size + after.size < 1 << 40
 
   claim opening_seconds(plan, before + [low] + after) == opening_seconds(plan, before + after)
+}
+
+// Boats that go opposite ways never have to meet under the bridge.
+pub proof fn oncoming_boats_take_turns(plan: Plan, boats: [Boat], up: Boat, down: Boat) {
+  require boats.has(up), up.direction == :upstream, up.height_cm >= plan.clearance_cm
+  require boats.has(down), down.direction == :downstream, down.height_cm >= plan.clearance_cm
+
+  claim opening_seconds(plan, boats) is some(seconds)
+    and seconds
+      >= plan.raising_seconds + up.passage_seconds + down.passage_seconds + plan.lowering_seconds
 }

@@ -82,7 +82,10 @@ pub fn delay(traffic: Traffic, previous: Queue, start: Int, end: Int) -> Delay {
   claim result.left_over == open_road(traffic, previous).queue_at(stopped_from)
   claim result.longest.at == stopped_until
     and result.longest.parts == with_it.queue_at(stopped_until)
+
+  // It's the first second with no queue, once the road is open.
   claim result.clears_at >= stopped_until and with_it.queue_at(result.clears_at) == 0
+  claim every second in stopped_until..result.clears_at { with_it.queue_at(second) > 0 }
 
   // Counting on past the time that the queue clears would add nothing.
   claim every horizon: Int {
@@ -113,6 +116,12 @@ pub fn delay(traffic: Traffic, previous: Queue, start: Int, end: Int) -> Delay {
   proof resumes(closed, open_road(traffic, stopped.queue), clear)
   proof longer_is_worse(open, closed, clear)
   proof stays_clear(open, min(clear, anyway.queue.at), max(clear, anyway.queue.at))
+  prove every second in reopens_at..clear { closed.queue_at(second) > 0 } by {
+    resumes(closed, open_road(traffic, stopped.queue), clear - 1)
+    if closed.queue_at(second) == 0 { stays_clear(closed, second, clear - 1) }
+    longer_is_worse(closed, closed, second)
+  }
+
   prove every horizon: Int {
     if horizon >= clear {
       closed.waiting_until(horizon) - open.waiting_until(horizon) == added
@@ -141,6 +150,11 @@ spec fn Run.is_on(self, road: Road) -> Bool {
     and @waiting == road.waiting_until(@queue.at)
 }
 
+// The run hasn't gone on past the second at which its queue cleared.
+spec fn Run.stops_in_time(self, road: Road) -> Bool {
+  @queue.parts > 0 or @queue.at == road.from or road.queue_at(@queue.at - 1) > 0
+}
+
 // Follows a queue while the road is stopped.
 fn fill(traffic: Traffic, from: Queue, until: Int) -> Run {
   require from.at <= until
@@ -166,12 +180,14 @@ fn fill(traffic: Traffic, from: Queue, until: Int) -> Run {
 // day like it has been.
 fn drain(traffic: Traffic, from: Queue, until: Int? = none) -> Run {
   spec road = open_road(traffic, from)
-  claim result.is_on(road) and result.queue.at <= max(until else result.queue.at, from.at)
+  claim result.is_on(road) and result.stops_in_time(road)
+  claim result.queue.at <= max(until else result.queue.at, from.at)
   claim result.queue.parts == 0 or (until is some(limit) and result.queue.at >= limit)
 
   var run = Run { queue: from }, followed = List<Day>()
   while run.queue.parts > 0 {
-    invariant run.is_on(road) and run.queue.at <= max(until else run.queue.at, from.at)
+    invariant run.is_on(road) and run.stops_in_time(road)
+    invariant run.queue.at <= max(until else run.queue.at, from.at)
     invariant every day in followed { day.is_on(road) }
 
     now = run.queue.at
@@ -203,13 +219,13 @@ fn drain(traffic: Traffic, from: Queue, until: Int? = none) -> Run {
 // `until`.
 fn follow(traffic: Traffic, from: Queue, so_far: Run, until: Int) -> Run {
   spec road = open_road(traffic, from)
-  proved require so_far.is_on(road) and so_far.queue.at <= until
-  claim result.is_on(road) and result.queue.at <= until
+  proved require so_far.is_on(road) and so_far.queue.parts > 0 and so_far.queue.at <= until
+  claim result.is_on(road) and result.stops_in_time(road) and result.queue.at <= until
   claim result.queue.parts == 0 or result.queue.at == until
 
   var run = so_far
   while run.queue.parts > 0 and run.queue.at < until {
-    invariant run.is_on(road) and run.queue.at <= until
+    invariant run.is_on(road) and run.stops_in_time(road) and run.queue.at <= until
 
     stretch = traffic.stretch_from(run.queue.at)
     available = min(stretch.until, until) - run.queue.at
@@ -218,6 +234,7 @@ fn follow(traffic: Traffic, from: Queue, so_far: Run, until: Int) -> Run {
       run = run.advanced(1, -run.queue.parts)  // The last of the queue leaves.
     } else {
       seconds = if spare == 0 { available } else { min(available, run.queue.parts / spare) }
+      proof steady(road, run.queue.at, seconds - 1, -spare)
       proof steady(road, run.queue.at, seconds, -spare)
       run = run.advanced(seconds, -spare)
     }
