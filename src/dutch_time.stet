@@ -86,7 +86,12 @@ pub fn second_of_day(second: Int) -> Int {
   minute_of_day(second) * 60 + second.floor_mod(60)
 }
 
+// The days since 1970 that a Dutch calendar shows.
+pub spec fn day_shown(second: Int) -> Int { minutes_shown(second).floor_div(minutes_per_day) }
+
 pub fn date(second: Int) -> Date {
+  claim result.day_number() == day_shown(second)
+
   Date.from_day_number(clock_minutes(second).floor_div(minutes_per_day))
 }
 
@@ -94,7 +99,7 @@ pub type Weekday = monday | tuesday | wednesday | thursday | friday | saturday |
 
 // 1970 began on a Thursday.
 pub spec fn weekday_shown(second: Int) -> Weekday {
-  Weekday.all[(minutes_shown(second).floor_div(minutes_per_day) + 3).floor_mod(7)]
+  Weekday.all[(day_shown(second) + 3).floor_mod(7)]
 }
 
 pub fn weekday(second: Int) -> Weekday {

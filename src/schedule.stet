@@ -11,14 +11,32 @@ import ./queue { Delay, Queue }
 // When an opening stops the road, from `start` up to but not including `end`.
 pub data Span { id: Int, start: Int, end: Int }
 
+// The order in which openings are charged.
+fn Span.is_before(self, other: Span) -> Bool {
+  claim result == (@start < other.start or (@start == other.start and @id < other.id))
+
+  (@start, @id) < (other.start, other.id)
+}
+
+// This also means that none of them comes twice.
+pub spec fn is_in_order(spans: [Span]) -> Bool {
+  every j in 0..spans.size {
+    every i in 0..j { spans[i].is_before(spans[j]) }
+  }
+}
+
 // `day` is the day whose allowance pays for it.
 pub data Slot { span: Span, day: Date, delay: Delay }
+
+pub spec fn spans_of(slots: [Slot]) -> [Span] { slots.map(slot => slot.span) }
+
+type SlotsInOrder = List<Slot> where every i in 1..it.size { it[i - 1].span.is_before(it[i].span) }
 
 // The part of a bridge's record that a decision can change, and what that depends on.
 pub data Schedule {
   plan: Plan,
-  previous: Queue,          // What the openings before `slots` leave behind.
-  slots: List<Slot>,        // By start, and then by id.
+  previous: Queue,  // What the openings before `slots` leave behind.
+  slots: SlotsInOrder,
   charged: Map<Date, Int>,  // Each day's total, which includes `slots`.
 }
 
@@ -32,22 +50,29 @@ spec fn Schedule.queue_before(self, slots: [Slot], index: Int) -> Queue {
   if 0 < index <= slots.size { slots[index - 1].delay.longest } else { @previous }
 }
 
-// Each slot is charged from the queue that the one before it leaves.
+// Each slot is charged from the queue that the one before it leaves, to the day on which it starts.
 pub spec fn Schedule.is_charged(self, slots: [Slot]) -> Bool {
   every i, slot in slots {
     (before, span) = (@queue_before(slots, i), slot.span)
     queue.delay(@plan.traffic, before, span.start, span.end) returns _
       and queue.delay(@plan.traffic, before, span.start, span.end) == slot.delay
+      and slot.day.day_number() == dutch_time.day_shown(span.start)
   }
 }
 
-// The quote has this span and every other opening, and all of them are charged.
+// The quote has this span and every other opening, once each and in order, and nothing else. All of
+// them are charged.
 pub spec fn Schedule.is_quote_for(self, span: Span, quote: Quote) -> Bool {
   quote.slot.span == span
     and quote.slots.has(quote.slot)
     and @is_charged(quote.slots)
-    and every old_slot in @slots {
+    and is_in_order(spans_of(quote.slots))
+    and (every old_slot in @slots {
       old_slot.span.id == span.id or any slot in quote.slots { slot.span == old_slot.span }
+    })
+    and every slot in quote.slots {
+      slot.span == span
+        or (slot.span.id != span.id and any old_slot in @slots { slot.span == old_slot.span })
     }
 }
 
@@ -108,14 +133,20 @@ pub fn Schedule.quote(self, span: Span) -> Quote {
   claim @is_quote_for(span, result)
 
   var spans = @spans_without(span.id)
-  position =
-    spans.find_where(other => (other.start, other.id) > (span.start, span.id)) else spans.size
+  position = spans.find_where(other => span.is_before(other)) else spans.size
   spans.insert(position, span)
   slots = @charge(spans)
   Quote { slot: slots[position], slots }
 }
 
 pub fn Schedule.spans_without(self, id: Int) -> List<Span> {
+  claim is_in_order(result)
+  claim every span in result {
+    span.id != id and any slot in @slots { slot.span == span }
+  }
+
+  claim every slot in @slots { slot.span.id == id or result.has(slot.span) }
+
   @slots.map(slot => slot.span).filter(span => span.id != id)
 }
 
