@@ -11,7 +11,7 @@ import ./dutch_time
 import ./traffic { Traffic }
 
 const parts_per_vehicle = 3_600
-const units_per_vehicle_second = 7_200
+pub const units_per_vehicle_second = 7_200
 const seconds_per_day = 86_400
 
 pub type Parts = Int where it >= 0

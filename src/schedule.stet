@@ -2,11 +2,14 @@
 //
 // Openings are charged in the order that they start, each for what it adds to those before it. So
 // adding, lengthening or removing one also changes the charges of those that its queue reaches.
+part proofs/schedule
+
 import time { Date }
 import ./boats { Boat, opening_seconds }
 import ./dutch_time
 import ./plan { Plan }
-import ./queue { Delay, Queue }
+import ./queue { Delay, Queue, Road, units_per_vehicle_second }
+import ./timeline { Timeline, alike_until, ends_as }
 
 // When an opening stops the road, from `start` up to but not including `end`.
 pub data Span { id: Int, start: Int, end: Int }
@@ -58,6 +61,43 @@ pub spec fn Schedule.is_charged(self, slots: [Slot]) -> Bool {
       and queue.delay(@plan.traffic, before, span.start, span.end) == slot.delay
       and slot.day.day_number() == dutch_time.day_shown(span.start)
   }
+}
+
+spec fn Schedule.timeline(self, slots: [Slot]) -> Timeline {
+  Timeline { traffic: @plan.traffic, from: @previous, stops: spans_of(slots) }
+}
+
+spec fn are_clear_by(slots: [Slot], horizon: Int) -> Bool {
+  horizon <= Int.max_value() and every slot in slots { slot.delay.clears_at <= horizon }
+}
+
+// The waiting with this slot and those before it, less the waiting with only those before it.
+spec fn Schedule.added_by(self, slots: [Slot], index: Int, horizon: Int) -> Int {
+  if index < 0 or index >= slots.size { return 0 }
+  @timeline(slots[..index + 1]).waiting_until(horizon)
+    - @timeline(slots[..index]).waiting_until(horizon)
+}
+
+spec fn total(slots: [Slot]) -> Int { slots.sum(slot => slot.delay.charge) }
+
+// Each charge is what its opening adds to those before it. Together they count all the waiting that
+// the openings add, once, and are over by less than a vehicle-second for each.
+pub spec fn Schedule.counts_waiting_once(self, slots: [Slot], horizon: Int) -> Bool {
+  added = @timeline(slots).waiting_until(horizon) - @timeline([]).waiting_until(horizon)
+  excess = total(slots) * units_per_vehicle_second - added
+  0 <= excess <= slots.size * (units_per_vehicle_second - 1) and every i, slot in slots {
+    slot.delay.charge == @added_by(slots, i, horizon).ceil_div(units_per_vehicle_second)
+  }
+}
+
+// Rule 1, for any quote, and for whatever `Schedule.charge` makes of spans that are in order.
+pub proof fn waiting_is_charged_once(schedule: Schedule, slots: [Slot], horizon: Int) {
+  require schedule.is_charged(slots), is_in_order(spans_of(slots)), are_clear_by(slots, horizon)
+
+  claim schedule.counts_waiting_once(slots, horizon)
+
+  first_slots(schedule, slots, slots.size, horizon)
+  prove slots[..slots.size] == slots
 }
 
 // The quote has this span and every other opening, once each and in order, and nothing else. All of
