@@ -1,7 +1,7 @@
 // What a keeper could ask for instead. Each suggestion is put to `Schedule.decide`, so there's no
 // second copy of the rules here.
 import ./boats { Boat }
-import ./schedule { Quote, Schedule }
+import ./schedule { Quote, Schedule, Span }
 
 // Times are offered on the five-minute marks, for long enough to see all of the next day.
 const offer_step = 300
@@ -16,6 +16,27 @@ spec fn is_allowed(schedule: Schedule, id: Int, boats: [Boat], quote: Quote) -> 
     and schedule.decide(id, start, boats) == :allowed(quote)
 }
 
+// The times that NOTES.md says are offered, in numbers of its own.
+spec fn is_on_offer(refused: Quote, latest: Int, start: Int) -> Bool {
+  asked = refused.slot.span.start
+  start.floor_mod(5 * 60) == 0 and asked < start <= min(asked + 48 * 60 * 60, latest)
+}
+
+spec fn starts_by(offer: Quote?, start: Int) -> Bool {
+  offer is some(quote) and quote.slot.span.start <= start
+}
+
+// If this time would be allowed, the next time is no later. If it also costs less than the one that
+// was refused, the cheaper time is no later.
+spec fn Offers.cover(self, schedule: Schedule, refused: Quote, boats: [Boat], start: Int) -> Bool {
+  if schedule.decide(refused.slot.span.id, start, boats) returns decision {
+    if decision is :allowed(quote) {
+      starts_by(@next, start)
+        and (starts_by(@cheaper, start) or schedule.cost_of(quote) >= schedule.cost_of(refused))
+    }
+  }
+}
+
 spec fn can_be_taken(
   schedule: Schedule,
   refused: Quote,
@@ -23,7 +44,7 @@ spec fn can_be_taken(
   latest: Int,
   offer: Quote,
 ) -> Bool {
-  refused.slot.span.start < offer.slot.span.start <= latest
+  is_on_offer(refused, latest, offer.slot.span.start)
     and is_allowed(schedule, refused.slot.span.id, boats, offer)
 }
 
@@ -32,13 +53,28 @@ pub fn offers(schedule: Schedule, refused: Quote, boats: [Boat], latest: Int) ->
   claim if result.next is some(offer) { can_be_taken(schedule, refused, boats, latest, offer) }
   claim if result.cheaper is some(offer) {
     can_be_taken(schedule, refused, boats, latest, offer)
-      and schedule.cost(offer) < schedule.cost(refused)
+      and schedule.cost_of(offer) < schedule.cost_of(refused)
+  }
+
+  claim every start: Int {
+    if is_on_offer(refused, latest, start) { result.cover(schedule, refused, boats, start) }
   }
 
   asked = refused.slot.span
   last_start = min(asked.start + offer_window, latest)
   var next: Quote? = none
   for mark in asked.start.floor_div(offer_step) + 1..last_start.floor_div(offer_step) + 1 {
+    invariant if next is some(offer) {
+      can_be_taken(schedule, refused, boats, latest, offer)
+        and offer.slot.span.start < mark * offer_step
+    }
+
+    invariant every start: Int {
+      if is_on_offer(refused, latest, start) and start < mark * offer_step {
+        Offers { next }.cover(schedule, refused, boats, start)
+      }
+    }
+
     :allowed(quote) = schedule.decide(asked.id, mark * offer_step, boats) else continue
     if next is none { next = quote }
     if schedule.cost(quote) < schedule.cost(refused) { return Offers { next, cheaper: quote } }
@@ -50,9 +86,25 @@ pub fn offers(schedule: Schedule, refused: Quote, boats: [Boat], latest: Int) ->
 // Boats that could all join an opening, and the opening with them.
 pub data Sharing { boats: List<Boat>, quote: Quote }
 
+// The last of the waiting boats shares exactly if it's tall, isn't in the opening already, and
+// would be allowed along with those that share before it.
+spec fn sharers_of(schedule: Schedule, span: Span, boats: [Boat], waiting: [Boat]) -> [Boat] {
+  claim result.size <= waiting.size
+
+  last = waiting.last() else return []
+  earlier = sharers_of(schedule, span, boats, waiting[..waiting.size - 1])
+  shares = last.height_cm >= schedule.plan.clearance_cm
+    and (every boat in boats { boat.id != last.id })
+    and boats.size + earlier.size < 1 << 48
+    and schedule.decide(span.id, span.start, boats + (earlier + [last])) returns _
+    and schedule.decide(span.id, span.start, boats + (earlier + [last])) is :allowed(_)
+  if shares { earlier + [last] } else { earlier }
+}
+
 // Goes through the waiting boats in order, and takes each that the opening can still be allowed
 // with. `allowed` is the opening for `boats` alone.
 pub fn sharing(schedule: Schedule, allowed: Quote, boats: [Boat], waiting: [Boat]) -> Sharing {
+  claim result.boats == sharers_of(schedule, allowed.slot.span, boats, waiting)
   claim every boat in result.boats {
     waiting.has(boat) and boat.height_cm >= schedule.plan.clearance_cm
   }
@@ -64,7 +116,9 @@ pub fn sharing(schedule: Schedule, allowed: Quote, boats: [Boat], waiting: [Boat
 
   span = allowed.slot.span
   var found = Sharing { boats: [], quote: allowed }
-  for boat in waiting {
+  for at, boat in waiting {
+    invariant found.boats == sharers_of(schedule, span, boats, waiting[..at])
+
     if not boat.needs_opening(schedule.plan) or boats.any(other => other.id == boat.id) { continue }
     more = found.boats + [boat]
     if schedule.decide(span.id, span.start, boats + more) is :allowed(quote) {

@@ -130,11 +130,15 @@ spec fn total_on(slots: [Slot], day: Date) -> Int {
   slots.sum(slot => if slot.day == day { slot.delay.charge } else { 0 })
 }
 
-// With these slots in place of the present ones, the day's total goes up and is over the allowance.
+// The day's total with these slots in place of the present ones.
+spec fn Schedule.charged_with(self, day: Date, slots: [Slot]) -> Int {
+  (@charged.get(day) else 0) - total_on(@slots, day) + total_on(slots, day)
+}
+
+// With these slots, the day's total goes up and is over the allowance.
 pub spec fn Schedule.overspends(self, day: Date, slots: [Slot]) -> Bool {
-  before = @charged.get(day) else 0
-  after = before - total_on(@slots, day) + total_on(slots, day)
-  after > before and after > @plan.daily_allowance
+  after = @charged_with(day, slots)
+  after > (@charged.get(day) else 0) and after > @plan.daily_allowance
 }
 
 // Decides on an ordinary opening. It takes the place of any opening that has the same id.
@@ -232,6 +236,8 @@ pub fn Schedule.allowance_left(self, day: Date) -> Int {
 }
 
 pub fn Schedule.allowance_left_after(self, quote: Quote) -> Int {
+  claim result == @plan.daily_allowance - @charged_with(quote.slot.day, quote.slots)
+
   @allowance_left(quote.slot.day) - @added_on(quote.slot.day, quote.slots)
 }
 
@@ -239,8 +245,31 @@ fn Schedule.added_on(self, day: Date, slots: [Slot]) -> Int {
   charges_on(slots, day) - charges_on(@slots, day)
 }
 
+pub spec fn Schedule.cost_of(self, quote: Quote) -> Int { total(quote.slots) - total(@slots) }
+
+// A quote's cost is the waiting with it less the waiting without it, but for the rounding of each
+// charge. So a time that costs less by more than that rounding really does keep people waiting
+// less.
+pub proof fn cost_is_added_waiting(schedule: Schedule, span: Span, quote: Quote, horizon: Int) {
+  spec added = schedule.timeline(quote.slots).waiting_until(horizon)
+    - schedule.timeline(schedule.slots).waiting_until(horizon)
+  spec excess = schedule.cost_of(quote) * units_per_vehicle_second - added
+
+  require schedule.is_charged(schedule.slots), schedule.is_quote_for(span, quote)
+  require are_clear_by(schedule.slots, horizon), are_clear_by(quote.slots, horizon)
+
+  claim -schedule.slots.size * units_per_vehicle_second
+    <= excess
+    < quote.slots.size * units_per_vehicle_second
+
+  waiting_is_charged_once(schedule, schedule.slots, horizon)
+  waiting_is_charged_once(schedule, quote.slots, horizon)
+}
+
 // All that a quote adds: its own charge, and what it adds to the charges of later openings.
 pub fn Schedule.cost(self, quote: Quote) -> Int {
+  claim result == @cost_of(quote)
+
   quote.slots.sum(slot => slot.delay.charge) - @slots.sum(slot => slot.delay.charge)
 }
 
