@@ -39,7 +39,33 @@ pub data Question {
 
 pub fn Question.decide(self) -> Decision { @schedule.decide(@id, @start, @boats) }
 
+// The view is there exactly if the quote is, and has its day, its charge and its cost.
+spec fn Question.shows(self, view: QuoteView?, quote: Quote?) -> Bool {
+  quoted = quote else return view is none
+  view is some(shown)
+    and shown.slot.value.day == quoted.slot.day
+    and shown.slot.value.charge == quoted.slot.delay.charge
+    and shown.added_waiting == @schedule.cost_of(quoted)
+}
+
 pub fn Question.answer(self, decision: Decision) -> Answer {
+  claim match decision {
+    :no_opening_needed => result.decision is :no_opening_needed and result.opening is none
+    :allowed(quote) => result.decision is :allowed and @shows(result.opening, quote)
+    :refused(reason, quote) => {
+      offers = advice.offers(@schedule, quote, @boats, @latest_offer)
+      result.decision is :refused
+        and result.reason == reason
+        and @shows(result.opening, quote)
+        and @shows(result.next_time, offers.next)
+        and @shows(result.cheaper_time, offers.cheaper)
+    }
+  }
+
+  claim if result.cheaper_time is some(cheaper) {
+    result.opening is some(asked) and cheaper.added_waiting < asked.added_waiting
+  }
+
   pass_underneath = views.names(@boats.filter(boat => not boat.needs_opening(@schedule.plan)))
   match decision {
     :no_opening_needed => Answer { decision: :no_opening_needed, pass_underneath }
