@@ -120,27 +120,55 @@ pub fn State.schedule_after(self, bridge: Str, second: Int) -> Schedule {
   }
 }
 
+// Each day's total has moved by as much as its openings' charges.
+spec fn State.totals_follow(self, was: State) -> Bool {
+  every day: (Text, Date) {
+    moved = @openings.sum_change(was.openings, row => if (row.bridge, row.slot.day) == day {
+      row.slot.delay.charge
+    } else {
+      0
+    })
+
+    moved is some(amount) and amount == (@charged.row(day) else 0) - (was.charged.row(day) else 0)
+  }
+}
+
 // Adds or replaces an opening, and keeps its day's total right.
 pub fn State.save(edit self, take opening: Opening) {
+  claim @totals_follow(old self)
+
   key = key_of(opening.bridge, opening.slot)
-  old_charge = @openings.get(key)?.slot.delay.charge else 0
-  @add_charge(opening.bridge, opening.slot.day, opening.slot.delay.charge - old_charge)
+  @refund(key)
+  @add_charge(opening.bridge, opening.slot.day, opening.slot.delay.charge)
   @openings.put(key, opening)
 }
 
 // Removes an opening, and puts its boats back on the waiting list.
 pub fn State.cancel(edit self, opening: Opening) {
-  @openings.remove(key_of(opening.bridge, opening.slot))
-  @add_charge(opening.bridge, opening.slot.day, -opening.slot.delay.charge)
+  claim @totals_follow(old self)
+
+  key = key_of(opening.bridge, opening.slot)
+  @refund(key)
+  @openings.remove(key)
   for boat in opening.boats() { @waiting.insert((opening.bridge, boat.id), boat) }
 }
 
 // Gives saved openings their new charges.
 pub fn State.save_slots(edit self, bridge: Str, slots: [Slot]) {
+  claim @totals_follow(old self)
+
   for slot in slots {
+    invariant @totals_follow(old self)
+
     opening = @openings.get(key_of(bridge, slot)) else panic("a slot belongs to a saved opening")
     if opening.slot != slot { @save(Opening { ..opening, slot }) }
   }
+}
+
+// Takes the charge that's saved under this key, if any, off its day's total.
+fn State.refund(edit self, key: OpeningKey) {
+  saved = @openings.get(key) else return
+  @add_charge(saved.bridge, saved.slot.day, -saved.slot.delay.charge)
 }
 
 fn State.add_charge(edit self, bridge: Str, day: Date, amount: Int) {
@@ -244,6 +272,7 @@ pub State is saved_state.Stored {
       before.openings,
       ((_, start, _), _, new_row) => new_row is not none or start > now,
     )
-    tx.guard_rule("an opening that has begun is never removed", keeps_past)
+    kept_past = tx.keeps_rule("an opening that has begun is never removed", keeps_past)
+    proved require kept_past
   }
 }
