@@ -175,22 +175,44 @@ fn open_for_emergency(
 ) -> Response {
   database.write(request, keeper, (state, tx) => {
     tx.allow_when_full()
-    now = dutch_time.second_of(tx.now)
-    schedule = state.schedule_after(bridge, now)
-    end = now + schedule.plan.stop_seconds(sent.passage_seconds)
-    quote = schedule.quote(Span { id: state.new_id(), start: now, end })
-    opening = Opening {
-      bridge,
-      slot: quote.slot,
-      purpose: :emergency(sent.reason),
-      keeper: keeper_name(tx),
-      requested_at: now,
-    }
-
-    state.save(opening)
-    state.save_slots(bridge, quote.slots)
+    opening =
+      record_emergency(edit state, bridge, sent, keeper_name(tx), dutch_time.second_of(tx.now))
     http.json_of(201, views.opening_view(opening))
   })
+}
+
+fn record_emergency(
+  edit state: State,
+  bridge: Str,
+  sent: Emergency,
+  keeper: Str,
+  now: Int,
+) -> Opening {
+  // Nothing refuses it at a bridge that has a plan. It starts at once, lasts as asked, and is
+  // saved.
+  claim if (old state).bridges.row(bridge) is some(plan) {
+    succeeds
+      and result.slot.span.start == now
+      and result.slot.span.end
+        == now + plan.raising_seconds + sent.passage_seconds + plan.lowering_seconds
+      and state.openings.row((bridge, now, result.slot.span.id)) is some(saved)
+      and saved.purpose == :emergency(sent.reason)
+  }
+
+  schedule = state.schedule_after(bridge, now)
+  end = now + schedule.plan.stop_seconds(sent.passage_seconds)
+  quote = schedule.quote(Span { id: state.new_id(), start: now, end })
+  opening = Opening {
+    bridge,
+    slot: quote.slot,
+    purpose: :emergency(sent.reason),
+    keeper,
+    requested_at: now,
+  }
+
+  state.save(opening)
+  state.save_slots(bridge, quote.slots)
+  opening
 }
 
 fn show(_: Keeper, request: Request, bridge: BridgeId, id: Int) -> OpeningView {

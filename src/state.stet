@@ -153,12 +153,21 @@ pub fn State.cancel(edit self, opening: Opening) {
   for boat in opening.boats() { @waiting.insert((opening.bridge, boat.id), boat) }
 }
 
+// The bridge has the same openings, each for the same boats or emergency.
+spec fn State.keeps_purposes(self, was: State, bridge: Str) -> Bool {
+  every key: OpeningKey {
+    if key.0 == bridge {
+      @openings.row(key)?.purpose == was.openings.row(key)?.purpose
+    }
+  }
+}
+
 // Gives saved openings their new charges.
 pub fn State.save_slots(edit self, bridge: Str, slots: [Slot]) {
-  claim @totals_follow(old self)
+  claim @totals_follow(old self) and @keeps_purposes(old self, bridge)
 
   for slot in slots {
-    invariant @totals_follow(old self)
+    invariant @totals_follow(old self) and @keeps_purposes(old self, bridge)
 
     opening = @openings.get(key_of(bridge, slot)) else panic("a slot belongs to a saved opening")
     if opening.slot != slot { @save(Opening { ..opening, slot }) }
