@@ -497,6 +497,8 @@ type Step =
   | drop(Pick)
   | alarm(Passage)
   | idle(Minutes)
+  | share(Minutes, Passage)
+  | replan(Minutes)
 
 data Recorded is json.Json { id: Int, start: Text, end: Text, charge: Int, is_emergency: Bool }
 
@@ -520,7 +522,22 @@ fn book(keeper: TestClient, boat: Int, at: Moment) {
   expect taken.json_at("opening") == reply.json_at("next_time")
 }
 
-fn take_step(keeper: TestClient, step: Step) {
+// Asks for an opening while another boat waits, and has the last boat that could share it join
+// alone.
+fn book_and_share(keeper: TestClient, boat: Int, at: Moment) {
+  _ = add_boat(keeper, passage_seconds: 30)
+  wanted = json.object().put("boats", [boat]).put("at", time.format(at)).finish()
+  reply = keeper.post("{magere}/openings", wanted)
+  if reply.status() != 201 { return }
+  count = reply.int_at("opening.could_share.size")
+  if count == 0 { return }
+  joined = join(keeper, reply, reply.int_at("opening.could_share.{count - 1}.id"))
+  expect joined.text_at("decision") == "allowed"
+  expect joined.int_at("opening.added_waiting") + reply.int_at("opening.added_waiting")
+    <= reply.int_at("opening.added_waiting_if_shared")
+}
+
+fn take_step(keeper: TestClient, admin: TestClient, step: Step) {
   match step {
     :book(minutes, passage) =>
       book(keeper, add_boat(keeper, 900, passage), Clock.now() + 1s + 1m * minutes)
@@ -533,30 +550,65 @@ fn take_step(keeper: TestClient, step: Step) {
       expect keeper.delete(pick_opening(keeper, pick) else return).status() is 204 | 409
     :alarm(passage) => expect emergency(keeper, passage).status() == 201
     :idle(minutes) => wait(15s * minutes)
+    :share(minutes, passage) =>
+      book_and_share(keeper, add_boat(keeper, 900, passage), Clock.now() + 1s + 1m * minutes)
+    :replan(slowness) => {
+      reply = admin.put(magere, raising_in(30 + 10 * slowness))
+      expect reply.status() == 200 or reply.text_at("error") == "opening_conflicts"
+    }
   }
 }
 
-test "whatever keepers do, the day's charges agree with a count of each second" (steps: [Step; 8]) {
+// The day's charges agree with the model, and its ordinary openings are apart and outside the ban.
+fn check_first_day(keeper: TestClient) {
+  report = first_day(keeper)
+  openings = recorded(report)
+  stops = openings.map(opening => (second(opening.start), second(opening.end)))
+  charges = road_model.charges(samples.plan().traffic, stops)
+  expect openings.map(opening => opening.charge) == charges
+  expect charges.sum() == report.int_at("charged")
+
+  var last_end = 0
+  for index, (start, end) in stops {
+    if openings[index].is_emergency { continue }
+    expect end <= monday("16:30:00") or start >= monday("18:00:00")
+    expect start >= last_end
+    last_end = end
+  }
+}
+
+test "whatever the staff do, the day's charges agree with a count of each second" (
+  steps: [Step; 8],
+) {
   set_time_limit(120s)
   with_server(() => {
-    keeper = set_up_bridge()
+    (keeper, admin) = (set_up_bridge(), log_in("admin"))
     wait(5h + 50m)  // The flow doubles in ten minutes, and a ban begins in forty.
     var charged_before = 0
     for step in steps {
-      take_step(keeper, step)
+      take_step(keeper, admin, step)
       charged = first_day(keeper).int_at("charged")
-      expect step is :alarm(_) or charged <= max(charged_before, 50_000)
+      expect step is :alarm(_) | :replan(_) or charged <= max(charged_before, 50_000)
       charged_before = charged
     }
 
-    openings = recorded(first_day(keeper))
-    stops = openings.map(opening => (second(opening.start), second(opening.end)))
-    charges = road_model.charges(samples.plan().traffic, stops)
-    expect openings.map(opening => opening.charge) == charges and charges.sum() == charged_before
-    for index, (start, end) in stops {
-      expect openings[index].is_emergency
-        or end <= monday("16:30:00")
-        or start >= monday("18:00:00")
-    }
+    check_first_day(keeper)
+  })
+}
+
+test "of a booking and a slower plan that clash, one is refused, and an emergency never is" {
+  set_time_limit(120s)
+  with_server(() => {
+    (keeper, admin) = (set_up_bridge(), log_in("admin"))
+    expect ask(keeper, [add_boat(keeper, passage_seconds: 30)], "10:10:00").status() == 201
+    boat = add_boat(keeper, passage_seconds: 30)
+    statuses = simulate(only: [], () => tasks.map_index(3, i => match i {
+      0 => emergency(keeper, 30).status()
+      1 => ask(keeper, [boat], "10:12:30").status()
+      else => admin.put(magere, raising_in(61)).status()
+    }))
+
+    expect statuses == [201, 201, 409] or statuses == [201, 409, 200]
+    check_first_day(keeper)
   })
 }
