@@ -174,6 +174,8 @@ fn open_for_emergency(
   sent: Emergency,
 ) -> Response {
   database.write(request, keeper, (state, tx) => {
+    claim if succeeds { Tx.allow_when_full called }  // No test runs the store short of room.
+
     tx.allow_when_full()
     opening =
       record_emergency(edit state, bridge, sent, keeper_name(tx), dutch_time.second_of(tx.now))
