@@ -119,7 +119,6 @@ pub fn delay(traffic: Traffic, previous: Queue, start: Int, end: Int) -> Delay {
   prove every second in reopens_at..clear { closed.queue_at(second) > 0 } by {
     resumes(closed, open_road(traffic, stopped.queue), clear - 1)
     if closed.queue_at(second) == 0 { stays_clear(closed, second, clear - 1) }
-    longer_is_worse(closed, closed, second)
   }
 
   prove every horizon: Int {
@@ -187,7 +186,6 @@ fn drain(traffic: Traffic, from: Queue, until: Int? = none) -> Run {
   var run = Run { queue: from }, followed = List<Day>()
   while run.queue.parts > 0 {
     invariant run.is_on(road) and run.stops_in_time(road)
-    invariant run.queue.at <= max(until else run.queue.at, from.at)
     invariant every day in followed { day.is_on(road) }
 
     now = run.queue.at
@@ -234,6 +232,8 @@ fn follow(traffic: Traffic, from: Queue, so_far: Run, until: Int) -> Run {
       run = run.advanced(1, -run.queue.parts)  // The last of the queue leaves.
     } else {
       seconds = if spare == 0 { available } else { min(available, run.queue.parts / spare) }
+
+      // The queue is still there a second before the end, and shrinks evenly all the way.
       proof steady(road, run.queue.at, seconds - 1, -spare)
       proof steady(road, run.queue.at, seconds, -spare)
       run = run.advanced(seconds, -spare)

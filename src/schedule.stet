@@ -97,7 +97,6 @@ pub proof fn waiting_is_charged_once(schedule: Schedule, slots: [Slot], horizon:
   claim schedule.counts_waiting_once(slots, horizon)
 
   first_slots(schedule, slots, slots.size, horizon)
-  prove slots[..slots.size] == slots
 }
 
 // The quote has this span and every other opening, once each and in order, and nothing else. All of

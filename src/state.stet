@@ -167,8 +167,6 @@ pub fn State.save_slots(edit self, bridge: Str, slots: [Slot]) {
   claim @totals_follow(old self) and @keeps_purposes(old self, bridge)
 
   for slot in slots {
-    invariant @totals_follow(old self) and @keeps_purposes(old self, bridge)
-
     opening = @openings.get(key_of(bridge, slot)) else panic("a slot belongs to a saved opening")
     if opening.slot != slot { @save(Opening { ..opening, slot }) }
   }

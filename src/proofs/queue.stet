@@ -82,12 +82,9 @@ proof fn same_flow(traffic: Traffic, one: Int, other: Int, days: Int, seconds: I
 
   claim traffic.flow_at(one + seconds) == traffic.flow_at(later)
 
-  prove one.floor_mod(60) == other.floor_mod(60)
   spec minutes = (one.floor_mod(60) + seconds).floor_div(60)
   prove dutch_time.minutes_shown(one + seconds) == dutch_time.minutes_shown(one) + minutes
   prove dutch_time.minutes_shown(later) == dutch_time.minutes_shown(other) + minutes + days * 1_440
-  prove dutch_time.minutes_shown(one + seconds).floor_mod(1_440)
-    == dutch_time.minutes_shown(later).floor_mod(1_440)
 }
 
 // Each day that begins like this one clears as much of the queue, as long as some of it is left.

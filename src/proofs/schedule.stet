@@ -39,9 +39,8 @@ proof fn next_slot(schedule: Schedule, slots: [Slot], index: Int, horizon: Int) 
 
   prove after.stops == before.stops + [span]
   prove index == 0 or slots[index - 1].span.start <= span.start
-  prove queue.delay(schedule.plan.traffic, left, span.start, span.end) == delay
-  prove delay.longest.at == reopens and reopens <= delay.clears_at <= horizon
-  prove every second in left.at..horizon { not before.is_stopped(second) }
+
+  // The two timelines differ only in the seconds that this slot stops and no earlier one does.
   prove every second in schedule.previous.at..horizon {
     after.is_stopped(second) == (before.is_stopped(second) or span.start <= second < span.end)
   }
@@ -74,8 +73,5 @@ proof fn first_slots(schedule: Schedule, slots: [Slot], count: Int, horizon: Int
   if count > 0 {
     first_slots(schedule, slots, count - 1, horizon)
     next_slot(schedule, slots, count - 1, horizon)
-    prove total(slots[..count]) == total(slots[..count - 1]) + slots[count - 1].delay.charge
-  } else {
-    prove slots[..0] == []
   }
 }
