@@ -10,6 +10,8 @@
   nor the day's average over 90% of it, so there's no queue but an opening's, and each one clears.
 - **Should openings that were already allowed give way?** Here they stand, even if an emergency or
   a new plan then leaves their day overspent, since a skipper has been promised the time.
+- **May a new plan make one booked opening run into the next?** Here it's refused until one of them is
+  canceled, as for a new ban, since the bridge can't be raised for one while it's up for the other.
 - **Should keepers report how long an opening really took?** Here it's charged as it was asked for.
   One that has begun can't be shortened, even an emergency whose length was mistyped.
 

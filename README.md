@@ -80,23 +80,54 @@ a `message`. The answer to a request for an opening has:
 
 ## What's proved, and what's tested
 
+The numbers are those of the rules in [NOTES.md](NOTES.md).
+
 **Proved,** for the plan, boats and schedule that a calculation is given, and if it returns:
 
-- A charge is exactly the added waiting, counted second by second with the cars left from the
-  opening before, and rounded up.
-- An ordinary opening is allowed only if no second of it is in a ban, it overlaps no other, and it
-  raises no day's total past the allowance. It's refused only for one of those reasons.
-- No opening is needed exactly when every boat is lower than the clearance. A low boat never makes
-  an opening longer, and an opening is never shorter than any tall boat in it needs alone.
-- An offered time would be allowed, and a cheaper time has less `added_waiting`. The boats that could
-  share are tall and waiting, and would be allowed together.
+- (1) A charge is exactly the added waiting, counted second by second with the cars left from the
+  opening before, and rounded up. `queue_clears` is the first second with no queue on the open road.
+- (1) The schedule with a new opening has that and every other opening once, in order, and nothing
+  else. Its charges together count each second's waiting once, even where openings overlap, and are
+  over by less than a vehicle-second each.
+- (2, 3, 7) An ordinary opening is allowed only if no second of it is in a ban, it overlaps no other,
+  and it raises no day's total past the allowance. It's refused only for one of those reasons. Each
+  charge goes to the day on which its opening starts.
+- (4) No opening is needed exactly when every boat is lower than the clearance. A low boat adds no
+  time. An opening is exactly as long as "The charge" says, so it has time for any two oncoming tall
+  boats to pass in turn.
+- (5) No ban, allowance or other opening refuses an emergency. It starts at once, lasts as long as was
+  asked, and is put in the record.
+- (6) `next_time` is the first time on offer that would be allowed, and `cheaper_time` the first that
+  also has less `added_waiting`. Each is left out only if there's none. The boats that could share are
+  exactly those that NOTES.md says are picked, and would be allowed together.
+- `added_waiting` is the rise in the schedule's charges. If those were all charged by the present plan,
+  that's the rise in the road's waiting, but for the rounding of each.
+- An answer has the decision that was made, and the `day`, `charge` and `added_waiting` of the opening
+  and of both offers.
 
-**Checked on every write:** a day's total is the sum of its charges, no boat takes a day over its
-allowance or opens the bridge in a ban, an ordinary opening has a tall boat, an emergency or an
-opening that has begun is never removed, and only an engineer or an admin changes a plan.
+**Proved about the stored data,** taking the store's word for how tables work: no route removes an
+opening that has begun. Saving, canceling and recharging each move a day's total by as much as its
+charges.
 
-**Only tested:** that emergencies are always allowed, Dutch clocks and dates, putting openings in
-order, the time that a convoy takes, adding up `added_waiting`, that no better offer or sharer is
-missed, loading and saving schedules, the replies, sign-in, races and crashes. Random days of
-requests, emergencies and cancellations are compared with a separate second-by-second model of the
-road.
+**Where the proofs stop.** They take the list of changes to Dutch clocks as given. They don't cover
+loading the right schedule, most of what a route does with a decision, or the timing of openings by a
+new plan. Nor do they say that a request finishes, so that an emergency gets past the checks below
+and is saved within its CPU time is only tested. The calendar ends in 9999, and a queue that outlasts
+it fails the request, which takes years of unbroken emergencies and then a far narrower road.
+
+**Checked on every write,** for the rows that it changes:
+
+- A day's total is the sum of its charges, and an opening is charged to the day on which it starts.
+- No boat takes a day over its allowance.
+- An ordinary opening is exactly as long as its tall boats need, is outside the bans, and overlaps no
+  other ordinary one. A new plan leaves no coming opening in a ban or at the wrong length.
+- An emergency stays on record as it was entered, and only an engineer or an admin changes a plan.
+
+**Only tested:**
+
+- Dutch clocks and dates, which are compared with the time zone on both sides of every change.
+- Loading and saving schedules, new plans, joining and canceling. Random days of those, with requests
+  and emergencies, are compared with a separate second-by-second model of the road. They also take
+  offered times, and have one of the boats that could share join alone.
+- That the built server records an emergency with 200 openings booked behind a five-year queue.
+- The rest of the replies, sign-in, races and crashes.
