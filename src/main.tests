@@ -293,6 +293,37 @@ test "a new plan times and charges the coming openings again, and leaves the pas
   })
 }
 
+// By day, a queue on this road shrinks by only 30 vehicles an hour, and not by 1,200.
+fn roadworks() -> Text { plan_json.replace(":1200", ":600").replace(":1800", ":630") }
+
+test "a narrower road doesn't bring back a queue that has cleared" {
+  with_server(() => {
+    keeper = set_up_bridge()
+    expect ask(keeper, [add_boat(keeper)], "10:05:00").status() == 201
+    coming = ask(keeper, [add_boat(keeper)], "10:50:00")
+    wait(40m)
+    expect log_in("admin").put(magere, roadworks()).status() == 200
+
+    // Its own 50 vehicles take 6,000 seconds to clear.
+    recharged = keeper.get(opening_path(coming))
+    expect recharged.int_at("vehicles_left_over") == 0
+    expect recharged.int_at("charge") == 50 * 6_300 / 2
+  })
+}
+
+test "a wider road doesn't make the vehicles that are still queuing vanish" {
+  with_server(() => {
+    (keeper, admin) = (set_up_bridge(), log_in("admin"))
+    expect admin.put(magere, roadworks().replace("50000", "500000")).status() == 200
+    expect ask(keeper, [add_boat(keeper)], "10:05:00").status() == 201
+    wait(30m)
+    expect admin.put(magere, plan_json).status() == 200
+    power_loss()
+    start([])
+    expect emergency(keeper).int_at("vehicles_left_over") == 40
+  })
+}
+
 test "a plan that rules out a coming opening is refused until that's canceled" {
   with_server(() => {
     (keeper, admin) = (set_up_bridge(), log_in("admin"))
