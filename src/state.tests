@@ -1,7 +1,10 @@
-// These tests break each rule in `State.rules` on purpose. The routes never do, so nothing else
-// would notice if a rule were weakened or removed.
+// Most of these tests break a rule in `State.rules` on purpose. The routes never do, so nothing
+// else would notice if a rule were weakened or removed.
 import json
+import ./dutch_time { ClockTime }
+import ./road_model
 import ./samples { boat, monday }
+import ./traffic { Band, Traffic }
 
 // Saves an opening without asking whether it's allowed.
 fn State.force(edit self, id: Int, start: Str, purpose: Purpose, seconds: Int = 300) {
@@ -104,4 +107,39 @@ test "only an ordinary opening that hasn't begun can be removed" {
   expect broken_rule(state => state.cancel(state.opening("magere", 2))) is none
   expect broken_rule(state => state.cancel(state.opening("magere", 3)))
     == "an emergency stays on record"
+}
+
+type Pause = Int where 0 <= it <= 240
+type Share = Int where 1 <= it <= 8
+type Event = stop(seconds: Pause) | new_road(width: Share, load: Share)
+
+test "whenever the traffic changes, an opening pays for the cars that are really there" (
+  events: [(Pause, Event); 6],
+) {
+  var state = State {}, now = monday("10:00:00"), reopens = 0
+  var stops = List<(Int, Int)>(), changes = List<(Int, Traffic)>()
+  state.set_plan("magere", samples.plan(), now)
+  for (pause, event) in events {
+    now += pause
+    match event {
+      :stop(seconds) => {
+        span = Span { id: state.new_id(), start: now, end: now + seconds }
+        slot = state.schedule_after("magere", now).quote(span).slot
+        purpose = Purpose.emergency("")
+        state.save(Opening { bridge: "magere", slot, purpose, keeper: "kees", requested_at: now })
+        stops.push((span.start, span.end))
+        reopens = max(reopens, span.end)
+        expect road_model.charges(samples.plan().traffic, stops, changes).last()
+          == slot.delay.charge
+      }
+      :new_road(width, load) => {
+        band = Band { from: ClockTime { minute: 0 }, vehicles_per_hour: 50 * width * load }
+        traffic = Traffic { capacity_per_hour: 500 * width, flows: [band] }
+        state.set_plan("magere", Plan { ..samples.plan(), traffic }, now)
+
+        // An opening that's under way keeps the queue that it was charged for.
+        changes.push((max(now, reopens), traffic))
+      }
+    }
+  }
 }
