@@ -44,9 +44,10 @@
 - Canceling an opening removes it from the record, and puts its boats back on the waiting list.
 - A ban includes its `from` and not its `until`, and holds every day unless it names `days`. One that
   runs past midnight is entered as two. Flows are the same on every day of the week.
-- A new plan applies at once, even to today's allowance and to what's left of the last queue.
-  Openings that haven't begun keep their start, and are timed and charged again. The plan is refused
-  while one of them would be in a ban, would run into the next ordinary one or wouldn't be needed.
+- A new plan applies at once, even to today's allowance and to what's then left of the last queue. If
+  the road is stopped, its traffic applies from when that reopens. Openings that haven't begun keep
+  their start, and are timed and charged again. The plan is refused while one of them would be in a
+  ban, would run into the next ordinary one or wouldn't be needed.
 - All staff can work every bridge. An admin can't remove an admin.
 - A bridge has at most 96 flows, 50 bans and 200 boats whose opening hasn't begun. A boat's passage
   takes at most an hour, and an emergency's a day.

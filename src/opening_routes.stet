@@ -154,7 +154,7 @@ fn join(keeper: Keeper, request: Request, bridge: BridgeId, id: Int, sent: Joini
       :refused(_, _) => http.json(409, json.encode(answer))
       :allowed(quote) => {
         purpose = Purpose.boats(opening.boats() + state.take_tall_boats(bridge, joining))
-        state.save(Opening { ..opening, slot: quote.slot, purpose })
+        state.save(Opening { ..opening, slot: quote.slot, purpose, queue_at_new_plan: none })
         state.save_slots(bridge, quote.slots)
         http.json_of(200, Answer { ..answer, id })
       }

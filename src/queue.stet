@@ -140,6 +140,15 @@ pub fn delay(traffic: Traffic, previous: Queue, start: Int, end: Int) -> Delay {
   }
 }
 
+// What's left of a queue on the open road by this second. If it has cleared, the result says when.
+pub fn left_by(traffic: Traffic, from: Queue, second: Int) -> Queue {
+  spec road = open_road(traffic, from)
+  claim from.at <= result.at <= max(second, from.at) and result.parts == road.queue_at(result.at)
+  claim result.parts == 0 or result.at >= second
+
+  drain(traffic, from, until: second).queue
+}
+
 // A queue that has been followed for a while, and all the waiting in it so far.
 data Run { queue: Queue, waiting: i128 = 0 }
 

@@ -7,7 +7,7 @@ import ./accounts
 import ./boats { Boat, opening_seconds }
 import ./dutch_time
 import ./plan { Plan }
-import ./queue
+import ./queue { Queue }
 import ./schedule { Schedule, Slot, Span }
 
 const bridge_id_characters = ascii_set("abcdefghijklmnopqrstuvwxyz0123456789-")
@@ -18,8 +18,19 @@ pub type BridgeId = Text
 
 pub type Purpose = boats(List<Boat>) | emergency(reason: Text)
 
-// `keeper` is a name, so that the record still says who asked once their account is gone.
-pub data Opening { bridge: Text, slot: Slot, purpose: Purpose, keeper: Text, requested_at: Int }
+pub data Opening {
+  bridge: Text,
+  slot: Slot,
+  purpose: Purpose,
+  keeper: Text,  // A name, so that the record still says who asked once their account is gone.
+  requested_at: Int,
+
+  // What was left of its queue at the latest plan that was entered while it was the last to have
+  // begun. That plan's traffic only applies from there on.
+  queue_at_new_plan: Queue? = none,
+}
+
+fn Opening.latest_queue(self) -> Queue { @queue_at_new_plan else @slot.delay.longest }
 
 pub fn Opening.boats(self) -> List<Boat> {
   match @purpose {
@@ -67,6 +78,11 @@ pub const database = saved_state.Database<State>.new()
 pub fn State.plan(self, bridge: Str) -> Plan { error.found(@bridges.get(bridge)) }
 
 pub fn State.set_plan(edit self, bridge: Str, take plan: Plan, now: Int) {
+  if @last_begun(bridge, now) is some(last) {
+    left = queue.left_by(@plan(bridge).traffic, last.latest_queue(), now)
+    @save(Opening { ..last, queue_at_new_plan: left })
+  }
+
   @allowances.put((bridge, dutch_time.date(now)), plan.daily_allowance)
   @bridges.put(bridge, plan)
 }
@@ -106,15 +122,18 @@ pub fn State.openings_after(self, bridge: Str, second: Int) -> List<Opening> {
   @openings.all().under(bridge).after((bridge, second)).values()
 }
 
+fn State.last_begun(self, bridge: Str, second: Int) -> Opening? {
+  @openings.all().under(bridge).through((bridge, second)).reversed().limit(1).values().first()
+}
+
 pub fn State.charged_on(self, bridge: Str, day: Date) -> Int { @charged.get((bridge, day)) else 0 }
 
 // The schedule of the openings that start after this second.
 pub fn State.schedule_after(self, bridge: Str, second: Int) -> Schedule {
-  latest = @openings.all().under(bridge).through((bridge, second)).reversed().limit(1).values()
   totals = @charged.all().under(bridge).from((bridge, dutch_time.date(second))).to_list()
   Schedule {
     plan: @plan(bridge),
-    previous: latest.first()?.slot.delay.longest else queue.never_stopped,
+    previous: @last_begun(bridge, second)?.latest_queue() else queue.never_stopped,
     slots: @openings_after(bridge, second).map(opening => opening.slot),
     charged: Map.of(totals, (((_, day), total)) => (day, total)),
   }
@@ -168,7 +187,7 @@ pub fn State.save_slots(edit self, bridge: Str, slots: [Slot]) {
 
   for slot in slots {
     opening = @openings.get(key_of(bridge, slot)) else panic("a slot belongs to a saved opening")
-    if opening.slot != slot { @save(Opening { ..opening, slot }) }
+    if opening.slot != slot { @save(Opening { ..opening, slot, queue_at_new_plan: none }) }
   }
 }
 
