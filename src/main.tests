@@ -424,6 +424,50 @@ test "a low boat that asks to join changes nothing, even if the bridge has since
   })
 }
 
+test "a boat can't join an opening that began under another plan, and have it timed again" {
+  with_server(() => {
+    keeper = set_up_bridge()
+    opening = ask_now(keeper, add_boat(keeper))
+    before = keeper.get(opening_path(opening)).body
+
+    // The first would shorten the opening. By the second, the bridge wouldn't be up yet.
+    (raising, pause) = each((20, 10s), (200, 100s))
+    expect log_in("admin").put(magere, raising_in(raising)).status() == 200
+    wait(pause)
+    joined = join(keeper, opening, add_boat(keeper))
+    expect keeper.get(opening_path(opening)).body == before
+    expect joined.text_at("error") == "too_late"
+  })
+}
+
+test "a boat that joins just after midnight can't spend the new day's allowance on yesterday" {
+  with_server(() => {
+    keeper = set_up_bridge()
+    opening = ask(keeper, [add_boat(keeper)], "23:59:50")
+    slow = add_boat(keeper, passage_seconds: 1_200)
+    wait(14h)
+    expect join(keeper, opening, slow).text_at("reason") == "over_allowance"
+
+    expect log_in("admin").put(magere, plan_json.replace("50000", "500000")).status() == 200
+    joined = join(keeper, opening, slow)
+    expect first_day(keeper).int_at("allowance_left") == 50_000 - 4_500
+    expect joined.text_at("error") == "too_late"
+  })
+}
+
+test "a boat can join an opening that began after the latest plan" {
+  with_server(() => {
+    keeper = set_up_bridge()
+    _ = ask_now(keeper, add_boat(keeper))
+    next = ask(keeper, [add_boat(keeper)], "10:06:00")
+    wait(5m + 30s)
+    expect log_in("admin").put(magere, raising_in(40)).status() == 200
+    wait(40s)
+    expect join(keeper, next, add_boat(keeper)).text_at("decision") == "allowed"
+    check_first_day(keeper)
+  })
+}
+
 test "joining is no way round a ban or the allowance" {
   with_server(() => {
     keeper = set_up_bridge()
