@@ -239,11 +239,20 @@ pub State is saved_state.Stored {
     )
     tx.guard_rule("a day's total is the sum of its charges", totals_add_up)
 
-    within_allowance = charged.all_changes(before.charged, ((bridge, _), old_total, new_total) => {
-      total = new_total else 0
-      total <= (old_total else 0)
-        or (bridges.get(bridge) is some(plan) and total <= plan.daily_allowance)
-    })
+    now = dutch_time.second_of(tx.now)
+    within_allowance = charged.all_changes(
+      before.charged,
+      ((bridge, day), old_total, new_total) => {
+        total = new_total else 0
+        allowance = if day < dutch_time.date(now) {
+          after.allowance_on(bridge, day)
+        } else {
+          bridges.get(bridge)?.daily_allowance
+        }
+
+        total <= (old_total else 0) or (allowance is some(most) and total <= most)
+      },
+    )
 
     // An emergency may overspend a day, and so may recharging openings that were already allowed.
     admits_no_boat = openings.all_changes(before.openings, (_, old_row, new_row) => {
@@ -252,7 +261,6 @@ pub State is saved_state.Stored {
 
     tx.guard_rule("no boat takes a day over its allowance", within_allowance or admits_no_boat)
 
-    now = dutch_time.second_of(tx.now)
     follows_plan = openings.all_changes(before.openings, (_, old_row, new_row) => {
       row = new_row else return true
       (old_row?.slot.span == row.slot.span and old_row?.purpose == row.purpose)
@@ -293,6 +301,14 @@ pub State is saved_state.Stored {
     })
 
     tx.guard_rule("an emergency stays on record", keeps_emergencies)
+
+    only_grows = openings.all_changes(before.openings, (_, old_row, new_row) => {
+      (was, row) = (old_row?.slot else return true, new_row?.slot else return true)
+      was.span.start > now
+        or (row.span.end >= was.span.end and row.delay.charge >= was.delay.charge)
+    })
+
+    tx.guard_rule("an opening that has begun never gets shorter or cheaper", only_grows)
 
     keeps_past = openings.all_changes(
       before.openings,

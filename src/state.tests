@@ -50,6 +50,21 @@ test "no boat takes a day over its allowance" {
     == "no boat takes a day over its allowance"
 }
 
+test "a day that has ended keeps its own allowance, whatever the plan now says" {
+  (daily_allowance, expected) =
+    each((4_500, none), (4_499, some("no boat takes a day over its allowance")))
+  broken = broken_rule(by: :engineer, make_edit: state => {
+    span = Span { id: 4, start: monday("00:00:00") - 1, end: monday("00:04:59") }
+    state.set_plan("magere", Plan { ..samples.plan(), daily_allowance }, span.start)
+    state.set_plan("magere", samples.plan(), monday("00:00:00"))
+    slot = state.schedule_after("magere", span.start).quote(span).slot
+    purpose = Purpose.boats([boat(4)])
+    state.save(Opening { bridge: "magere", slot, purpose, keeper: "kees", requested_at: 0 })
+  })
+
+  expect broken == expected
+}
+
 const follows_plan = "an ordinary opening is as long as its tall boats need, and outside the bans"
 
 test "an ordinary opening is for a tall boat, and outside the bans" {
@@ -99,6 +114,21 @@ test "ordinary openings don't overlap, even with an emergency between them" {
   })
 
   expect broken == if is_clear { none } else { some("ordinary openings don't overlap") }
+}
+
+test "only an opening that hasn't begun can get shorter or cheaper" {
+  (id, expected) =
+    each((1, some("an opening that has begun never gets shorter or cheaper")), (2, none))
+  (passage_seconds, charge) = each((179, 11_250), (180, 11_249))
+  broken = broken_rule(state => {
+    var opening = state.opening("magere", id)
+    opening.purpose = :boats([Boat { ..boat(id), passage_seconds }])
+    opening.slot.span.end = opening.slot.span.start + 120 + passage_seconds
+    opening.slot.delay.charge = charge
+    state.save(opening)
+  })
+
+  expect broken == expected
 }
 
 test "only an ordinary opening that hasn't begun can be removed" {
