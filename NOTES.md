@@ -31,6 +31,7 @@
   until a keeper removes it.
 - Openings are charged in the order that they start. So adding, lengthening or canceling one changes
   the charges of the later ones that its queue reaches, and the allowance has to cover that too.
+- A day that has ended keeps the allowance that it ended with.
 - An opening that adds no waiting is allowed even on a day that's overspent.
 - An emergency starts at once and names no boats, and none can join it. It may overlap other
   openings, and the seconds that they share are charged to the one that starts first.
@@ -39,8 +40,8 @@
   those 7 days. An offer holds nothing.
 - The boats that could share are picked in order of arrival, skipping any that would get the opening
   refused. A boat can join until the bridge is fully up, and is offered no other time if it can't.
-  The opening is then timed by the present plan, even if it began under another. If only low boats
-  ask to join, the answer is `no_opening_needed` and nothing changes.
+  It's also `too_late` once a plan has been entered since the opening began. If only low boats ask to
+  join, the answer is `no_opening_needed` and nothing changes.
 - Canceling an opening removes it from the record, and puts its boats back on the waiting list.
 - A ban includes its `from` and not its `until`, and holds every day unless it names `days`. One that
   runs past midnight is entered as two. Flows are the same on every day of the week.

@@ -118,7 +118,8 @@ it fails the request, which takes years of unbroken emergencies and then a far n
 **Checked on every write,** for the rows that it changes:
 
 - A day's total is the sum of its charges, and an opening is charged to the day on which it starts.
-- No boat takes a day over its allowance.
+- No boat takes a day over its allowance, which for a past day is the one that it ended with.
+- An opening that has begun never gets shorter or cheaper.
 - An ordinary opening is exactly as long as its tall boats need, is outside the bans, and overlaps no
   other ordinary one. A new plan leaves no coming opening in a ban or at the wrong length.
 - An emergency stays on record as it was entered, and only an engineer or an admin changes a plan.

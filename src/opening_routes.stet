@@ -136,8 +136,13 @@ fn join(keeper: Keeper, request: Request, bridge: BridgeId, id: Int, sent: Joini
 
     joining = find_waiting(state, bridge, sent.boats)
 
-    // Low boats alone mustn't get the opening timed again, since the plan may have changed.
+    // The present plan mustn't time, charge or pay for an opening that began under another. Low
+    // boats alone change nothing, so they're only told to pass underneath.
     adds_tall_boat = joining.any(boat => boat.needs_opening(schedule.plan))
+    if adds_tall_boat and opening.queue_at_new_plan is not none {
+      fail error.conflict("The plan has changed since the opening began.", code: "too_late")
+    }
+
     question = Question {
       schedule,
       id,
@@ -154,7 +159,7 @@ fn join(keeper: Keeper, request: Request, bridge: BridgeId, id: Int, sent: Joini
       :refused(_, _) => http.json(409, json.encode(answer))
       :allowed(quote) => {
         purpose = Purpose.boats(opening.boats() + state.take_tall_boats(bridge, joining))
-        state.save(Opening { ..opening, slot: quote.slot, purpose, queue_at_new_plan: none })
+        state.save(Opening { ..opening, slot: quote.slot, purpose })
         state.save_slots(bridge, quote.slots)
         http.json_of(200, Answer { ..answer, id })
       }
