@@ -3,6 +3,7 @@
 import exec
 import json
 import settings
+import tasks
 import time
 import unix
 import web
@@ -65,19 +66,25 @@ fn add_boat(api: web.Client, bridge: Str) -> Int {
   api.post_json<Saved>("/bridges/{bridge}/boats", boat).id
 }
 
-// The heaviest work for an emergency. The longest one on the widest road leaves a queue that takes
-// five years to clear on the narrowest, and so reaches every opening that can be booked.
-fn check_emergency_behind_longest_queue(api: web.Client, first: Moment) {
-  bridge = "narrowed"
+// The longest emergency on the widest road leaves a queue that takes five years to clear on the
+// narrowest, and so reaches every opening that can be booked. Returns the id of the last of those.
+fn book_behind_longest_queue(api: web.Client, bridge: Str, first: Moment, count: Int) -> Int {
   set_plan(api, bridge, 20_000)
   _ = api.post_json<Saved>("/bridges/{bridge}/emergencies", `{"passage_seconds":86400}`)
   set_plan(api, bridge, 100)
   var last = 0
-  for index in 0..most_boats {
+  for index in 0..count {
     id = add_boat(api, bridge)
     last = api.post_json<Saved>("/bridges/{bridge}/openings", wanted(id, first + 5m * index)).id
   }
 
+  last
+}
+
+// The heaviest work for an emergency.
+fn check_emergency_behind_longest_queue(api: web.Client, first: Moment) {
+  bridge = "narrowed"
+  last = book_behind_longest_queue(api, bridge, first, most_boats)
   for seconds in [240, 86_400] {
     body = json.object().put("passage_seconds", seconds).finish()
     _ = api.post_json<Saved>("/bridges/{bridge}/emergencies", body)
@@ -85,6 +92,28 @@ fn check_emergency_behind_longest_queue(api: web.Client, first: Moment) {
 
   clears = api.get_json<Charged>("/bridges/{bridge}/openings/{last}").queue_clears
   if clears < first + 24h * 4 * 365 { panic("the queue should last for years") }
+}
+
+// The heaviest work for a booking, which tries each waiting boat against each booked opening.
+fn check_emergency_during_slow_bookings(api: web.Client, first: Moment) {
+  set_plan(api, "quiet", 20_000)
+  _ = book_behind_longest_queue(api, "crowded", first, most_boats / 2)
+  boats = List.filled_by(most_boats / 2, _ => add_boat(api, "crowded"))
+  (bookings_done, emergency_done) = tasks.all(
+    () => tasks.map_index(6, i => {
+      _ = api.post_json<Saved>("/bridges/crowded/openings", wanted(boats[i], first + 12h + 1h * i))
+      Clock.monotonic()
+    }),
+    () => {
+      _ = tasks.sleep(100ms)
+      _ = api.post_json<Saved>("/bridges/quiet/emergencies", `{"passage_seconds":60}`)
+      Clock.monotonic()
+    },
+  )
+
+  if bookings_done.count(done => done < emergency_done) > 3 {
+    panic("an emergency waited for another bridge's bookings")
+  }
 }
 
 data Charged is json.Json { queue_clears: Moment }
@@ -118,6 +147,7 @@ fn main() {
   }
 
   check_emergency_behind_longest_queue(api, first)
+  check_emergency_during_slow_bookings(api, first)
 
   // It's all really on the disk.
   _ = exec.stop(server, :kill, 0s)
