@@ -11,6 +11,7 @@ import server/members
 import server/saved_state
 import server/saved_state_disk
 import ./accounts
+import ./advice
 import ./boat_routes
 import ./bridge_routes
 import ./opening_routes
@@ -27,6 +28,10 @@ fn add_routes(edit router: http.Router<Text>) {
 fn sign_in(request: http.SignInRequest) -> auth.SignIn<Text> {
   members.identify_caller(request, database.members())
 }
+
+// Rule 5. These searches can take seconds, and an emergency waits for any write that's under way.
+claim before advice.offers inside saved_state.Database.read { true }
+claim before advice.sharing inside saved_state.Database.read { true }
 
 fn main() {
   system.private_file_modes()  // so that this machine's other users can't read what it saves
