@@ -52,6 +52,9 @@
 - All staff can work every bridge. An admin can't remove an admin.
 - A bridge has at most 96 flows, 50 bans and 200 boats whose opening hasn't begun. A boat's passage
   takes at most an hour, and an emergency's a day.
-- If a queue lasts for days, with a hundred or so openings booked and as many boats waiting, the search
-  for offers and sharers can run an ordinary request out of CPU time. It then gets an error and saves
-  nothing. An emergency makes no such search.
+- The search for offers and sharers is made before anything is saved, and holds up no other request.
+  If the bridge changes meanwhile, a booking or a join names those that were found and still wait, if
+  they could all still share, and otherwise none. A booking that's then refused searches again, and
+  has no offers if the bridge has changed once more so that it would be allowed.
+- If a queue lasts for days, with a hundred or so openings booked and as many boats waiting, that
+  search takes seconds. With dozens of them at once, some get 503 and save nothing.

@@ -128,3 +128,24 @@ pub fn sharing(schedule: Schedule, allowed: Quote, boats: [Boat], waiting: [Boat
 
   found
 }
+
+// Those that `sharing` found for an earlier state of the bridge, if they'd all still be allowed, or
+// else none of them. It takes one decision, where the search takes one for each waiting boat.
+pub fn still_sharing(schedule: Schedule, allowed: Quote, boats: [Boat], found: [Boat]) -> Sharing {
+  spec span = allowed.slot.span
+  claim result.boats.is_empty()
+    or (result.boats == found
+      and result.quote.slot.span.start == span.start
+      and is_allowed(schedule, span.id, boats + found, result.quote))
+
+  claim if schedule.decide(span.id, span.start, boats + found) returns decision {
+    if decision is :allowed(_) { result.boats == found }
+  }
+
+  Span { id, start, .. } = allowed.slot.span
+  if not found.is_empty() and schedule.decide(id, start, boats + found) is :allowed(quote) {
+    return Sharing { boats: found, quote }
+  }
+
+  Sharing { boats: [], quote: allowed }
+}

@@ -1,7 +1,7 @@
 // The reply that explains a decision to a keeper.
 import format
 import json { Json }
-import ./advice
+import ./advice { Sharing }
 import ./boats { Boat }
 import ./schedule { Decision, Quote, Refusal, Schedule }
 import ./views { BoatName, SlotView }
@@ -48,44 +48,76 @@ spec fn Question.shows(self, view: QuoteView?, quote: Quote?) -> Bool {
     and shown.added_waiting == @schedule.cost_of(quoted)
 }
 
+// The answer has this decision, and the opening that it's about.
+spec fn Question.tells(self, answer: Answer, decision: Decision) -> Bool {
+  match decision {
+    :no_opening_needed => answer.decision is :no_opening_needed and answer.opening is none
+    :allowed(quote) => answer.decision is :allowed and @shows(answer.opening, quote)
+    :refused(reason, quote) =>
+      answer.decision is :refused and answer.reason == reason and @shows(answer.opening, quote)
+  }
+}
+
+// This searches for other times and for boats that could share, which can take seconds.
 pub fn Question.answer(self, decision: Decision) -> Answer {
-  claim match decision {
-    :no_opening_needed => result.decision is :no_opening_needed and result.opening is none
-    :allowed(quote) => result.decision is :allowed and @shows(result.opening, quote)
-    :refused(reason, quote) => {
-      offers = advice.offers(@schedule, quote, @boats, @latest_offer)
-      result.decision is :refused
-        and result.reason == reason
-        and @shows(result.opening, quote)
-        and @shows(result.next_time, offers.next)
-        and @shows(result.cheaper_time, offers.cheaper)
-    }
+  claim @tells(result, decision)
+  claim if decision is :refused(_, quote) {
+    offers = advice.offers(@schedule, quote, @boats, @latest_offer)
+    @shows(result.next_time, offers.next) and @shows(result.cheaper_time, offers.cheaper)
   }
 
   claim if result.cheaper_time is some(cheaper) {
     result.opening is some(asked) and cheaper.added_waiting < asked.added_waiting
   }
 
+  plain = @plain_answer(decision)
+  match decision {
+    :no_opening_needed => plain
+    :allowed(quote) => Answer { ..plain, opening: @view_with_search(quote) }
+    :refused(_, quote) => {
+      offers = advice.offers(@schedule, quote, @boats, @latest_offer)
+      Answer {
+        ..plain,
+        next_time: offers.next.map(offer => @view_with_search(offer)),
+        cheaper_time: offers.cheaper.map(offer => @view_with_search(offer)),
+      }
+    }
+  }
+}
+
+// The answer for a write, which makes no search. So it offers no other times, and of the boats that
+// could share it only names those that an earlier answer did, if they still could.
+pub fn Question.confirm(self, decision: Decision, earlier: Answer?) -> Answer {
+  claim @tells(result, decision)
+
+  plain = @plain_answer(decision)
+  :allowed(quote) = decision else return plain
+  named = earlier?.opening?.could_share else return plain
+  found = @waiting.filter(
+    boat => boat.needs_opening(@schedule.plan) and named.any(name => name.id == boat.id)
+  )
+  sharing = advice.still_sharing(@schedule, quote, @boats, found)
+  Answer { ..plain, opening: @view_with_sharing(quote, sharing) }
+}
+
+fn Question.plain_answer(self, decision: Decision) -> Answer {
+  claim @tells(result, decision) and result.next_time is none and result.cheaper_time is none
+
   pass_underneath = views.names(@boats.filter(boat => not boat.needs_opening(@schedule.plan)))
   match decision {
     :no_opening_needed => Answer { decision: :no_opening_needed, pass_underneath }
     :allowed(quote) => Answer {
       decision: :allowed,
-      opening: @view_with_sharing(quote),
+      opening: @view(quote),
       allowance_left: @schedule.allowance_left_after(quote),
       pass_underneath,
     }
-    :refused(reason, quote) => {
-      offers = advice.offers(@schedule, quote, @boats, @latest_offer)
-      Answer {
-        decision: :refused,
-        reason,
-        opening: @view(quote),
-        allowance_left: @schedule.allowance_left(quote.slot.day),
-        pass_underneath,
-        next_time: offers.next.map(offer => @view_with_sharing(offer)),
-        cheaper_time: offers.cheaper.map(offer => @view_with_sharing(offer)),
-      }
+    :refused(reason, quote) => Answer {
+      decision: :refused,
+      reason,
+      opening: @view(quote),
+      allowance_left: @schedule.allowance_left(quote.slot.day),
+      pass_underneath,
     }
   }
 }
@@ -94,8 +126,11 @@ fn Question.view(self, quote: Quote) -> QuoteView {
   QuoteView { slot: format.Flat(views.slot_view(quote.slot)), added_waiting: @schedule.cost(quote) }
 }
 
-fn Question.view_with_sharing(self, allowed: Quote) -> QuoteView {
-  sharing = advice.sharing(@schedule, allowed, @boats, @waiting)
+fn Question.view_with_search(self, allowed: Quote) -> QuoteView {
+  @view_with_sharing(allowed, advice.sharing(@schedule, allowed, @boats, @waiting))
+}
+
+fn Question.view_with_sharing(self, allowed: Quote, sharing: Sharing) -> QuoteView {
   if sharing.boats.is_empty() { return @view(allowed) }
   QuoteView {
     ..@view(allowed),

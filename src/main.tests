@@ -409,6 +409,22 @@ test "a boat can join an opening until the bridge is up, and pays only for what 
   })
 }
 
+test "a booking and a join name the boats that could still share, as a preview does" {
+  with_server(() => {
+    keeper = set_up_bridge()
+    boats = [180, 180, 3_000, 180].map(passage_seconds => add_boat(keeper, 900, passage_seconds))
+    previewed = keeper.post("{magere}/previews", wanted_json(boats[..1], "11:00:00"))
+    booked = ask(keeper, boats[..1], "11:00:00")
+    expect booked.json_at("opening") == previewed.json_at("opening")
+    expect booked.int_at("opening.could_share.size") == 2
+
+    joined = join(keeper, booked, boats[1])
+    expect joined.int_at("opening.could_share.size") == 1
+    expect joined.int_at("opening.could_share.0.id") == boats[3]
+    expect joined.int_at("opening.added_waiting_if_shared") == (340 * 340 - 300 * 300) / 8
+  })
+}
+
 test "a low boat that asks to join changes nothing, even if the bridge has since got slower" {
   with_server(() => {
     keeper = set_up_bridge()
@@ -484,11 +500,10 @@ test "of keepers who ask at once, only as many get an opening as the allowance c
   with_server(() => {
     keeper = set_up_bridge()
     boats = List.filled_by(3, _ => add_boat(keeper, passage_seconds: 300))
-    statuses = simulate(
-      only: [],
-      () => tasks.map_index(3, i => ask(keeper, [boats[i]], "1{i + 1}:00:00").status()),
-    )
-    expect statuses.sorted() == [201, 201, 409]
+    replies =
+      simulate(only: [], () => tasks.map_index(3, i => ask(keeper, [boats[i]], "1{i + 1}:00:00")))
+    expect replies.map(reply => reply.status()).sorted() == [201, 201, 409]
+    expect replies.any(reply => reply.status() == 409 and reply.contains("cheaper_time"))
     expect first_day(keeper).int_at("charged") == 2 * 420 * 420 / 8
   })
 }

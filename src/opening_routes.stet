@@ -73,31 +73,33 @@ fn preview(_: Keeper, request: Request, bridge: BridgeId, wanted: Wanted) -> Ans
   })
 }
 
-// The answer to a request that would be refused, or else none.
-fn find_refusal(state: State, bridge: Str, wanted: Wanted, now: Int) -> Answer? {
-  // A request that no longer fits may repeat one that was allowed, which only the write can tell.
-  question = question_for(state, bridge, wanted, now) catch error.Error { status: 400 | 409, .. } {
-    return none
-  }
-
-  decision = question.decide()
-  if decision is :refused(_, _) { question.answer(decision) } else { none }
+// Answers a question before its write. The search for other times and for boats that could share
+// can be slow, and every other write would wait for it, even an emergency at another bridge.
+//
+// It's none for a request that doesn't fit. That may repeat one that was allowed, which only the
+// write can tell.
+fn look_ahead(request: Request, ask: fn(State, Int) -> Question fails error.Error) -> Answer? {
+  now = dutch_time.second_of(Clock.now())
+  database.read(request, state => {
+    question = ask(state, now) catch error.Error { status: 400 | 404 | 409, .. } { return none }
+    some(question.answer(question.decide()))
+  })
 }
 
-fn request_opening(keeper: Keeper, request: Request, bridge: BridgeId, wanted: Wanted) -> Response {
-  // Looking for other times can be slow, and in a write it would hold up emergencies.
-  asked_at = dutch_time.second_of(Clock.now())
-  refusal = database.read(request, state => find_refusal(state, bridge, wanted, asked_at))
-  if refusal is some(answer) { return http.json(409, json.encode(answer)) }
+fn refusal(answer: Answer) -> Response { http.json(409, json.encode(answer)) }
 
-  database.write(request, keeper, (state, tx) => {
+fn request_opening(keeper: Keeper, request: Request, bridge: BridgeId, wanted: Wanted) -> Response {
+  earlier = look_ahead(request, (state, now) => question_for(state, bridge, wanted, now))
+  if earlier is some(answer) and answer.decision is :refused { return refusal(answer) }
+
+  response = database.write(request, keeper, (state, tx) => {
     now = dutch_time.second_of(tx.now)
     question = question_for(state, bridge, wanted, now)
     decision = question.decide()
-    answer = question.answer(decision)
+    answer = question.confirm(decision, earlier)
     match decision {
       :no_opening_needed => http.json_of(200, answer)
-      :refused(_, _) => http.json(409, json.encode(answer))
+      :refused(_, _) => refusal(answer)
       :allowed(quote) => {
         id = state.new_id()
         purpose = Purpose.boats(state.take_tall_boats(bridge, question.boats))
@@ -114,52 +116,67 @@ fn request_opening(keeper: Keeper, request: Request, bridge: BridgeId, wanted: W
       }
     }
   })
+
+  if response.status != 409 { return response }
+
+  // Another write got in first, so there are other times to look for after all.
+  later = look_ahead(request, (state, now) => question_for(state, bridge, wanted, now))
+  if later is some(answer) and answer.decision is :refused { refusal(answer) } else { response }
 }
 
 data Joining is Json { boats: BoatIds }
 
+fn joining_question(state: State, bridge: Str, id: Int, sent: Joining, now: Int) -> Question {
+  opening = state.opening(bridge, id)
+  span = opening.slot.span
+  schedule = state.schedule_after(bridge, min(now, span.start - 1))
+  if opening.is_emergency() {
+    fail error.conflict("An emergency can't be shared.", code: "emergency")
+  }
+
+  // An opening's length supposes that all of its boats are there once the bridge is up.
+  if now >= min(span.start + schedule.plan.raising_seconds, span.end) {
+    fail error.conflict("The bridge is already up.", code: "too_late")
+  }
+
+  joining = find_waiting(state, bridge, sent.boats)
+
+  // The present plan mustn't time, charge or pay for an opening that began under another. Low boats
+  // alone change nothing, so they're only told to pass underneath.
+  adds_tall_boat = joining.any(boat => boat.needs_opening(schedule.plan))
+  if adds_tall_boat and opening.queue_at_new_plan is not none {
+    fail error.conflict("The plan has changed since the opening began.", code: "too_late")
+  }
+
+  Question {
+    schedule,
+    id,
+    start: span.start,
+    boats: if adds_tall_boat { opening.boats() + joining } else { joining },
+    waiting: state.waiting_boats(bridge),
+    latest_offer: span.start,  // Other boats count on this time, so no other is offered.
+  }
+}
+
 // Adds boats to an opening, which is decided again at its new length.
 fn join(keeper: Keeper, request: Request, bridge: BridgeId, id: Int, sent: Joining) -> Response {
+  earlier = look_ahead(request, (state, now) => joining_question(state, bridge, id, sent, now))
   database.write(request, keeper, (state, tx) => {
-    now = dutch_time.second_of(tx.now)
-    opening = state.opening(bridge, id)
-    span = opening.slot.span
-    schedule = state.schedule_after(bridge, min(now, span.start - 1))
-    if opening.is_emergency() {
-      fail error.conflict("An emergency can't be shared.", code: "emergency")
-    }
-
-    // An opening's length supposes that all of its boats are there once the bridge is up.
-    if now >= min(span.start + schedule.plan.raising_seconds, span.end) {
-      fail error.conflict("The bridge is already up.", code: "too_late")
-    }
-
-    joining = find_waiting(state, bridge, sent.boats)
-
-    // The present plan mustn't time, charge or pay for an opening that began under another. Low
-    // boats alone change nothing, so they're only told to pass underneath.
-    adds_tall_boat = joining.any(boat => boat.needs_opening(schedule.plan))
-    if adds_tall_boat and opening.queue_at_new_plan is not none {
-      fail error.conflict("The plan has changed since the opening began.", code: "too_late")
-    }
-
-    question = Question {
-      schedule,
-      id,
-      start: span.start,
-      boats: if adds_tall_boat { opening.boats() + joining } else { joining },
-      waiting: state.waiting_boats(bridge),
-      latest_offer: span.start,  // Other boats count on this time, so no other is offered.
-    }
-
+    question = joining_question(state, bridge, id, sent, dutch_time.second_of(tx.now))
     decision = question.decide()
-    answer = question.answer(decision)
+    answer = question.confirm(decision, earlier)
     match decision {
       :no_opening_needed => http.json_of(200, answer)
-      :refused(_, _) => http.json(409, json.encode(answer))
+      :refused(_, _) => refusal(answer)
       :allowed(quote) => {
-        purpose = Purpose.boats(opening.boats() + state.take_tall_boats(bridge, joining))
-        state.save(Opening { ..opening, slot: quote.slot, purpose })
+        opening = state.opening(bridge, id)
+        joined = state.take_tall_boats(bridge, find_waiting(state, bridge, sent.boats))
+        state.save(Opening {
+          ..opening,
+          slot: quote.slot,
+          purpose: :boats(opening.boats() + joined),
+        })
+
         state.save_slots(bridge, quote.slots)
         http.json_of(200, Answer { ..answer, id })
       }
