@@ -3,7 +3,8 @@ import format
 import json { Json }
 import ./advice { Sharing }
 import ./boats { Boat }
-import ./schedule { Decision, Quote, Refusal, Schedule }
+import ./dutch_time
+import ./schedule { Decision, Quote, Refusal, Schedule, Span }
 import ./views { BoatName, SlotView }
 
 // `added_waiting` is the opening's charge, and what it adds to those of later openings.
@@ -39,10 +40,12 @@ pub data Question {
 
 pub fn Question.decide(self) -> Decision { @schedule.decide(@id, @start, @boats) }
 
-// The view is there exactly if the quote is, and has its day, its charge and its cost.
+// The view is there exactly if the quote is, and has its times, its day, its charge and its cost.
 spec fn Question.shows(self, view: QuoteView?, quote: Quote?) -> Bool {
   quoted = quote else return view is none
   view is some(shown)
+    and shown.slot.value.start == dutch_time.format(quoted.slot.span.start)
+    and shown.slot.value.end == dutch_time.format(quoted.slot.span.end)
     and shown.slot.value.day == quoted.slot.day
     and shown.slot.value.charge == quoted.slot.delay.charge
     and shown.added_waiting == @schedule.cost_of(quoted)
@@ -58,12 +61,22 @@ spec fn Question.tells(self, answer: Answer, decision: Decision) -> Bool {
   }
 }
 
+spec fn names_exactly(view: QuoteView, sharers: [Boat]) -> Bool {
+  view.could_share.size == sharers.size
+    and every i, boat in sharers { view.could_share[i].id == boat.id }
+}
+
 // This searches for other times and for boats that could share, which can take seconds.
 pub fn Question.answer(self, decision: Decision) -> Answer {
   claim @tells(result, decision)
   claim if decision is :refused(_, quote) {
     offers = advice.offers(@schedule, quote, @boats, @latest_offer)
     @shows(result.next_time, offers.next) and @shows(result.cheaper_time, offers.cheaper)
+  }
+
+  claim if decision is :allowed(quote) {
+    sharers = advice.sharing(@schedule, quote, @boats, @waiting).boats
+    result.opening is some(view) and names_exactly(view, sharers)
   }
 
   claim if result.cheaper_time is some(cheaper) {
@@ -85,10 +98,27 @@ pub fn Question.answer(self, decision: Decision) -> Answer {
   }
 }
 
+spec fn Question.could_all_share(self, quote: Quote, sharers: [Boat]) -> Bool {
+  Span { id, start, .. } = quote.slot.span
+  (every boat in sharers {
+    @waiting.has(boat) and boat.height_cm >= @schedule.plan.clearance_cm
+  })
+    and @boats.size + sharers.size <= 1 << 48
+    and @schedule.decide(id, start, @boats + sharers) returns _
+    and @schedule.decide(id, start, @boats + sharers) is :allowed(_)
+}
+
 // The answer for a write, which makes no search. So it offers no other times, and of the boats that
 // could share it only names those that an earlier answer did, if they still could.
 pub fn Question.confirm(self, decision: Decision, earlier: Answer?) -> Answer {
   claim @tells(result, decision)
+
+  // Rule 6, whatever the earlier answer said.
+  claim if decision is :allowed(quote) and result.opening is some(view) {
+    view.could_share.is_empty() or any sharers: List<Boat> {
+      names_exactly(view, sharers) and @could_all_share(quote, sharers)
+    }
+  }
 
   plain = @plain_answer(decision)
   :allowed(quote) = decision else return plain
@@ -97,11 +127,13 @@ pub fn Question.confirm(self, decision: Decision, earlier: Answer?) -> Answer {
     boat => boat.needs_opening(@schedule.plan) and named.any(name => name.id == boat.id)
   )
   sharing = advice.still_sharing(@schedule, quote, @boats, found)
+  prove sharing.boats.is_empty() or @could_all_share(quote, sharing.boats)
   Answer { ..plain, opening: @view_with_sharing(quote, sharing) }
 }
 
 fn Question.plain_answer(self, decision: Decision) -> Answer {
   claim @tells(result, decision) and result.next_time is none and result.cheaper_time is none
+  claim if result.opening is some(view) { view.could_share.is_empty() }
 
   pass_underneath = views.names(@boats.filter(boat => not boat.needs_opening(@schedule.plan)))
   match decision {
@@ -131,6 +163,8 @@ fn Question.view_with_search(self, allowed: Quote) -> QuoteView {
 }
 
 fn Question.view_with_sharing(self, allowed: Quote, sharing: Sharing) -> QuoteView {
+  claim @shows(result, allowed) and names_exactly(result, sharing.boats)
+
   if sharing.boats.is_empty() { return @view(allowed) }
   QuoteView {
     ..@view(allowed),
