@@ -14,6 +14,15 @@
   canceled, as for a new ban, since the bridge can't be raised for one while it's up for the other.
 - **Should keepers report how long an opening really took?** Here it's charged as it was asked for.
   One that has begun can't be shortened, even an emergency whose length was mistyped.
+- **Should a new plan change the charge of an opening that has begun?** Here it doesn't, even if the
+  road is narrowed while its queue is clearing, so nobody pays for that extra waiting. Nor can a boat
+  then join it. The alternative is to charge the rest of it again by each new plan.
+- **Can the machine's clock be trusted?** Here it is. If it's set back, ordinary openings since then
+  count as not begun, so they can be canceled and refunded, or timed again. The alternative is never
+  to let time go back, but a clock that once jumped ahead would then block bookings until that date.
+- **What if an admin leaves, or someone forgets their password?** Here nobody can remove an admin, so
+  they keep their access. Other staff are removed and added again. The alternative is to let admins
+  remove each other, so that one stolen account could shut out the rest.
 
 ## Rules that must always hold
 1. An opening is charged for all the waiting that it adds until its queue clears, counting the cars
@@ -34,7 +43,8 @@
 - A day that has ended keeps the allowance that it ended with.
 - An opening that adds no waiting is allowed even on a day that's overspent.
 - An emergency starts at once and names no boats, and none can join it. It may overlap other
-  openings, and the seconds that they share are charged to the one that starts first.
+  openings, and the seconds that they share are charged to the one that starts first. Its `reason`
+  may be left out, but can't be null.
 - An opening can be asked for up to 7 days ahead, and not in the past. Parts of a second are dropped.
 - Offers are on the five-minute marks in the 48 hours after the time that was asked for, within
   those 7 days. An offer holds nothing.
@@ -49,10 +59,10 @@
   the road is stopped, its traffic applies from when that reopens. Openings that haven't begun keep
   their start, and are timed and charged again. The plan is refused while one of them would be in a
   ban, would run into the next ordinary one or wouldn't be needed.
-- All staff can work every bridge. An admin can't remove an admin.
+- All staff can work every bridge.
 - A bridge has at most 96 flows, 50 bans and 200 boats whose opening hasn't begun. A boat's passage
   takes at most an hour, and an emergency's a day.
-- The search for offers and sharers is made before anything is saved, and holds up no other request.
+- The search for offers and sharers is made before anything is saved, and holds up no other write.
   If the bridge changes meanwhile, a booking or a join names those that were found and still wait, if
   they could all still share, and otherwise none. A booking that's then refused searches again, and
   has no offers if the bridge has changed once more so that it would be allowed.

@@ -97,23 +97,27 @@ The numbers are those of the rules in [NOTES.md](NOTES.md).
   boats to pass in turn.
 - (5) No ban, allowance or other opening refuses an emergency. It starts at once, lasts as long as was
   asked, and is put in the record.
-- (6) `next_time` is the first time on offer that would be allowed, and `cheaper_time` the first that
-  also has less `added_waiting`. Each is left out only if there's none. The boats that could share are
-  exactly those that NOTES.md says are picked, and would be allowed together.
+- (6) `next_time` is the first time on offer that would be allowed, and `cheaper_time` the first
+  that also has less `added_waiting`. The search misses neither. The boats that it says could share
+  are exactly those that NOTES.md says are picked, and would be allowed together. Those that a saved
+  booking or join names are tall, waiting and would be allowed together, whatever has changed since
+  the search.
 - `added_waiting` is the rise in the schedule's charges. If those were all charged by the present plan,
   that's the rise in the road's waiting, but for the rounding of each.
-- An answer has the decision that was made, and the `day`, `charge` and `added_waiting` of the opening
-  and of both offers.
+- An answer has the decision that was made, and the `start`, `end`, `day`, `charge` and
+  `added_waiting` of the opening and of any offers that were searched for.
 
 **Proved about the stored data,** taking the store's word for how tables work: no route removes an
-opening that has begun. Saving, canceling and recharging each move a day's total by as much as its
-charges.
+opening that has begun by the machine's clock. Saving, canceling and recharging each move a day's
+total by as much as its charges. The searches for offers and sharers only run in reads, so no write
+waits for one.
 
 **Where the proofs stop.** They take the list of changes to Dutch clocks as given. They don't cover
-loading the right schedule, most of what a route does with a decision, or the timing of openings by a
-new plan. Nor do they say that a request finishes, so that an emergency gets past the checks below
-and is saved within its CPU time is only tested. The calendar ends in 9999, and a queue that outlasts
-it fails the request, which takes years of unbroken emergencies and then a far narrower road.
+loading the right schedule and queue, most of what a route does with a decision, or the timing of
+openings by a new plan. Nor do they say that a request finishes, so that an emergency gets past the
+checks below and is saved within its CPU time is only tested. The calendar ends in 9999, and a queue
+that outlasts it fails the request, which takes years of unbroken emergencies and then a far
+narrower road.
 
 **Checked on every write,** for the rows that it changes:
 
@@ -130,5 +134,8 @@ it fails the request, which takes years of unbroken emergencies and then a far n
 - Loading and saving schedules, new plans, joining and canceling. Random days of those, with requests
   and emergencies, are compared with a separate second-by-second model of the road. They also take
   offered times, and have one of the boats that could share join alone.
-- That the built server records an emergency with 200 openings booked behind a five-year queue.
+- That a new plan's traffic applies only from when it's entered. Random runs of openings and changes
+  of traffic are compared with the same model.
+- That the built server records an emergency with 200 openings booked behind a five-year queue, and
+  doesn't keep one waiting for another bridge's slow bookings.
 - The rest of the replies, sign-in, races and crashes.
