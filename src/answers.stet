@@ -127,7 +127,6 @@ pub fn Question.confirm(self, decision: Decision, earlier: Answer?) -> Answer {
     boat => boat.needs_opening(@schedule.plan) and named.any(name => name.id == boat.id)
   )
   sharing = advice.still_sharing(@schedule, quote, @boats, found)
-  prove sharing.boats.is_empty() or @could_all_share(quote, sharing.boats)
   Answer { ..plain, opening: @view_with_sharing(quote, sharing) }
 }
 
