@@ -243,6 +243,46 @@ test "an emergency is allowed and recorded in a ban, and when the allowance is g
   })
 }
 
+// Enters the sample bridge with 600 vehicles an hour all day, and returns the first admin.
+fn set_up_steady_bridge() -> TestClient {
+  admin = log_in("admin")
+  expect admin.put(magere, plan_json.replace(":300", ":600").replace(":1200", ":600")).status()
+    == 201
+  admin
+}
+
+test "an emergency whose reason is null is recorded like one without a reason" {
+  with_server(() => {
+    admin = set_up_steady_bridge()
+    reply = admin.post("{magere}/emergencies", `{"passage_seconds": 240, "reason": null}`)
+    expect reply.status() == 201
+    expect second(reply.text_at("end")) - second(reply.text_at("start")) == 360
+    expect reply.int_at("charge") == 16_200 and reply.text_at("emergency_reason") == ""
+    expect first_day(admin).json_at("openings") == "[{reply.body}]"
+
+    start([])
+    expect first_day(admin).json_at("openings") == "[{reply.body}]"
+  })
+}
+
+test "an emergency needs a passage, and a reason that's given has to be text" {
+  with_server(() => {
+    admin = set_up_steady_bridge()
+    for body in [
+      `{"passage_seconds": 240, "reason": 7}`,
+      `{"passage_seconds": 240, "reason": []}`,
+      `{"passage_seconds": 240, "reason": ["fireboat"]}`,
+      `{"passage_seconds": null}`,
+      `{"passage_seconds": 0, "reason": null}`,
+      `{"reason": null}`,
+    ] {
+      expect admin.post("{magere}/emergencies", body).status() == 400
+    }
+
+    expect first_day(admin).int_at("openings.size") == 0
+  })
+}
+
 test "an emergency may overlap other openings, which stand, and no second is charged twice" {
   with_server(() => {
     keeper = set_up_bridge()
