@@ -265,6 +265,27 @@ test "an emergency whose reason is null is recorded like one without a reason" {
   })
 }
 
+type LongPassage = Int where 1 <= it <= 86_400
+
+// A field of type T?? is left out if it's none, and is null if it's some(none).
+data SentEmergency is json.Json { passage_seconds: LongPassage, reason: Text?? }
+
+test "an emergency is recorded as it was sent, whether its reason is given, left out or null" (
+  emergencies: [SentEmergency; 4],
+) {
+  set_time_limit(120s)
+  with_server(() => {
+    admin = set_up_steady_bridge()
+    for index, sent in emergencies {
+      expect admin.post("{magere}/emergencies", json.encode(sent)).status() == 201
+      (report, at) = (first_day(admin), "openings.{index}")
+      expect report.text_at("{at}.emergency_reason") == ((sent.reason else none) else "")
+      expect second(report.text_at("{at}.end")) - second(report.text_at("{at}.start"))
+        == 60 + sent.passage_seconds + 60
+    }
+  })
+}
+
 test "an emergency needs a passage, and a reason that's given has to be text" {
   with_server(() => {
     admin = set_up_steady_bridge()
