@@ -30,7 +30,8 @@
 2. No ordinary opening is allowed if it would take a day over its allowance.
 3. No ordinary opening is allowed if it would stop the road during any part of a ban.
 4. A boat that fits under the bridge never causes an opening, or makes one longer.
-5. An emergency opening is always allowed, and its record is never lost.
+5. An emergency opening is always allowed, whether its reason is given, left out or null, and its
+   record is never lost.
 6. A time that's offered, or a boat that's said to be able to share, is allowed if the keeper asks
    for it before anything else changes.
 7. No two ordinary openings of a bridge overlap.
@@ -43,8 +44,8 @@
 - A day that has ended keeps the allowance that it ended with.
 - An opening that adds no waiting is allowed even on a day that's overspent.
 - An emergency starts at once and names no boats, and none can join it. It may overlap other
-  openings, and the seconds that they share are charged to the one that starts first. Its `reason`
-  may be left out, but can't be null.
+  openings, and the seconds that they share are charged to the one that starts first. A `reason`
+  that's left out or null is recorded as "".
 - An opening can be asked for up to 7 days ahead, and not in the past. Parts of a second are dropped.
 - Offers are on the five-minute marks in the 48 hours after the time that was asked for, within
   those 7 days. An offer holds nothing.
@@ -53,8 +54,9 @@
   It's also `too_late` once a plan has been entered since the opening began. If only low boats ask to
   join, the answer is `no_opening_needed` and nothing changes.
 - Canceling an opening removes it from the record, and puts its boats back on the waiting list.
-- A ban includes its `from` and not its `until`, and holds every day unless it names `days`. One that
-  runs past midnight is entered as two. Flows are the same on every day of the week.
+- A ban includes its `from` and not its `until`, and holds every day unless it names `days`, which
+  can't be empty or null. One that runs past midnight is entered as two. Flows are the same on every
+  day of the week.
 - A new plan applies at once, even to today's allowance and to what's then left of the last queue. If
   the road is stopped, its traffic applies from when that reopens. Openings that haven't begun keep
   their start, and are timed and charged again. The plan is refused while one of them would be in a

@@ -187,7 +187,7 @@ fn join(keeper: Keeper, request: Request, bridge: BridgeId, id: Int, sent: Joini
 type EmergencySeconds = Int where 1 <= it <= 86_400
 
 // It names no boats, so that nothing on the waiting list can stand in its way.
-data Emergency is Json { passage_seconds: EmergencySeconds, reason: Text = "" }
+data Emergency is Json { passage_seconds: EmergencySeconds, reason: Text? = none }
 
 fn open_for_emergency(
   keeper: Keeper,
@@ -220,7 +220,7 @@ fn record_emergency(
       and result.slot.span.end
         == now + plan.raising_seconds + sent.passage_seconds + plan.lowering_seconds
       and state.openings.row((bridge, now, result.slot.span.id)) is some(saved)
-      and saved.purpose == :emergency(sent.reason)
+      and saved.purpose == :emergency(sent.reason else "")
   }
 
   schedule = state.schedule_after(bridge, now)
@@ -229,7 +229,7 @@ fn record_emergency(
   opening = Opening {
     bridge,
     slot: quote.slot,
-    purpose: :emergency(sent.reason),
+    purpose: :emergency(sent.reason else ""),
     keeper,
     requested_at: now,
   }
