@@ -1,29 +1,5 @@
 # Notes
 
-## Open questions about the spec
-- **Do emergencies use up the allowance?** Here they do, since road users wait just as long. So
-  they can leave a day overspent, and ordinary openings are then refused.
-- **Which day pays for a queue that runs past midnight?** Here it's the day on which the opening
-  starts, by Dutch clocks.
-- **How fast does a queue clear?** The spec gives no rate, so engineers also enter the road's
-  capacity. Both directions of the road count as one queue. No flow may be over the capacity,
-  nor the day's average over 90% of it, so there's no queue but an opening's, and each one clears.
-- **Should openings that were already allowed give way?** Here they stand, even if an emergency or
-  a new plan then leaves their day overspent, since a skipper has been promised the time.
-- **May a new plan make one booked opening run into the next?** Here it's refused until one of them is
-  canceled, as for a new ban, since the bridge can't be raised for one while it's up for the other.
-- **Should keepers report how long an opening really took?** Here it's charged as it was asked for.
-  One that has begun can't be shortened, even an emergency whose length was mistyped.
-- **Should a new plan change the charge of an opening that has begun?** Here it doesn't, even if the
-  road is narrowed while its queue is clearing, so nobody pays for that extra waiting. Nor can a boat
-  then join it. The alternative is to charge the rest of it again by each new plan.
-- **Can the machine's clock be trusted?** Here it is. If it's set back, ordinary openings since then
-  count as not begun, so they can be canceled and refunded, or timed again. The alternative is never
-  to let time go back, but a clock that once jumped ahead would then block bookings until that date.
-- **What if an admin leaves, or someone forgets their password?** Here nobody can remove an admin, so
-  they keep their access. Other staff are removed and added again. The alternative is to let admins
-  remove each other, so that one stolen account could shut out the rest.
-
 ## Rules that must always hold
 1. An opening is charged for all the waiting that it adds until its queue clears, counting the cars
    left from the one before, and no waiting is charged twice.
@@ -35,13 +11,25 @@
 6. A time that's offered, or a boat that's said to be able to share, is allowed if the keeper asks
    for it before anything else changes.
 7. No two ordinary openings of a bridge overlap.
+8. Someone who has been removed can read and change nothing.
+9. Removing staff never leaves the service without an admin.
 
 ## Other rules
 - A boat exactly as high as the clearance needs an opening. A lower one stays on the waiting list
   until a keeper removes it.
+- Engineers enter the road's capacity, which is how fast a queue clears. Both directions of the road
+  count as one queue. No flow may be over the capacity, nor the day's average over 90% of it, so
+  there's no queue but an opening's, and each one clears.
+- The day on which an opening starts, by Dutch clocks, pays for its whole queue.
+- An opening is charged for the length that was asked for. One that has begun can't be shortened, even
+  an emergency whose length was mistyped.
 - Openings are charged in the order that they start. So adding, lengthening or canceling one changes
   the charges of the later ones that its queue reaches, and the allowance has to cover that too.
 - A day that has ended keeps the allowance that it ended with.
+- Emergencies use up the allowance. They can leave a day overspent, and ordinary openings are then
+  refused.
+- Openings that were already allowed stand, even if an emergency or a new plan then leaves their day
+  overspent.
 - An opening that adds no waiting is allowed even on a day that's overspent.
 - An emergency starts at once and names no boats, and none can join it. It may overlap other
   openings, and the seconds that they share are charged to the one that starts first. A `reason`
@@ -61,7 +49,15 @@
   the road is stopped, its traffic applies from when that reopens. Openings that haven't begun keep
   their start, and are timed and charged again. The plan is refused while one of them would be in a
   ban, would run into the next ordinary one or wouldn't be needed.
+- An opening that has begun keeps its charge under a new plan, even if the road is narrowed while its
+  queue is clearing.
+- The machine's clock is trusted to say which openings have begun.
 - All staff can work every bridge.
+- Only an admin removes staff, and may remove anyone else, even the first admin. Their own account
+  gets 409 `own_account`. Of two admins who remove each other at once, only one is removed.
+- Someone who's removed loses their tokens at once and can't log in, and their name is free again.
+  The openings that they asked for keep that name. A restart doesn't bring them back, even if
+  `ADMIN_NAME` still names them.
 - A bridge has at most 96 flows, 50 bans and 200 boats whose opening hasn't begun. A boat's passage
   takes at most an hour, and an emergency's a day.
 - The search for offers and sharers is made before anything is saved, and holds up no other write.

@@ -30,6 +30,11 @@ The two `ADMIN_` settings add the first admin. In another shell:
     call /bridges/magere/emergencies --json '{"passage_seconds": 240, "reason": "fireboat"}'
     call /bridges/magere/days/$(TZ=Europe/Amsterdam date +%F)
 
+**Keep the machine's clock right,** since the service trusts it. If it's set back, the ordinary
+openings after the time that it then shows count as not begun, even if they took place. A keeper can
+cancel them, which takes them off the record and refunds their charges, and a new plan times and
+charges them again. Emergencies can't be canceled even then.
+
 ## The charge
 
 Vehicles arrive evenly at the flow for the time of day. None leave from the start of the raising to
@@ -76,7 +81,7 @@ a `message`. The answer to a request for an opening has:
   none. To take one, ask again `at` its `start`.
 - `allowance_left` for the opening's day, and `pass_underneath`, the named boats that fit under.
 
-[NOTES.md](NOTES.md) has the finer rules, and the questions that the spec leaves open.
+[NOTES.md](NOTES.md) has the finer rules.
 
 ## What's proved, and what's tested
 
