@@ -30,6 +30,18 @@ The two `ADMIN_` settings add the first admin. In another shell:
     call /bridges/magere/emergencies --json '{"passage_seconds": 240, "reason": "fireboat"}'
     call /bridges/magere/days/$(TZ=Europe/Amsterdam date +%F)
 
+**If an admin's account is stolen,** the thief can remove the other admins. To get back in:
+
+1. Restart the server with a new `ADMIN_NAME` and `ADMIN_PASSWORD`. The name has to be one that nobody
+   on the staff has, and that hasn't been `ADMIN_NAME` before. Otherwise no admin is added, and the
+   log says so.
+2. Log in with those, and find the stolen account's id in `GET /staff`.
+3. Remove it with `DELETE /staff/:id`, along with any accounts that the thief added. The thief can
+   remove the new admin until then, so it's safest to do this where only you can reach the server.
+
+**Someone who forgets their password** is removed and added again. If that's the only admin, add
+another as in step 1.
+
 **Keep the machine's clock right,** since the service trusts it. If it's set back, the ordinary
 openings after the time that it then shows count as not begun, even if they took place. A keeper can
 cancel them, which takes them off the record and refunds their charges, and a new plan times and
@@ -56,7 +68,8 @@ that a keeper may, and an admin all that an engineer may. A write that's repeate
 |-|-|-|
 | `POST /login` | anyone | Takes `name` and `password`, and returns a bearer `token` |
 | `POST /logout`, `PUT /password` | keeper | The second takes `old_password` and `new_password` |
-| `POST /staff`, `GET /staff`, `DELETE /staff/:id` | admin | The first takes `name`, `password` and a `role`: `keeper`, `engineer` or `admin` |
+| `POST /staff`, `GET /staff` | admin | The first takes `name`, `password` and a `role`: `keeper`, `engineer` or `admin` |
+| `DELETE /staff/:id` | admin | Removes anyone else, even an admin. The caller's own id gets 409 `own_account` |
 | `PUT /bridges/:bridge` | engineer | Enters or replaces a bridge's plan. `:bridge` has a-z, 0-9 and - |
 | `GET /bridges`, `GET /bridges/:bridge` | keeper | Lists the bridges, or shows a plan |
 | `POST`, `GET /bridges/:bridge/boats` | keeper | Adds a waiting boat, which goes `upstream` or `downstream`, or lists them |

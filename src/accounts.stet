@@ -1,4 +1,5 @@
 // The city's staff, and how they sign in. Nobody can sign up by themselves.
+import error
 import json { Json }
 import server/account
 import server/http { Anyone, NoLimit, Request, Response }
@@ -71,9 +72,16 @@ fn list_staff(_: Admin) -> StaffList {
   StaffList { staff }
 }
 
+// The store refuses a write whose caller has since been removed. So whoever removes someone else is
+// still an admin afterward, even if two try to remove each other at once.
 fn remove_staff(admin: Admin, request: Request, id: Str) -> Response {
   database.write(request, admin, (_, tx) => {
-    members.remove_account(edit tx, id, members.as_staff(admin), database)
+    if id == tx.user_id {
+      fail error.conflict("You can't remove your own account.", code: "own_account")
+    }
+
+    // `as_staff` would only cover those of a lower rank.
+    members.remove_account(edit tx, id, members.allowed_by_app(), database)
     http.empty(204)
   })
 }

@@ -16,10 +16,11 @@ fn with_server(scene: fn()) {
   scenarios.run(main, settings: ["ADMIN_NAME=admin", "ADMIN_PASSWORD=admin password"], scene)
 }
 
-fn log_in(name: Str) -> TestClient {
-  as_user(name)
-    .with_login(anonymous().post("/login", "name={name}&password={name}+password", :form))
+fn try_log_in(name: Str) -> Reply {
+  anonymous().post("/login", "name={name}&password={name}+password", :form)
 }
+
+fn log_in(name: Str) -> TestClient { as_user(name).with_login(try_log_in(name)) }
 
 fn add_staff(name: Str, role: Str) -> TestClient {
   body = json.object().put("name", name).put("password", "{name} password").put("role", role)
@@ -55,7 +56,7 @@ test "engineers enter plans, and only an admin manages staff" {
     staff = admin.get("/staff")
     expect staff.text_at("staff.1.role") == "keeper"
     expect engineer.delete("/staff/{staff.text_at("staff.1.id")}").status() == 403
-    expect admin.delete("/staff/{staff.text_at("staff.0.id")}").status() == 403
+    expect admin.delete("/staff/{staff.text_at("staff.0.id")}").status() == 409
     expect admin.delete("/staff/{staff.text_at("staff.1.id")}").status() == 204
     expect keeper.get("/bridges/magere").status() == 401
   })
@@ -761,5 +762,104 @@ test "of a booking and a slower plan that clash, one is refused, and an emergenc
 
     expect statuses == [201, 201, 409] or statuses == [201, 409, 200]
     check_first_day(keeper)
+  })
+}
+
+data Listed is json.Json { id: Text, name: Text, role: accounts.Role }
+
+fn staff(admin: TestClient) -> List<Listed> {
+  json.try_decode<List<Listed>>(admin.get("/staff").json_at("staff")) else panic("it's a list")
+}
+
+fn staff_names(admin: TestClient) -> List<Text> { staff(admin).map(member => member.name) }
+
+fn staff_path(admin: TestClient, name: Str) -> Text {
+  id = staff(admin).first_where(member => member.name == name)?.id else panic("they're not staff")
+  "/staff/{id}"
+}
+
+test "a removed admin is shut out, their openings keep their name, and the name is free again" {
+  with_server(() => {
+    (admin, other) = (set_up_steady_bridge(), add_staff("second", "admin"))
+    opening = emergency(other)
+    expect admin.delete(staff_path(admin, "second")).status() == 204
+    expect other.get("/bridges").status() == 401 and other.put(magere, plan_json).status() == 401
+    expect try_log_in("second").status() == 401
+    expect admin.get(opening_path(opening)).text_at("keeper") == "second"
+
+    expect add_staff("second", "keeper").get("/bridges").status() == 200
+    expect other.get("/bridges").status() == 401
+  })
+}
+
+test "the first admin can be removed, and a restart doesn't bring them back" {
+  with_server(() => {
+    other = add_staff("second", "admin")
+    expect other.delete(staff_path(other, "admin")).status() == 204
+    if each(false, true) { power_loss() }
+    start([])
+    expect staff_names(other) == ["second"]
+    expect try_log_in("admin").status() == 401
+  })
+}
+
+test "nor does it bring back an admin who was added by hand, and then named in the settings" {
+  with_server(() => {
+    admin = log_in("admin")
+    _ = add_staff("second", "admin")
+    start(["ADMIN_NAME=second", "ADMIN_PASSWORD=second password"])
+    expect admin.delete(staff_path(admin, "second")).status() == 204
+    start([])
+    expect staff_names(admin) == ["admin"]
+  })
+}
+
+test "an admin can't remove their own account, whether or not there's another admin" {
+  with_server(() => {
+    admin = log_in("admin")
+    if each(false, true) { _ = add_staff("second", "admin") }
+    before = staff(admin)
+    refused = admin.delete(staff_path(admin, "admin"))
+    expect refused.status() == 409 and refused.text_at("error") == "own_account"
+    expect staff(admin) == before
+  })
+}
+
+test "of two admins who remove each other at once, only one is removed" {
+  with_server(() => {
+    admins = [log_in("admin"), add_staff("second", "admin")]
+    before = staff(admins[0])
+    statuses = simulate(
+      only: [],
+      () => tasks.map_index(2, i => admins[i].delete("/staff/{before[1 - i].id}").status()),
+    )
+    expect statuses.sorted() == [204, 401]
+    winner = if statuses[0] == 204 { 0 } else { 1 }
+    expect staff(admins[winner]) == [before[winner]]
+  })
+}
+
+test "only an admin removes an admin, and an id that nobody has isn't found" {
+  with_server(() => {
+    admin = log_in("admin")
+    for role in ["keeper", "engineer"] {
+      expect add_staff(role, role).delete(staff_path(admin, "admin")).status() == 403
+    }
+
+    removed = staff_path(admin, "keeper")
+    expect admin.delete(removed).status() == 204
+    for path in [removed, "/staff/nobody"] { expect admin.delete(path).status() == 404 }
+    expect staff_names(admin) == ["admin", "engineer"]
+  })
+}
+
+test "whoever runs the server can add a new admin, who can remove a thief" {
+  with_server(() => {
+    thief = add_staff("second", "admin")
+    expect thief.delete(staff_path(thief, "admin")).status() == 204
+    start(["ADMIN_NAME=rescue", "ADMIN_PASSWORD=rescue password"])
+    rescue = log_in("rescue")
+    expect rescue.delete(staff_path(rescue, "second")).status() == 204
+    expect staff_names(rescue) == ["rescue"] and thief.get("/staff").status() == 401
   })
 }
