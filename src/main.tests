@@ -863,3 +863,19 @@ test "whoever runs the server can add a new admin, who can remove a thief" {
     expect staff_names(rescue) == ["rescue"] and thief.get("/staff").status() == 401
   })
 }
+
+test "someone who's removed while their request's body is on its way isn't answered" {
+  with_server(() => {
+    (admin, other) = (set_up_steady_bridge(), add_staff("second", "admin"))
+    (reply, _) = tasks.all(
+      () => other.with_slow_body(2s).post("{magere}/previews", wanted_json([1], "11:00:00")),
+      () => {
+        wait(1s)
+        expect admin.delete(staff_path(admin, "second")).status() == 204
+        expect add_boat(admin) == 1
+      },
+    )
+
+    expect reply.status() == 401
+  })
+}
