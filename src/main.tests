@@ -5,7 +5,7 @@ import time
 import server/access_test { Customer }
 import server/request_search
 import server/scenarios {
-  Reply, TestClient, anonymous, as_user, kill, move_clock, power_loss, start, wait,
+  Reply, TestClient, anonymous, as_user, kill, move_clock, power_loss, served_routes, start, wait,
 }
 import ./road_model
 import ./samples { monday, plan_json, second }
@@ -877,5 +877,34 @@ test "someone who's removed while their request's body is on its way isn't answe
     )
 
     expect reply.status() == 401
+  })
+}
+
+test "no route serves someone who's been removed, even if their request began before that" {
+  with_server(() => {
+    (admin, leaver) = (set_up_steady_bridge(), add_staff("leaver", "admin"))
+    (opening, removal) = (emergency(admin).text_at("id"), staff_path(admin, "leaver"))
+    admin_id = staff(admin)[0].id
+    calls = served_routes()
+      .filter(((_, pattern)) => pattern != "/login" and pattern != "/healthz")
+      .map(((method, pattern)) => {
+        path = pattern
+          .replace("/staff/:id", "/staff/{admin_id}")
+          .replace(":bridge", "magere")
+          .replace(":day", "2027-03-01")
+          .replace(":id", opening)
+        leaver.with_slow_body(2s).new_request(method, path, "\{}")
+      })
+
+    (under_way, _) = tasks.all(
+      () => tasks.map(calls, call => call.send().status()),
+      () => {
+        wait(1s)
+        expect admin.delete(removal).status() == 204
+      },
+    )
+
+    expect Set.of(under_way) == Set.of([401])
+    for call in calls { expect call.send().status() == 401 }
   })
 }
