@@ -26,7 +26,12 @@ fn add_routes(edit router: http.Router<Text>) {
 }
 
 fn sign_in(request: http.SignInRequest) -> auth.SignIn<Text> {
-  members.identify_caller(request, database.members())
+  caller = members.identify_caller(request, database.members())
+
+  // Rule 8. They may be removed while their body is on its way, and :down has the server ask again
+  // once it's all here.
+  if caller is :known(_) and request.with_body() is none { return :down }
+  caller
 }
 
 // Rule 5. These searches can take seconds, and an emergency waits for any write that's under way.

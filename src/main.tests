@@ -908,3 +908,13 @@ test "no route serves someone who's been removed, even if their request began be
     for call in calls { expect call.send().status() == 401 }
   })
 }
+
+test "someone who's still on the staff can send a body slowly, up to the limit on its size" {
+  with_server(() => {
+    admin = set_up_steady_bridge().with_slow_body(each(0s, 2s, 40s))
+    for (size, status) in [(65_000, 201), (66_000, 413)] {
+      body = json.object().put("passage_seconds", 240).put("reason", "x".repeat(size)).finish()
+      expect admin.post("{magere}/emergencies", body).status() == status
+    }
+  })
+}
