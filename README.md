@@ -128,7 +128,7 @@ The numbers are those of the rules in [NOTES.md](NOTES.md).
 **Proved about the stored data,** taking the store's word for how tables work: no route removes an
 opening that has begun by the machine's clock. Saving, canceling and recharging each move a day's
 total by as much as its charges. The searches for offers and sharers only run in reads, so no write
-waits for one.
+waits for one. (9) A removal takes the account that was named, and never the caller's own.
 
 **Where the proofs stop.** They take the list of changes to Dutch clocks as given. They don't cover
 loading the right schedule and queue, most of what a route does with a decision, or the timing of
@@ -156,4 +156,9 @@ narrower road.
   of traffic are compared with the same model.
 - That the built server records an emergency with 200 openings booked behind a five-year queue, and
   doesn't keep one waiting for another bridge's slow bookings.
+- (5) That an emergency's body is read rightly, with any reason, a null one or none.
+- (8) That every route refuses someone who's been removed, even while their request was arriving. A
+  read that the server has already begun to answer is finished.
+- (9) That whoever removes someone is still an admin at that moment, and so one is left. Random staff
+  remove each other at once, with restarts in between.
 - The rest of the replies, sign-in, races and crashes.

@@ -76,6 +76,12 @@ fn list_staff(_: Admin) -> StaffList {
 // still an admin afterward, even if two try to remove each other at once.
 fn remove_staff(admin: Admin, request: Request, id: Str) -> Response {
   database.write(request, admin, (_, tx) => {
+    claim before members.remove_account(_, removed, _, _) {
+      removed == id and removed != (old tx).user_id
+    }
+
+    claim if succeeds { members.remove_account returned _ }
+
     if id == tx.user_id {
       fail error.conflict("You can't remove your own account.", code: "own_account")
     }

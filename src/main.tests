@@ -864,6 +864,47 @@ test "whoever runs the server can add a new admin, who can remove a thief" {
   })
 }
 
+// In each round, six removals are sent at once, each by one of four people and for one of them.
+test "whoever removes whom, an admin is left, and just those who were removed are shut out" (
+  roles: [accounts.Role; 2],
+  rounds: [[(Pick, Pick); 6]; 3],
+) {
+  set_time_limit(120s)
+  with_server(() => {
+    clients = [
+      log_in("admin"),
+      add_staff("second", "admin"),
+      add_staff("third", roles[0].name),
+      add_staff("fourth", roles[1].name),
+    ]
+    everyone = staff(clients[0])
+    var left = copy everyone
+    for removals in rounds {
+      statuses = tasks.map(
+        removals,
+        ((by, whom)) => clients[by].delete("/staff/{everyone[whom].id}").status(),
+      )
+      before = copy left
+      for index, (by, whom) in removals {
+        if statuses[index] != 204 { continue }
+        expect before.has(everyone[by]) and everyone[by].role == :admin
+        expect left.has(everyone[whom])
+        left.retain(member => member != everyone[whom])
+      }
+
+      start([])
+      expect left.any(member => member.role == :admin)
+      for index, member in everyone {
+        if not left.has(member) {
+          expect clients[index].get("/bridges").status() == 401
+        } else if member.role == :admin {
+          expect staff(clients[index]) == left
+        }
+      }
+    }
+  })
+}
+
 test "someone who's removed while their request's body is on its way isn't answered" {
   with_server(() => {
     (admin, other) = (set_up_steady_bridge(), add_staff("second", "admin"))
