@@ -57,7 +57,8 @@
   gets 409 `own_account`. Of two admins who remove each other at once, only one is removed.
 - Someone who's removed loses their tokens at once and can't log in, and their name is free again.
   The openings that they asked for keep that name. A restart doesn't bring them back, even if
-  `ADMIN_NAME` still names them.
+  `ADMIN_NAME` still names them. But if it names them for the first time after they've gone, that
+  adds a new admin with the free name.
 - A bridge has at most 96 flows, 50 bans and 200 boats whose opening hasn't begun. A boat's passage
   takes at most an hour, and an emergency's a day.
 - The search for offers and sharers is made before anything is saved, and holds up no other write.
