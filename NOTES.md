@@ -13,10 +13,21 @@
 7. No two ordinary openings of a bridge overlap.
 8. Someone who has been removed can read and change nothing.
 9. Removing staff never leaves the service without an admin.
+10. No boat is ever in an opening that starts outside its times.
+11. Every choice and `join_instead` is allowed, for the waiting shown, if it's taken before anything
+    changes.
+12. No way that's weighed is sooner than the first choice, or cheaper than the last.
 
 ## Other rules
 - A boat exactly as high as the clearance needs an opening. A lower one stays on the waiting list
   until a keeper removes it.
+- A boat's `arrives` and `latest` are the first and the last second at which its opening may start.
+  One that's left out or null sets no limit, and isn't shown. Parts of a second are dropped before
+  they're checked. Either may be in the past, but not over 30 days from now either way, and `latest`
+  can't be before `arrives`. A low boat's times never matter.
+- Boats are listed in the order that they were entered, whatever their times. One whose `latest` has
+  passed stays listed until it's removed.
+- `outside_boat_times` comes before the other reasons for a refusal.
 - Engineers enter the road's capacity, which is how fast a queue clears. Both directions of the road
   count as one queue. No flow may be over the capacity, nor the day's average over 90% of it, so
   there's no queue but an opening's, and each one clears.
@@ -36,12 +47,23 @@
   that's left out or null is recorded as "".
 - An opening can be asked for up to 7 days ahead, and not in the past. Parts of a second are dropped.
 - Offers are on the five-minute marks in the 48 hours after the time that was asked for, within
-  those 7 days. An offer holds nothing.
-- The boats that could share are picked in order of arrival, skipping any that would get the opening
-  refused. A boat can join until the bridge is fully up, and is offered no other time if it can't.
-  It's also `too_late` once a plan has been entered since the opening began. If only low boats ask to
-  join, the answer is `no_opening_needed` and nothing changes.
-- Canceling an opening removes it from the record, and puts its boats back on the waiting list.
+  those 7 days and the boats' times. So a boat whose times hold none of those marks has no offer, even
+  if it has choices. An offer holds nothing, and nor does a choice.
+- The ways that are weighed for choices are a new opening at the earliest moment, one at each
+  five-minute mark after it, and joining each booked opening, even one whose bridge is still rising.
+  The earliest moment is now, or the last `arrives` of the tall boats if that's later. A way has to be
+  allowed, and to start at most 48 hours after that moment and 7 days from now. In order of start, the
+  choices are the first way, and each that adds strictly less waiting than all before it. Low boats
+  alone have none.
+- `join_instead` is the booked opening that the boats would be allowed to join together and that starts
+  nearest to the time asked for, however far before or after, and the earlier on a tie. A refused join
+  never has it.
+- The boats that could share are picked in the order that they were entered, skipping any that would
+  get the opening refused. A boat can join until the bridge is fully up, and is offered no other time
+  if it can't. It's also `too_late` once a plan has been entered since the opening began. If only low
+  boats ask to join, the answer is `no_opening_needed` and nothing changes.
+- Canceling an opening removes it from the record, and puts its boats back on the waiting list with
+  their times.
 - A ban includes its `from` and not its `until`, and holds every day unless it names `days`, which
   can't be empty or null. One that runs past midnight is entered as two. Flows are the same on every
   day of the week.
@@ -61,9 +83,10 @@
   adds a new admin with the free name.
 - A bridge has at most 96 flows, 50 bans and 200 boats whose opening hasn't begun. A boat's passage
   takes at most an hour, and an emergency's a day.
-- The search for offers and sharers is made before anything is saved, and holds up no other write.
-  If the bridge changes meanwhile, a booking or a join names those that were found and still wait, if
-  they could all still share, and otherwise none. A booking that's then refused searches again, and
-  has no offers if the bridge has changed once more so that it would be allowed.
-- If a queue lasts for days, with a hundred or so openings booked and as many boats waiting, that
+- The searches for offers, sharers, `join_instead` and choices are made before anything is saved, and
+  hold up no write. If the bridge changes meanwhile, a booking or a join names the sharers that were
+  found and still wait, if they could all still share, and otherwise none. A booking that's then
+  refused searches again, and has no offers or `join_instead` if the bridge has changed once more so
+  that it would be allowed.
+- If a queue lasts for days, with a hundred or so openings booked and as many boats waiting, a
   search takes seconds. With dozens of them at once, some get 503 and save nothing.
