@@ -35,7 +35,7 @@ fn sharers(schedule: Schedule, start: Str, waiting: [Boat]) -> List<Int> {
   sharing(schedule, quote, [boat(1)], waiting).boats.map(boat => boat.id)
 }
 
-test "tall boats share in order of arrival, as far as the allowance goes" {
+test "tall boats share in the order that they were entered, as far as the allowance goes" {
   low = Boat { ..boat(2), height_cm: 100 }
   slow = Boat { ..boat(3), passage_seconds: 600 }
   waiting = [boat(1), low, slow, boat(4), boat(5), boat(6)]

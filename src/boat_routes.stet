@@ -12,6 +12,8 @@ import ./state { BridgeId, database }
 // This counts the boats whose opening hasn't begun, so it also limits the size of a schedule.
 const max_waiting_boats = 200
 
+const max_days_away = 30
+
 pub fn add_routes(edit router: http.Router<Text>) {
   router.read("GET /bridges/:bridge/boats", list)
   router.write("POST /bridges/:bridge/boats", add)
@@ -23,6 +25,28 @@ data NewBoat is Json {
   height_cm: Centimeters,
   direction: Direction,
   passage_seconds: PassageSeconds,
+  arrives: Moment? = none,
+  latest: Moment? = none,
+}
+
+// A new boat's `arrives` and `latest`, in whole seconds.
+fn NewBoat.times(self, now: Int) -> (Int?, Int?) {
+  (arrives, latest) = (nearby_second(@arrives, now), nearby_second(@latest, now))
+  if arrives is some(first) and latest is some(last) {
+    error.check(first <= last, "`latest` is before `arrives`.", code: "latest_before_arrives")
+  }
+
+  (arrives, latest)
+}
+
+fn nearby_second(moment: Moment?, now: Int) -> Int? {
+  second = dutch_time.second_of(try moment)
+  error.check(
+    (second - now).abs() <= max_days_away * 86_400,
+    "A boat's times can't be over {max_days_away} days from now.",
+    code: "too_far_away",
+  )
+  second
 }
 
 data BoatView is Json {
@@ -31,19 +55,23 @@ data BoatView is Json {
   height_cm: Int,
   direction: Direction,
   passage_seconds: Int,
+  arrives: Text?,
+  latest: Text?,
   needs_opening: Bool,
 }
 
 data BoatList is Json { boats: List<BoatView> }
 
 fn view(boat: Boat, plan: Plan) -> BoatView {
-  Boat { id, name, height_cm, direction, passage_seconds } = boat
+  Boat { id, name, height_cm, direction, passage_seconds, arrives, latest } = boat
   BoatView {
     id,
     name,
     height_cm,
     direction,
     passage_seconds,
+    arrives: arrives.map(second => dutch_time.format(second)),
+    latest: latest.map(second => dutch_time.format(second)),
     needs_opening: boat.needs_opening(plan),
   }
 }
@@ -58,14 +86,16 @@ fn list(_: Keeper, request: Request, bridge: BridgeId) -> BoatList {
 fn add(keeper: Keeper, request: Request, bridge: BridgeId, new: NewBoat) -> Response {
   database.write(request, keeper, (state, tx) => {
     plan = state.plan(bridge)
-    coming = state.openings_after(bridge, dutch_time.second_of(tx.now))
+    now = dutch_time.second_of(tx.now)
+    (arrives, latest) = new.times(now)
+    coming = state.openings_after(bridge, now)
     if state.waiting.count_under(bridge) + coming.sum(opening => opening.boats().size)
         >= max_waiting_boats {
       fail error.conflict("Too many boats are waiting.", code: "too_many_boats")
     }
 
-    NewBoat { name, height_cm, direction, passage_seconds } = new
-    boat = Boat { id: state.new_id(), name, height_cm, direction, passage_seconds }
+    NewBoat { name, height_cm, direction, passage_seconds, .. } = new
+    boat = Boat { id: state.new_id(), name, height_cm, direction, passage_seconds, arrives, latest }
     state.waiting.insert((bridge, boat.id), boat)
     http.json_of(201, view(boat, plan))
   })

@@ -10,6 +10,10 @@ pub data Boat {
   height_cm: Centimeters,
   direction: Direction,
   passage_seconds: PassageSeconds,  // How long it takes to pass the open bridge alone.
+
+  // The first and the last second at which its opening may start. None sets no limit.
+  arrives: Int? = none,
+  latest: Int? = none,
 }
 
 // A boat exactly as high as the clearance would touch the bridge.

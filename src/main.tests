@@ -959,3 +959,65 @@ test "someone who's still on the staff can send a body slowly, up to the limit o
     }
   })
 }
+
+// Enters the sample bridge with its ban on every day, and returns the first admin.
+fn set_up_daily_ban(daily_allowance: Int = 50_000) -> TestClient {
+  admin = log_in("admin")
+  plan = plan_json.replace(`,"days":["monday","friday"]`, "").replace("50000", "{daily_allowance}")
+  expect admin.put(magere, plan).status() == 201
+  admin
+}
+
+// A time such as "10:30:00" on the scene's second day.
+fn tomorrow(clock: Str) -> Text { "2027-03-02T{clock}+01:00" }
+
+// A time that's none is sent as null.
+fn call_ahead(keeper: TestClient, arrives: Text?, latest: Text?, height_cm: Int = 900) -> Reply {
+  times = "\"arrives\":{json.encode(arrives)},\"latest\":{json.encode(latest)}"
+  keeper.post("{magere}/boats", boat_json(height_cm).replace("}", ",{times}}"))
+}
+
+// Adds a boat whose times are tomorrow's, and returns its id.
+fn add_timed_boat(keeper: TestClient, arrives: Str, latest: Str?, height_cm: Int = 900) -> Int {
+  call_ahead(keeper, tomorrow(arrives), latest.map(clock => tomorrow(clock)), height_cm)
+    .int_at("id")
+}
+
+test "a boat's times are shown in Dutch time and whole seconds, and only if it has them" {
+  with_server(() => {
+    keeper = set_up_daily_ban()
+    timed = call_ahead(keeper, "2027-03-02T08:50:00.999Z", "2027-03-29T03:30:00-05:00")
+    expect timed.status() == 201 and timed.text_at("arrives") == tomorrow("09:50:00")
+    expect timed.text_at("latest") == "2027-03-29T10:30:00+02:00"
+
+    (nulls, plain) = (call_ahead(keeper, none, none), keeper.post("{magere}/boats", boat_json()))
+    expect nulls.body == plain.body.replace(`"id":3`, `"id":2`)
+    expect not plain.body.contains("arrives") and not plain.body.contains("latest")
+
+    // The one that arrives first is listed last, and is still there long after its `latest`.
+    gone = call_ahead(keeper, "2027-02-27T09:00:00+01:00", "2027-02-27T10:00:00+01:00")
+    power_loss()
+    start([])
+    expect keeper.get("{magere}/boats").json_at("boats")
+      == "[{timed.body},{nulls.body},{plain.body},{gone.body}]"
+  })
+}
+
+test "a boat's times have to be in order, and within 30 days of now either way" {
+  with_server(() => {
+    keeper = set_up_daily_ban()
+    expect call_ahead(keeper, tomorrow("11:00:00"), tomorrow("10:59:59")).status() == 400
+    expect call_ahead(keeper, tomorrow("11:00:00.9"), tomorrow("11:00:00.1")).status() == 201
+    expect call_ahead(keeper, "tomorrow", none).status() == 400
+    expect call_ahead(keeper, "0001-01-01T00:00:00Z", "9999-12-31T23:59:59Z").status() == 400
+
+    for (away, status) in [(24h * 30, 201), (24h * 30 + 1s, 400), (24h * 31, 400)] {
+      for moment in [Clock.now() + away, Clock.now() - away] {
+        expect call_ahead(keeper, time.format(moment), none).status() == status
+        expect call_ahead(keeper, none, time.format(moment)).status() == status
+      }
+    }
+
+    expect keeper.get("{magere}/boats").int_at("boats.size") == 5
+  })
+}

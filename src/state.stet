@@ -93,7 +93,7 @@ pub fn State.allowance_on(self, bridge: Str, day: Date) -> Int? {
   latest.first()
 }
 
-// In order of arrival.
+// In the order that they were entered.
 pub fn State.waiting_boats(self, bridge: Str) -> List<Boat> {
   @waiting.all().under(bridge).values()
 }
