@@ -19,6 +19,17 @@ pub data Boat {
 // A boat exactly as high as the clearance would touch the bridge.
 pub fn Boat.needs_opening(self, plan: Plan) -> Bool { @height_cm >= plan.clearance_cm }
 
+// Whether an opening that starts at this second is within the boat's times.
+pub fn Boat.can_pass_at(self, start: Int) -> Bool {
+  claim result == not @is_outside_times(start)
+
+  (@arrives else start) <= start <= (@latest else start)
+}
+
+pub spec fn Boat.is_outside_times(self, start: Int) -> Bool {
+  (@arrives is some(first) and start < first) or (@latest is some(last) and start > last)
+}
+
 // The longest passage of these boats, or 0 if there are none.
 spec fn slowest_passage(boats: [Boat]) -> Int {
   claim every boat in boats { boat.passage_seconds <= result }

@@ -1021,3 +1021,95 @@ test "a boat's times have to be in order, and within 30 days of now either way" 
     expect keeper.get("{magere}/boats").int_at("boats.size") == 5
   })
 }
+
+fn wanted_tomorrow(boats: [Int], clock: Str) -> Text {
+  json.object().put("boats", boats).put("at", tomorrow(clock)).finish()
+}
+
+fn ask_tomorrow(keeper: TestClient, boats: [Int], clock: Str) -> Reply {
+  keeper.post("{magere}/openings", wanted_tomorrow(boats, clock))
+}
+
+fn preview_tomorrow(keeper: TestClient, boats: [Int], clock: Str) -> Reply {
+  keeper.post("{magere}/previews", wanted_tomorrow(boats, clock))
+}
+
+// Books a boat that has no times at 10:00 tomorrow.
+fn book_at_ten(keeper: TestClient) -> Reply {
+  booked = ask_tomorrow(keeper, [add_boat(keeper)], "10:00:00")
+  expect booked.status() == 201 and booked.int_at("opening.added_waiting") == 11_250
+  booked
+}
+
+test "an opening has to start within a boat's times, and so does an offer" {
+  with_server(() => {
+    keeper = set_up_daily_ban()
+    _ = book_at_ten(keeper)
+    boats = [add_timed_boat(keeper, "11:02:00", "11:20:00")]
+    for clock in ["11:02:00", "11:20:00"] {
+      expect preview_tomorrow(keeper, boats, clock).text_at("decision") == "allowed"
+    }
+
+    early = preview_tomorrow(keeper, boats, "11:01:59")
+    expect early.text_at("reason") == "outside_boat_times"
+    expect early.text_at("next_time.start") == tomorrow("11:05:00")
+    expect not early.body.contains("cheaper_time")
+    asked = ask_tomorrow(keeper, boats, "11:01:59")
+    expect asked.status() == 409 and asked.body == early.body
+
+    late = preview_tomorrow(keeper, boats, "11:20:01")
+    expect late.text_at("reason") == "outside_boat_times"
+    expect late.int_at("opening.charge") == 11_250 and late.int_at("allowance_left") == 38_750
+    for field in ["next_time", "cheaper_time", "join_instead"] {
+      expect not late.body.contains(field)
+    }
+
+    expect preview_tomorrow(keeper, boats, "17:00:00").text_at("reason") == "outside_boat_times"
+  })
+}
+
+test "a boat can't join an opening that starts outside its times, and still waits" {
+  with_server(() => {
+    keeper = set_up_daily_ban()
+    booked = book_at_ten(keeper)
+    (arrives, latest) = each(("10:02:00", "10:30:00"), ("09:00:00", "09:59:59"))
+    boat = add_timed_boat(keeper, arrives, latest)
+    refused = join(keeper, booked, boat)
+    expect refused.status() == 409 and refused.text_at("reason") == "outside_boat_times"
+    expect not refused.body.contains("join_instead")
+    expect keeper.get("{magere}/boats").int_at("boats.0.id") == boat
+  })
+}
+
+test "only boats that are there could share, and a canceled opening's boats keep their times" {
+  with_server(() => {
+    keeper = set_up_daily_ban()
+    in_time = add_timed_boat(keeper, "09:00:00", "10:00:00")
+    _ = add_timed_boat(keeper, "10:01:00", none)
+    untimed = add_boat(keeper)
+    booked = book_at_ten(keeper)
+    expect booked.int_at("opening.could_share.size") == 2
+    expect booked.int_at("opening.could_share.0.id") == in_time
+    expect booked.int_at("opening.could_share.1.id") == untimed
+    expect booked.int_at("opening.added_waiting_if_shared") == 14_450
+
+    expect join(keeper, booked, in_time).status() == 200
+    expect keeper.delete(opening_path(booked)).status() == 204
+    start([])
+    waiting = keeper.get("{magere}/boats")
+    expect waiting.int_at("boats.0.id") == in_time
+    expect waiting.text_at("boats.0.arrives") == tomorrow("09:00:00")
+    expect waiting.text_at("boats.0.latest") == tomorrow("10:00:00")
+  })
+}
+
+test "a low boat's times start to matter once a new plan makes it tall" {
+  with_server(() => {
+    keeper = set_up_daily_ban()
+    low = add_timed_boat(keeper, "12:00:00", none, height_cm: 200)
+    booked = ask_tomorrow(keeper, [add_boat(keeper), low], "10:00:00")
+    expect booked.status() == 201 and booked.int_at("pass_underneath.0.id") == low
+    expect keeper.put(magere, plan_json.replace(":250", ":200")).status() == 200
+    expect join(keeper, booked, low).text_at("reason") == "outside_boat_times"
+  })
+}

@@ -46,7 +46,7 @@ pub data Schedule {
 // What an opening would do. `slots` is the whole schedule with it.
 pub data Quote { slot: Slot, slots: List<Slot> }
 
-pub type Refusal = banned | bridge_busy | over_allowance
+pub type Refusal = outside_boat_times | banned | bridge_busy | over_allowance
 pub type Decision = no_opening_needed | allowed(Quote) | refused(Refusal, Quote)
 
 spec fn Schedule.queue_before(self, slots: [Slot], index: Int) -> Queue {
@@ -115,6 +115,13 @@ pub spec fn Schedule.is_quote_for(self, span: Span, quote: Quote) -> Bool {
     }
 }
 
+// A tall boat wouldn't be there yet, or couldn't wait that long.
+pub spec fn Schedule.misses_boat(self, start: Int, boats: [Boat]) -> Bool {
+  any boat in boats {
+    boat.height_cm >= @plan.clearance_cm and boat.is_outside_times(start)
+  }
+}
+
 pub spec fn Schedule.breaks_ban(self, span: Span) -> Bool {
   any second in span.start..span.end { @plan.forbids(second) }
 }
@@ -152,8 +159,10 @@ pub fn Schedule.decide(self, id: Int, start: Int, boats: [Boat]) -> Decision {
       and @is_quote_for(span, quote)
   }
 
+  // Rule 10. This reason comes before the others.
+  claim (result is :refused(:outside_boat_times, _)) == @misses_boat(start, boats)
   claim match result {
-    :no_opening_needed => true
+    :no_opening_needed | :refused(:outside_boat_times, _) => true
     :allowed(quote) => not @breaks_ban(quote.slot.span)
       and not @overlaps(quote.slot.span)
       and every day: Date { not @overspends(day, quote.slots) }
@@ -165,6 +174,7 @@ pub fn Schedule.decide(self, id: Int, start: Int, boats: [Boat]) -> Decision {
   seconds = opening_seconds(@plan, boats) else return :no_opening_needed
   span = Span { id, start, end: start + seconds }
   quote = @quote(span)
+  if not @suits_boats(start, boats) { return :refused(:outside_boat_times, quote) }
   if @plan.has_ban_during(span.start, span.end) { return :refused(:banned, quote) }
   if @is_busy_during(span) { return :refused(:bridge_busy, quote) }
   if @is_overspent_by(quote.slots) { return :refused(:over_allowance, quote) }
@@ -208,6 +218,12 @@ pub fn Schedule.charge(self, spans: [Span]) -> List<Slot> {
   }
 
   slots
+}
+
+fn Schedule.suits_boats(self, start: Int, boats: [Boat]) -> Bool {
+  claim result == not @misses_boat(start, boats)
+
+  boats.all(boat => not boat.needs_opening(@plan) or boat.can_pass_at(start))
 }
 
 fn Schedule.is_busy_during(self, span: Span) -> Bool {

@@ -43,6 +43,19 @@ test "low boats need no opening, even in a ban" {
   expect booked_at([]).decide(1, monday("17:00:00"), [low]) is :no_opening_needed
 }
 
+test "a tall boat's times come before a ban, another opening and the allowance" {
+  spent = booked_at([monday("10:00:00")], 11_250)
+  start = monday(each("17:00:00", "10:00:00", "12:00:00"))
+  late = Boat { ..boat(2), arrives: start + 1 }
+  expect spent.decide(99, start, [boat(1), late]) is :refused(:outside_boat_times, _)
+}
+
+test "a low boat's times never matter" {
+  low = Boat { ..boat(2), height_cm: 249, latest: monday("09:00:00") }
+  expect booked_at([]).decide(99, monday("10:00:00"), [boat(1), low]) is :allowed(_)
+  expect booked_at([]).decide(99, monday("10:00:00"), [low]) is :no_opening_needed
+}
+
 test "charges don't depend on the order in which openings were asked for" {
   (early, late) = (monday("10:00:00"), monday("10:06:00"))
   schedule = booked_at([late])

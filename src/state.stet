@@ -278,6 +278,13 @@ pub State is saved_state.Stored {
       follows_plan and suits_openings,
     )
 
+    suits_boats = openings.all_changes(before.openings, (_, _, new_row) => {
+      row = new_row else return true
+      row.boats().all(boat => boat.can_pass_at(row.slot.span.start))
+    })
+
+    tx.guard_rule("no boat is in an opening that starts outside its times", suits_boats)
+
     is_filed_by_start = openings.all_changes(before.openings, (key, _, new_row) => {
       row = new_row else return true
       key == key_of(row.bridge, row.slot) and row.slot.day == dutch_time.date(row.slot.span.start)

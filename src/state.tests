@@ -82,6 +82,14 @@ test "an ordinary opening is no shorter or longer than its tall boats need" {
     == follows_plan
 }
 
+test "no boat is in an opening that starts outside its times" {
+  broken = some("no boat is in an opening that starts outside its times")
+  (early_by, spare, expected) = each((0, 0, none), (-1, 60, broken), (60, -1, broken))
+  start = monday("11:00:00")
+  timed = Boat { ..boat(5), arrives: start - early_by, latest: start + spare }
+  expect broken_rule(state => state.force(2, "11:00:00", :boats([boat(2), timed]), 320)) == expected
+}
+
 test "a new plan has to suit the coming ordinary openings, and no others" {
   (from, to, expected) = each(
     ("16:30", "11:04", some(follows_plan)),
