@@ -4,8 +4,8 @@ import ./boats { Boat }
 import ./schedule { Quote, Schedule, Span }
 
 // Times are offered on the five-minute marks, for long enough to see all of the next day.
-const offer_step = 300
-const offer_window = 48 * 3_600
+pub const offer_step = 300
+pub const offer_window = 48 * 3_600
 
 // The first later time that's allowed, and the first that's also cheaper.
 pub data Offers { next: Quote? = none, cheaper: Quote? = none }

@@ -1,11 +1,13 @@
-// The reply that explains a decision to a keeper.
+// The replies that explain a decision, or the choices, to a keeper.
 import format
 import json { Json }
 import ./advice { Sharing }
 import ./boats { Boat }
+import ./choices { Search }
 import ./dutch_time
+import ./plan { Plan }
 import ./schedule { Decision, Quote, Refusal, Schedule, Span }
-import ./views { BoatName, SlotView }
+import ./views { BoatName, ChoiceView, SlotView }
 
 // `added_waiting` is the opening's charge, and what it adds to those of later openings.
 pub data QuoteView is Json {
@@ -134,7 +136,7 @@ fn Question.plain_answer(self, decision: Decision) -> Answer {
   claim @tells(result, decision) and result.next_time is none and result.cheaper_time is none
   claim if result.opening is some(view) { view.could_share.is_empty() }
 
-  pass_underneath = views.names(@boats.filter(boat => not boat.needs_opening(@schedule.plan)))
+  pass_underneath = low_boats(@schedule.plan, @boats)
   match decision {
     :no_opening_needed => Answer { decision: :no_opening_needed, pass_underneath }
     :allowed(quote) => Answer {
@@ -169,5 +171,18 @@ fn Question.view_with_sharing(self, allowed: Quote, sharing: Sharing) -> QuoteVi
     ..@view(allowed),
     could_share: views.names(sharing.boats),
     added_waiting_if_shared: @schedule.cost(sharing.quote),
+  }
+}
+
+fn low_boats(plan: Plan, boats: [Boat]) -> List<BoatName> {
+  views.names(boats.filter(boat => not boat.needs_opening(plan)))
+}
+
+pub data ChoiceList is Json { choices: List<ChoiceView>, pass_underneath: List<BoatName> }
+
+pub fn choice_list(search: Search) -> ChoiceList {
+  ChoiceList {
+    choices: search.choices().map(choice => views.choice_view(choice)),
+    pass_underneath: low_boats(search.schedule.plan, search.boats),
   }
 }

@@ -14,6 +14,7 @@ import ./accounts
 import ./advice
 import ./boat_routes
 import ./bridge_routes
+import ./choices
 import ./opening_routes
 import ./state { database }
 
@@ -37,6 +38,7 @@ fn sign_in(request: http.SignInRequest) -> auth.SignIn<Text> {
 // Rule 5. These searches can take seconds, and an emergency waits for any write that's under way.
 claim before advice.offers inside saved_state.Database.read { true }
 claim before advice.sharing inside saved_state.Database.read { true }
+claim before choices.Search.choices inside saved_state.Database.read { true }
 
 fn main() {
   system.private_file_modes()  // so that this machine's other users can't read what it saves

@@ -603,6 +603,7 @@ fn set_up_staff(name: Str) -> Customer {
   _ = engineer.put(bridge, plan_json)
   boats = List.filled_by(4, _ => keeper.post("{bridge}/boats", boat_json()).int_at("id"))
   _ = keeper.post("{bridge}/previews", wanted_json([boats[0]], "11:00:00"))
+  _ = keeper.post("{bridge}/choices", json.object().put("boats", [boats[0]]).finish())
   id = keeper.post("{bridge}/openings", wanted_json([boats[0]], "11:00:00")).int_at("id")
   _ = keeper.post("{bridge}/openings/{id}/boats", json.object().put("boats", [boats[1]]).finish())
   _ = keeper.post("{bridge}/emergencies", `{"passage_seconds":60}`)
@@ -1111,5 +1112,139 @@ test "a low boat's times start to matter once a new plan makes it tall" {
     expect booked.status() == 201 and booked.int_at("pass_underneath.0.id") == low
     expect keeper.put(magere, plan_json.replace(":250", ":200")).status() == 200
     expect join(keeper, booked, low).text_at("reason") == "outside_boat_times"
+  })
+}
+
+fn ask_for_choices(keeper: TestClient, boats: [Int]) -> Reply {
+  keeper.post("{magere}/choices", json.object().put("boats", boats).finish())
+}
+
+data Way is json.Json { kind: Text, id: Int? = none, start: Text, end: Text, added_waiting: Int }
+
+fn choices_for(keeper: TestClient, boats: [Int]) -> List<Way> {
+  json.try_decode<List<Way>>(ask_for_choices(keeper, boats).json_at("choices"))
+    else panic("they're choices")
+}
+
+fn open_later(start: Str, end: Str, added_waiting: Int) -> Way {
+  Way { kind: "open_later", start: tomorrow(start), end: tomorrow(end), added_waiting }
+}
+
+// One more sample boat joins a daytime opening, which adds 20 seconds to it.
+fn joining(booked: Reply, start: Str, end: Str) -> Way {
+  Way { ..open_later(start, end, 1_550), kind: "join", id: booked.int_at("id") }
+}
+
+test "a boat can go at once or wait for a booked opening, and its choices save nothing" {
+  with_server(() => {
+    keeper = set_up_daily_ban()
+    booked = book_at_ten(keeper)
+    boat = add_timed_boat(keeper, "09:50:00", "10:30:00")
+    expect choices_for(keeper, [boat])
+      == [open_later("09:50:00", "09:55:00", 11_250), joining(booked, "10:00:00", "10:05:20")]
+    expect keeper.get("{magere}/days/2027-03-02").int_at("charged") == 11_250
+
+    expect join(keeper, booked, boat).status() == 200
+    expect keeper.get("{magere}/days/2027-03-02").int_at("charged") == 12_800
+  })
+}
+
+test "a boat that misses an opening can follow it, or wait for its queue to clear" {
+  with_server(() => {
+    keeper = set_up_daily_ban()
+    _ = book_at_ten(keeper)
+    expect choices_for(keeper, [add_timed_boat(keeper, "10:02:00", "10:30:00")])
+      == [open_later("10:05:00", "10:10:00", 33_750), open_later("10:10:00", "10:15:00", 11_250)]
+  })
+}
+
+test "no choice is banned or over the allowance" {
+  with_server(() => {
+    keeper = set_up_daily_ban()
+    _ = book_at_ten(keeper)
+    expect choices_for(keeper, [add_timed_boat(keeper, "16:28:00", "19:30:00")])
+      == [open_later("18:55:00", "19:00:00", 27_000), open_later("19:00:00", "19:05:00", 4_500)]
+    expect choices_for(keeper, [add_timed_boat(keeper, "16:28:00", "17:30:00")]) == []
+  })
+}
+
+test "a choice suits all of the tall boats, and low boats alone have none" {
+  with_server(() => {
+    keeper = set_up_daily_ban()
+    _ = book_at_ten(keeper)
+    (early, late) =
+      (add_timed_boat(keeper, "11:02:00", "11:20:00"), add_timed_boat(keeper, "12:00:00", none))
+    low = add_timed_boat(keeper, "12:00:00", none, height_cm: 200)
+    underneath = "[\{\"id\":{low},\"name\":\"Jacoba\"}]"
+    expect choices_for(keeper, [early, low]) == [open_later("11:02:00", "11:07:00", 11_250)]
+    expect ask_for_choices(keeper, [early, low]).json_at("pass_underneath") == underneath
+    expect ask_for_choices(keeper, [early, late]).body == `{"choices":[],"pass_underneath":[]}`
+    expect choices_for(keeper, [low]) == []
+    expect ask_for_choices(keeper, [low]).json_at("pass_underneath") == underneath
+  })
+}
+
+test "a boat that has already arrived can have an opening now" {
+  with_server(() => {
+    keeper = log_in("admin")
+    steady = plan_json.replace(":300", ":600").replace(":1200", ":600")
+    no_ban = steady.replace(`{"from":"16:30","until":"18:00","days":["monday","friday"]}`, "")
+    expect keeper.put(magere, no_ban).status() == 201
+    boat = call_ahead(keeper, time.format(Clock.now() - 1h), none).int_at("id")
+    ways = choices_for(keeper, [boat])
+    booked = ask_now(keeper, boat)
+    expect booked.status() == 201
+    (start, end) = (booked.text_at("opening.start"), booked.text_at("opening.end"))
+    expect ways == [Way { kind: "open_now", start, end, added_waiting: 11_250 }]
+  })
+}
+
+test "joining is a choice while the bridge is rising, unless the plan has changed since" {
+  with_server(() => {
+    keeper = set_up_daily_ban()
+    booked = ask_tomorrow(keeper, [add_boat(keeper)], "10:00:00")
+    boat = add_timed_boat(keeper, "10:00:00", "10:00:00")
+    (pause, is_replanned, can_join) =
+      each((0s, false, true), (59s, false, true), (60s, false, false), (10s, true, false))
+    wait(Moment.from_seconds(second(tomorrow("10:00:00"))) + pause - Clock.now())
+    if is_replanned { expect keeper.put(magere, plan_json).status() == 200 }
+    expect choices_for(keeper, [boat])
+      == if can_join { [joining(booked, "10:00:00", "10:05:20")] } else { [] }
+    expect (join(keeper, booked, boat).status() == 200) == can_join
+  })
+}
+
+test "no choice starts over 48 hours after the earliest moment, or over 7 days from now" {
+  with_server(() => {
+    keeper = set_up_daily_ban()
+    wanted = wanted_json([add_boat(keeper)], "03:00:00").replace("03-01", "03-04")
+    expect keeper.post("{magere}/openings", wanted).status() == 201
+    for (arrives, kinds) in [("02:59:59", "open_later"), ("03:00:00", "open_later join")] {
+      ways = choices_for(keeper, [add_timed_boat(keeper, arrives, none)])
+      expect ways.map(way => way.kind).join(" ") == kinds
+    }
+
+    for (away, count) in [(24h * 7, 1), (24h * 7 + 1s, 0)] {
+      boat = call_ahead(keeper, time.format(Clock.now() + away), none).int_at("id")
+      expect choices_for(keeper, [boat]).size == count
+    }
+  })
+}
+
+test "choices have a preview's errors" {
+  with_server(() => {
+    keeper = set_up_daily_ban()
+    boat = add_boat(keeper)
+    for (bridge, boats, status) in [
+      (magere, "[]", 400),
+      (magere, "[{boat},{boat}]", 400),
+      (magere, "[{boat},99]", 409),
+      ("/bridges/other", "[{boat}]", 404),
+    ] {
+      body = "\{\"boats\":{boats}}"
+      reply = keeper.post("{bridge}/choices", body)
+      expect reply.status() == status
+      expect reply.text_at("error") == keeper.post("{bridge}/previews", body).text_at("error")
+    }
   })
 }

@@ -5,8 +5,9 @@ import server/http { Request, Response }
 import server/saved_state { Tx }
 import server/verbs { Verbs }
 import ./accounts { Keeper }
-import ./answers { Answer, Question }
+import ./answers { Answer, ChoiceList, Question }
 import ./boats { Boat }
+import ./choices { Joinable, Search }
 import ./dutch_time
 import ./schedule { Span }
 import ./state { BridgeId, Opening, Purpose, State, database }
@@ -16,6 +17,7 @@ const max_days_ahead = 7
 
 pub fn add_routes(edit router: http.Router<Text>) {
   router.read("POST /bridges/:bridge/previews", preview)
+  router.read("POST /bridges/:bridge/choices", list_choices)
   router.write("POST /bridges/:bridge/openings", request_opening)
   router.write("POST /bridges/:bridge/emergencies", open_for_emergency)
   router.read("GET /bridges/:bridge/openings/:id", show)
@@ -124,9 +126,38 @@ fn request_opening(keeper: Keeper, request: Request, bridge: BridgeId, wanted: W
   if later is some(answer) and answer.decision is :refused { refusal(answer) } else { response }
 }
 
-data Joining is Json { boats: BoatIds }
+data Named is Json { boats: BoatIds }
 
-fn joining_question(state: State, bridge: Str, id: Int, sent: Joining, now: Int) -> Question {
+fn list_choices(_: Keeper, request: Request, bridge: BridgeId, sent: Named) -> ChoiceList {
+  now = dutch_time.second_of(Clock.now())
+  database.read(request, state => answers.choice_list(Search {
+    schedule: state.schedule_after(bridge, now),
+    joinable: joinable_openings(state, bridge, now),
+    boats: find_waiting(state, bridge, sent.boats),
+    id: state.next_id(),
+    now,
+    latest_start: latest_start(now),
+  }))
+}
+
+// The openings for which `joining_question` would take a tall boat's request, in order of start.
+fn joinable_openings(state: State, bridge: Str, now: Int) -> List<Joinable> {
+  coming = Frozen.of(state.schedule_after(bridge, now))
+  state.openings_after(bridge, now - coming.plan.raising_seconds).filter_map(opening => {
+    if opening.is_emergency() or opening.is_up(coming.plan, now) { return none }
+    if opening.began_under_earlier_plan() { return none }
+    span = opening.slot.span
+    schedule = if span.start > now {
+      coming
+    } else {
+      Frozen.of(state.schedule_after(bridge, span.start - 1))
+    }
+
+    some(Joinable { schedule, span, boats: opening.boats() })
+  })
+}
+
+fn joining_question(state: State, bridge: Str, id: Int, sent: Named, now: Int) -> Question {
   opening = state.opening(bridge, id)
   span = opening.slot.span
   schedule = state.schedule_after(bridge, min(now, span.start - 1))
@@ -134,17 +165,15 @@ fn joining_question(state: State, bridge: Str, id: Int, sent: Joining, now: Int)
     fail error.conflict("An emergency can't be shared.", code: "emergency")
   }
 
-  // An opening's length supposes that all of its boats are there once the bridge is up.
-  if now >= min(span.start + schedule.plan.raising_seconds, span.end) {
+  if opening.is_up(schedule.plan, now) {
     fail error.conflict("The bridge is already up.", code: "too_late")
   }
 
   joining = find_waiting(state, bridge, sent.boats)
 
-  // The present plan mustn't time, charge or pay for an opening that began under another. Low boats
-  // alone change nothing, so they're only told to pass underneath.
+  // Low boats alone change nothing, so they're only told to pass underneath.
   adds_tall_boat = joining.any(boat => boat.needs_opening(schedule.plan))
-  if adds_tall_boat and opening.queue_at_new_plan is not none {
+  if adds_tall_boat and opening.began_under_earlier_plan() {
     fail error.conflict("The plan has changed since the opening began.", code: "too_late")
   }
 
@@ -159,7 +188,7 @@ fn joining_question(state: State, bridge: Str, id: Int, sent: Joining, now: Int)
 }
 
 // Adds boats to an opening, which is decided again at its new length.
-fn join(keeper: Keeper, request: Request, bridge: BridgeId, id: Int, sent: Joining) -> Response {
+fn join(keeper: Keeper, request: Request, bridge: BridgeId, id: Int, sent: Named) -> Response {
   earlier = look_ahead(request, (state, now) => joining_question(state, bridge, id, sent, now))
   database.write(request, keeper, (state, tx) => {
     question = joining_question(state, bridge, id, sent, dutch_time.second_of(tx.now))

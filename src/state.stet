@@ -41,6 +41,14 @@ pub fn Opening.boats(self) -> List<Boat> {
 
 pub fn Opening.is_emergency(self) -> Bool { @purpose is :emergency(_) }
 
+// An opening's length supposes that all of its boats are there once the bridge is up.
+pub fn Opening.is_up(self, plan: Plan, now: Int) -> Bool {
+  now >= min(@slot.span.start + plan.raising_seconds, @slot.span.end)
+}
+
+// The present plan mustn't time, charge or pay for such an opening.
+pub fn Opening.began_under_earlier_plan(self) -> Bool { @queue_at_new_plan is not none }
+
 fn Opening.follows(self, plan: Plan) -> Bool {
   Span { start, end, .. } = @slot.span
   @is_emergency()

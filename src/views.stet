@@ -3,6 +3,7 @@ import format
 import json { Json }
 import time { Date }
 import ./boats { Boat }
+import ./choices { Choice, Kind }
 import ./dutch_time
 import ./queue
 import ./schedule { Slot }
@@ -36,6 +37,19 @@ pub data BoatName is Json { id: Int, name: Text }
 
 pub fn names(boats: [Boat]) -> List<BoatName> {
   boats.map(boat => BoatName { id: boat.id, name: boat.name })
+}
+
+// Only a join has an `id`, which is the booked opening's.
+pub data ChoiceView is Json { kind: Kind, id: Int?, start: Text, end: Text, added_waiting: Int }
+
+pub fn choice_view(choice: Choice) -> ChoiceView {
+  ChoiceView {
+    kind: choice.kind,
+    id: if choice.kind is :join { choice.span.id } else { none },
+    start: dutch_time.format(choice.span.start),
+    end: dutch_time.format(choice.span.end),
+    added_waiting: choice.cost,
+  }
 }
 
 pub data OpeningView is Json {
