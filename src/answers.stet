@@ -3,7 +3,7 @@ import format
 import json { Json }
 import ./advice { Sharing }
 import ./boats { Boat }
-import ./choices { Search }
+import ./choices { Joinable, Search }
 import ./dutch_time
 import ./plan { Plan }
 import ./schedule { Decision, Quote, Refusal, Schedule, Span }
@@ -28,6 +28,7 @@ pub data Answer is Json {
   pass_underneath: List<BoatName>,
   next_time: QuoteView? = none,
   cheaper_time: QuoteView? = none,
+  join_instead: ChoiceView? = none,
 }
 
 // What a keeper asks: whether these boats can have an opening at `start`.
@@ -68,8 +69,9 @@ spec fn names_exactly(view: QuoteView, sharers: [Boat]) -> Bool {
     and every i, boat in sharers { view.could_share[i].id == boat.id }
 }
 
-// This searches for other times and for boats that could share, which can take seconds.
-pub fn Question.answer(self, decision: Decision) -> Answer {
+// This searches for other times, for boats that could share and, after a refusal, for one of
+// `joinable` to join instead. That can take seconds.
+pub fn Question.answer(self, decision: Decision, joinable: [Joinable] = []) -> Answer {
   claim @tells(result, decision)
   claim if decision is :refused(_, quote) {
     offers = advice.offers(@schedule, quote, @boats, @latest_offer)
@@ -91,10 +93,12 @@ pub fn Question.answer(self, decision: Decision) -> Answer {
     :allowed(quote) => Answer { ..plain, opening: @view_with_search(quote) }
     :refused(_, quote) => {
       offers = advice.offers(@schedule, quote, @boats, @latest_offer)
+      nearest = choices.nearest_join(joinable, @boats, @start)
       Answer {
         ..plain,
         next_time: offers.next.map(offer => @view_with_search(offer)),
         cheaper_time: offers.cheaper.map(offer => @view_with_search(offer)),
+        join_instead: nearest.map(choice => views.choice_view(choice)),
       }
     }
   }

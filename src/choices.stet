@@ -50,6 +50,16 @@ fn Search.joins(self, last_start: Int) -> List<Choice> {
     .filter_map(opening => opening.with_boats(@boats))
 }
 
+// Of the openings that these boats could join, the one that starts nearest to `asked`, and the
+// earlier on a tie.
+pub fn nearest_join(joinable: [Joinable], boats: [Boat], asked: Int) -> Choice? {
+  for opening in joinable.sorted_by(it => ((it.span.start - asked).abs(), it.span.start)) {
+    if opening.with_boats(boats) is some(choice) { return choice }
+  }
+
+  none
+}
+
 fn Joinable.with_boats(self, boats: [Boat]) -> Choice? {
   weigh(@schedule, :join, @span.id, @span.start, @boats + boats)
 }

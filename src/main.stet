@@ -39,6 +39,7 @@ fn sign_in(request: http.SignInRequest) -> auth.SignIn<Text> {
 claim before advice.offers inside saved_state.Database.read { true }
 claim before advice.sharing inside saved_state.Database.read { true }
 claim before choices.Search.choices inside saved_state.Database.read { true }
+claim before choices.nearest_join inside saved_state.Database.read { true }
 
 fn main() {
   system.private_file_modes()  // so that this machine's other users can't read what it saves

@@ -566,6 +566,7 @@ test "of keepers who ask at once, only as many get an opening as the allowance c
       simulate(only: [], () => tasks.map_index(3, i => ask(keeper, [boats[i]], "1{i + 1}:00:00")))
     expect replies.map(reply => reply.status()).sorted() == [201, 201, 409]
     expect replies.any(reply => reply.status() == 409 and reply.contains("cheaper_time"))
+    expect replies.any(reply => reply.status() == 409 and reply.contains("join_instead"))
     expect first_day(keeper).int_at("charged") == 2 * 420 * 420 / 8
   })
 }
@@ -1246,5 +1247,60 @@ test "choices have a preview's errors" {
       expect reply.status() == status
       expect reply.text_at("error") == keeper.post("{bridge}/previews", body).text_at("error")
     }
+  })
+}
+
+fn join_instead(refused: Reply) -> Way? {
+  if not refused.body.contains("join_instead") { return none }
+  some(json.try_decode<Way>(refused.json_at("join_instead")) else panic("it's a choice"))
+}
+
+test "a refusal points to the nearest booked opening, and to the earlier on a tie" {
+  with_server(() => {
+    keeper = set_up_daily_ban(25_000)
+    (first, second) = (book_at_ten(keeper), ask_tomorrow(keeper, [add_boat(keeper)], "10:30:00"))
+    boats = [add_boat(keeper)]
+    for (clock, reason, expected) in [
+      ("10:02:00", "bridge_busy", joining(first, "10:00:00", "10:05:20")),
+      ("10:15:00", "over_allowance", joining(first, "10:00:00", "10:05:20")),
+      ("10:16:00", "over_allowance", joining(second, "10:30:00", "10:35:20")),
+    ] {
+      refused = ask_tomorrow(keeper, boats, clock)
+      expect refused.status() == 409 and refused.text_at("reason") == reason
+      expect join_instead(refused) == expected
+      expect preview_tomorrow(keeper, boats, clock).body == refused.body
+    }
+
+    // The allowance has room for one more boat in an opening, and not for two.
+    expect join_instead(ask_tomorrow(keeper, [boats[0], add_boat(keeper)], "10:02:00")) is none
+  })
+}
+
+test "a refusal skips openings that the boat couldn't join, however far away the next one is" {
+  with_server(() => {
+    keeper = set_up_daily_ban(100_000)
+    before_ban = ask_tomorrow(keeper, [add_boat(keeper)], "16:25:00")
+    _ = book_at_ten(keeper)
+    wanted = wanted_tomorrow([add_boat(keeper)], "10:00:00").replace("03-02", "03-07")
+    days_later = keeper.post("{magere}/openings", wanted)
+    boat = add_timed_boat(keeper, "10:00:01", none)
+    expect join_instead(ask_tomorrow(keeper, [boat], "17:00:00"))?.id == days_later.int_at("id")
+
+    // Only a refused request or preview has it.
+    expect join_instead(preview_tomorrow(keeper, [boat], "12:00:00")) is none
+    refused = join(keeper, before_ban, boat)
+    expect refused.text_at("reason") == "banned" and join_instead(refused) is none
+  })
+}
+
+test "a refusal points to an opening whose bridge is rising, but never to an emergency" {
+  with_server(() => {
+    keeper = set_up_daily_ban()
+    is_emergency = each(false, true)
+    begun = if is_emergency { emergency(keeper) } else { ask_now(keeper, add_boat(keeper)) }
+    wait(30s)
+    refused = ask_now(keeper, add_boat(keeper))
+    expect refused.text_at("reason") == "bridge_busy"
+    expect join_instead(refused)?.id == if is_emergency { none } else { some(begun.int_at("id")) }
   })
 }

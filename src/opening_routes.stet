@@ -66,13 +66,18 @@ fn question_for(state: State, bridge: Str, wanted: Wanted, now: Int) -> Question
   }
 }
 
+// Only for a read, since it makes the searches.
+fn full_answer(state: State, bridge: Str, wanted: Wanted, now: Int) -> Answer {
+  question = question_for(state, bridge, wanted, now)
+  decision = question.decide()
+  joinable = if decision is :refused(_, _) { joinable_openings(state, bridge, now) } else { [] }
+  question.answer(decision, joinable)
+}
+
 // Answers as `request_opening` would, but saves nothing.
 fn preview(_: Keeper, request: Request, bridge: BridgeId, wanted: Wanted) -> Answer {
   now = dutch_time.second_of(Clock.now())
-  database.read(request, state => {
-    question = question_for(state, bridge, wanted, now)
-    question.answer(question.decide())
-  })
+  database.read(request, state => full_answer(state, bridge, wanted, now))
 }
 
 // Answers a question before its write. The search for other times and for boats that could share
@@ -80,18 +85,18 @@ fn preview(_: Keeper, request: Request, bridge: BridgeId, wanted: Wanted) -> Ans
 //
 // It's none for a request that doesn't fit. That may repeat one that was allowed, which only the
 // write can tell.
-fn look_ahead(request: Request, ask: fn(State, Int) -> Question fails error.Error) -> Answer? {
+fn look_ahead(request: Request, ask: fn(State, Int) -> Answer fails error.Error) -> Answer? {
   now = dutch_time.second_of(Clock.now())
   database.read(request, state => {
-    question = ask(state, now) catch error.Error { status: 400 | 404 | 409, .. } { return none }
-    some(question.answer(question.decide()))
+    answer = ask(state, now) catch error.Error { status: 400 | 404 | 409, .. } { return none }
+    some(answer)
   })
 }
 
 fn refusal(answer: Answer) -> Response { http.json(409, json.encode(answer)) }
 
 fn request_opening(keeper: Keeper, request: Request, bridge: BridgeId, wanted: Wanted) -> Response {
-  earlier = look_ahead(request, (state, now) => question_for(state, bridge, wanted, now))
+  earlier = look_ahead(request, (state, now) => full_answer(state, bridge, wanted, now))
   if earlier is some(answer) and answer.decision is :refused { return refusal(answer) }
 
   response = database.write(request, keeper, (state, tx) => {
@@ -122,7 +127,7 @@ fn request_opening(keeper: Keeper, request: Request, bridge: BridgeId, wanted: W
   if response.status != 409 { return response }
 
   // Another write got in first, so there are other times to look for after all.
-  later = look_ahead(request, (state, now) => question_for(state, bridge, wanted, now))
+  later = look_ahead(request, (state, now) => full_answer(state, bridge, wanted, now))
   if later is some(answer) and answer.decision is :refused { refusal(answer) } else { response }
 }
 
@@ -189,7 +194,11 @@ fn joining_question(state: State, bridge: Str, id: Int, sent: Named, now: Int) -
 
 // Adds boats to an opening, which is decided again at its new length.
 fn join(keeper: Keeper, request: Request, bridge: BridgeId, id: Int, sent: Named) -> Response {
-  earlier = look_ahead(request, (state, now) => joining_question(state, bridge, id, sent, now))
+  earlier = look_ahead(request, (state, now) => {
+    question = joining_question(state, bridge, id, sent, now)
+    question.answer(question.decide())
+  })
+
   database.write(request, keeper, (state, tx) => {
     question = joining_question(state, bridge, id, sent, dutch_time.second_of(tx.now))
     decision = question.decide()
