@@ -75,7 +75,7 @@ pub fn offers(schedule: Schedule, refused: Quote, boats: [Boat], latest: Int) ->
       }
     }
 
-    :allowed(quote) = schedule.decide(asked.id, mark * offer_step, boats) else continue
+    quote = schedule.if_allowed(asked.id, mark * offer_step, boats) else continue
     if next is none { next = quote }
     if schedule.cost(quote) < schedule.cost(refused) { return Offers { next, cheaper: quote } }
   }

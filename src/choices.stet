@@ -66,7 +66,7 @@ fn Joinable.with_boats(self, boats: [Boat]) -> Choice? {
 
 // It's none unless the opening would be allowed.
 fn weigh(schedule: Schedule, kind: Kind, id: Int, start: Int, boats: [Boat]) -> Choice? {
-  :allowed(quote) = schedule.decide(id, start, boats) else return none
+  quote = try schedule.if_allowed(id, start, boats)
   Choice { kind, span: quote.slot.span, cost: schedule.cost(quote) }
 }
 

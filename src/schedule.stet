@@ -181,6 +181,14 @@ pub fn Schedule.decide(self, id: Int, start: Int, boats: [Boat]) -> Decision {
   :allowed(quote)
 }
 
+// The opening, if `decide` allows it. A search tries hundreds of times, so this doesn't charge the
+// schedule for one that the boats' own times rule out.
+pub fn Schedule.if_allowed(self, id: Int, start: Int, boats: [Boat]) -> Quote? {
+  if not @suits_boats(start, boats) { return none }
+  :allowed(quote) = @decide(id, start, boats) else return none
+  quote
+}
+
 // Charges the whole schedule with this opening in it, without asking whether it's allowed.
 pub fn Schedule.quote(self, span: Span) -> Quote {
   claim @is_quote_for(span, result)

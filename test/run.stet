@@ -54,6 +54,8 @@ fn wanted(boat: Int, at: Moment) -> Text {
   json.object().put("boats", [boat]).put("at", time.format(at)).finish()
 }
 
+fn named(boats: [Int]) -> Text { json.object().put("boats", boats).finish() }
+
 fn set_plan(api: web.Client, bridge: Str, capacity: Int) {
   _ = api.request("/bridges/{bridge}", web.Request {
     method: "PUT",
@@ -116,10 +118,45 @@ fn check_emergency_during_slow_bookings(api: web.Client, first: Moment) {
   }
 }
 
+// The heaviest work for choices, which charge each booked opening again for each way.
+fn check_emergency_during_slow_choices(api: web.Client, first: Moment) {
+  _ = book_behind_longest_queue(api, "choosy", first, most_boats / 2)
+  boats = List.filled_by(most_boats / 2, _ => add_boat(api, "choosy"))
+  (choices_done, emergency_done) = tasks.all(
+    () => {
+      listed = api.post_json<Choices>("/bridges/choosy/choices", named(boats))
+      if listed.choices.is_empty() { panic("the boats had no choices") }
+      Clock.monotonic()
+    },
+    () => {
+      _ = tasks.sleep(100ms)
+      _ = api.post_json<Saved>("/bridges/choosy/emergencies", `{"passage_seconds":60}`)
+      Clock.monotonic()
+    },
+  )
+
+  if choices_done < emergency_done { panic("an emergency waited for a search for choices") }
+}
+
+// As many boats as may wait are taken through together, by their cheapest choice.
+fn check_choices_for_most_boats(api: web.Client, first: Moment) {
+  set_plan(api, "convoy", 20_000)
+  boats = List.filled_by(most_boats, _ => add_boat(api, "convoy"))
+  booked = api.post_json<Saved>("/bridges/convoy/openings", wanted(boats[0], first - 24h))
+  choices = api.post_json<Choices>("/bridges/convoy/choices", named(boats[1..])).choices
+  cheapest = choices.last() else panic("the boats had no choices")
+  if cheapest.id != booked.id { panic("joining should be the cheapest choice") }
+  joined = api.post_json<Joined>("/bridges/convoy/openings/{booked.id}/boats", named(boats[1..]))
+  if joined.opening.added_waiting != cheapest.added_waiting { panic("a choice cost more or less") }
+}
+
 data Charged is json.Json { queue_clears: Moment }
 data Session is json.Json { token: Text }
 data Saved is json.Json { id: Int }
-data Refused is json.Json { reason: Text }
+data Way is json.Json { id: Int?, added_waiting: Int }
+data Choices is json.Json { choices: List<Way> }
+data Joined is json.Json { opening: Way }
+data Refused is json.Json { reason: Text, join_instead: Way? }
 data Day is json.Json { charged: Int }
 
 fn main() {
@@ -139,6 +176,11 @@ fn main() {
 
   refused = api.post_json<Refused>("/bridges/busiest/previews", wanted(boats[0], first))
   if refused.reason != "bridge_busy" { panic("an overlapping opening wasn't refused") }
+  if refused.join_instead is none { panic("a refusal didn't point to a booked opening") }
+  if api.post_json<Choices>("/bridges/busiest/choices", named(boats[..1])).choices.is_empty() {
+    panic("the last boat had no choices")
+  }
+
   before = api.get_json<Day>("/bridges/busiest/days/{day}").charged
   emergency = api.post_json<Saved>("/bridges/busiest/emergencies", `{"passage_seconds":86400}`)
   after = api.get_json<Day>("/bridges/busiest/days/{day}").charged
@@ -148,6 +190,8 @@ fn main() {
 
   check_emergency_behind_longest_queue(api, first)
   check_emergency_during_slow_bookings(api, first)
+  check_emergency_during_slow_choices(api, first)
+  check_choices_for_most_boats(api, first)
 
   // It's all really on the disk.
   _ = exec.stop(server, :kill, 0s)
