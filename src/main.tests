@@ -7,6 +7,7 @@ import server/request_search
 import server/scenarios {
   Reply, TestClient, anonymous, as_user, kill, move_clock, power_loss, served_routes, start, wait,
 }
+import ./dutch_time
 import ./road_model
 import ./samples { monday, plan_json, second }
 
@@ -1200,14 +1201,17 @@ test "a boat that has already arrived can have an opening now" {
   })
 }
 
+// It ends a little way into that second, so that the test and the server agree on which it is.
+fn wait_until(second: Int) { wait(Moment.from_seconds(second) + 100ms - Clock.now()) }
+
 test "joining is a choice while the bridge is rising, unless the plan has changed since" {
   with_server(() => {
     keeper = set_up_daily_ban()
     booked = ask_tomorrow(keeper, [add_boat(keeper)], "10:00:00")
     boat = add_timed_boat(keeper, "10:00:00", "10:00:00")
     (pause, is_replanned, can_join) =
-      each((0s, false, true), (59s, false, true), (60s, false, false), (10s, true, false))
-    wait(Moment.from_seconds(second(tomorrow("10:00:00"))) + pause - Clock.now())
+      each((0, false, true), (59, false, true), (60, false, false), (10, true, false))
+    wait_until(second(tomorrow("10:00:00")) + pause)
     if is_replanned { expect keeper.put(magere, plan_json).status() == 200 }
     expect choices_for(keeper, [boat])
       == if can_join { [joining(booked, "10:00:00", "10:05:20")] } else { [] }
@@ -1302,5 +1306,138 @@ test "a refusal points to an opening whose bridge is rising, but never to an eme
     refused = ask_now(keeper, add_boat(keeper))
     expect refused.text_at("reason") == "bridge_busy"
     expect join_instead(refused)?.id == if is_emergency { none } else { some(begun.int_at("id")) }
+  })
+}
+
+// What the model adds to the day's charges if a sample boat has this opening, or none if that isn't
+// allowed. The opening takes the place of any that has its id.
+fn modeled_cost(day: [Recorded], id: Int?, start: Int, end: Int) -> Int? {
+  others = day.filter(it => it.id != id).map(it => (second(it.start), second(it.end)))
+  if start < monday("18:00:00") and end > monday("16:30:00") { return none }
+  if others.any(other => other.0 < end and start < other.1) { return none }
+
+  // Those that start together are charged, and so rounded, in the order that they were entered.
+  stops = (others + [(start, end)]).sorted_by(stop => stop.0)
+  total = road_model.charges(samples.plan().traffic, stops).sum()
+  added = total - day.sum(it => it.charge)
+  if added > 0 and total > roomy_allowance { none } else { added }
+}
+
+const roomy_allowance = 120_000
+
+// Every allowed way for a sample boat with these times, by trying each second in turn.
+fn modeled_ways(day: [Recorded], arrives: Int, latest: Int, now: Int) -> List<Way> {
+  var ways = List<Way>()
+  for start in arrives..=latest {
+    var tried = List<(Text, Int?, Int)>()
+    if start == max(arrives, now) or (start > now and start % 300 == 0) {
+      tried.push((if start == now { "open_now" } else { "open_later" }, none, start + 300))
+    }
+
+    for booked in day {
+      if booked.is_emergency or second(booked.start) != start or now >= start + 60 { continue }
+      tried.push(("join", booked.id, second(booked.end) + 20))
+    }
+
+    for (kind, id, end) in tried {
+      added_waiting = modeled_cost(day, id, start, end) else continue
+      ways.push(Way { kind, id, start: shown(start), end: shown(end), added_waiting })
+    }
+  }
+
+  ways
+}
+
+fn shown(second: Int) -> Text { dutch_time.format(second) }
+
+fn wanted_at(boat: Int, start: Str) -> Text {
+  json.object().put("boats", [boat]).put("at", start).finish()
+}
+
+fn take_way(keeper: TestClient, boat: Int, way: Way) {
+  reply = if way.id is some(id) {
+    keeper.post("{magere}/openings/{id}/boats", json.object().put("boats", [boat]).finish())
+  } else if way.kind == "open_now" {
+    ask_now(keeper, boat)
+  } else {
+    keeper.post("{magere}/openings", wanted_at(boat, way.start))
+  }
+
+  expect reply.text_at("decision") == "allowed"
+  expect reply.text_at("opening.start") == way.start and reply.text_at("opening.end") == way.end
+  expect reply.int_at("opening.added_waiting") == way.added_waiting
+}
+
+// Times are in half minutes, so that they often fall on a mark or on an opening's start.
+type Offset = Int where -10 <= it <= 30
+type HalfMinutes = Int where 0 <= it <= 40
+
+// A skipper calls. The keeper asks for a time, and then takes a choice or the `join_instead`.
+data Call { arrives: Offset, can_wait: HalfMinutes, asks_for: HalfMinutes, takes: Pick }
+
+fn answer_call(keeper: TestClient, call: Call) {
+  (now, day) = (dutch_time.second_of(Clock.now()), recorded(first_day(keeper)))
+  (arrives, asked) = (now + 30 * call.arrives, now + 30 * call.asks_for)
+  latest = arrives + 30 * call.can_wait
+  boat = call_ahead(keeper, shown(arrives), shown(latest)).int_at("id")
+  ways = modeled_ways(day, arrives, latest, now)
+
+  var offered = choices_for(keeper, [boat])
+  expect offered == ways.filter(way => {
+    ways.all(other => other.start >= way.start or other.added_waiting > way.added_waiting)
+  })
+
+  previewed = keeper.post("{magere}/previews", wanted_at(boat, shown(asked)))
+  if previewed.text_at("decision") == "refused" {
+    expect (previewed.text_at("reason") == "outside_boat_times") == not (arrives <= asked <= latest)
+    nearest =
+      ways.filter(way => way.kind == "join").min_by(way => (second(way.start) - asked).abs())
+    expect join_instead(previewed) == nearest
+    if nearest is some(way) { offered.insert(0, way) }
+  } else {
+    expect arrives <= asked <= latest and join_instead(previewed) is none
+  }
+
+  if not offered.is_empty() { take_way(keeper, boat, offered[call.takes % offered.size]) }
+}
+
+type Between = nothing | pause(Pick) | alarm(Passage) | drop(Pick)
+
+test "whoever calls, the choices and `join_instead` are the model's, and can be taken" (
+  calls: [(Call, Between); 6],
+) {
+  set_time_limit(120s)
+  with_server(() => {
+    keeper = set_up_daily_ban(roomy_allowance)
+
+    // The flow doubles in ten minutes, and a ban begins in forty.
+    wait_until(monday("15:50:00"))
+    for (call, between) in calls {
+      answer_call(keeper, call)
+      match between {
+        :nothing => {}
+        :pause(length) => wait(30s * length * length)
+        :alarm(passage) => take_step(keeper, keeper, :alarm(passage))
+        :drop(pick) => take_step(keeper, keeper, :drop(pick))
+      }
+    }
+
+    check_first_day(keeper)
+  })
+}
+
+test "of keepers who take the same join at once, only as many get it as the allowance covers" {
+  with_server(() => {
+    keeper = set_up_daily_ban(14_000)
+    booked = book_at_ten(keeper)
+    boats = List.filled_by(3, _ => add_timed_boat(keeper, "10:00:00", "10:00:00"))
+    for boat in boats {
+      expect choices_for(keeper, [boat]) == [joining(booked, "10:00:00", "10:05:20")]
+    }
+
+    statuses =
+      simulate(only: [], () => tasks.map(boats, boat => join(keeper, booked, boat).status()))
+    expect statuses.sorted() == [200, 409, 409]
+    expect keeper.get("{magere}/days/2027-03-02").int_at("charged") == 12_800
   })
 }
