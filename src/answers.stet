@@ -78,6 +78,13 @@ pub fn Question.answer(self, decision: Decision, joinable: [Joinable] = []) -> A
     @shows(result.next_time, offers.next) and @shows(result.cheaper_time, offers.cheaper)
   }
 
+  claim if decision is :refused(_, _)
+      and choices.nearest_join(joinable, @boats, @start) is some(join) {
+    result.join_instead is some(view) and view.shows(join)
+  } else {
+    result.join_instead is none
+  }
+
   claim if decision is :allowed(quote) {
     sharers = advice.sharing(@schedule, quote, @boats, @waiting).boats
     result.opening is some(view) and names_exactly(view, sharers)
@@ -117,7 +124,7 @@ spec fn Question.could_all_share(self, quote: Quote, sharers: [Boat]) -> Bool {
 // The answer for a write, which makes no search. So it offers no other times, and of the boats that
 // could share it only names those that an earlier answer did, if they still could.
 pub fn Question.confirm(self, decision: Decision, earlier: Answer?) -> Answer {
-  claim @tells(result, decision)
+  claim @tells(result, decision) and result.join_instead is none
 
   // Rule 6, whatever the earlier answer said.
   claim if decision is :allowed(quote) and result.opening is some(view) {
@@ -138,6 +145,7 @@ pub fn Question.confirm(self, decision: Decision, earlier: Answer?) -> Answer {
 
 fn Question.plain_answer(self, decision: Decision) -> Answer {
   claim @tells(result, decision) and result.next_time is none and result.cheaper_time is none
+  claim result.join_instead is none
   claim if result.opening is some(view) { view.could_share.is_empty() }
 
   pass_underneath = low_boats(@schedule.plan, @boats)
@@ -185,6 +193,9 @@ fn low_boats(plan: Plan, boats: [Boat]) -> List<BoatName> {
 pub data ChoiceList is Json { choices: List<ChoiceView>, pass_underneath: List<BoatName> }
 
 pub fn choice_list(search: Search) -> ChoiceList {
+  claim result.choices.size == search.choices().size
+    and every i, choice in search.choices() { result.choices[i].shows(choice) }
+
   ChoiceList {
     choices: search.choices().map(choice => views.choice_view(choice)),
     pass_underneath: low_boats(search.schedule.plan, search.boats),

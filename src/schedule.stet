@@ -184,6 +184,14 @@ pub fn Schedule.decide(self, id: Int, start: Int, boats: [Boat]) -> Decision {
 // The opening, if `decide` allows it. A search tries hundreds of times, so this doesn't charge the
 // schedule for one that the boats' own times rule out.
 pub fn Schedule.if_allowed(self, id: Int, start: Int, boats: [Boat]) -> Quote? {
+  claim if result is some(quote) {
+    @decide(id, start, boats) returns _ and @decide(id, start, boats) == :allowed(quote)
+  }
+
+  claim if @decide(id, start, boats) returns decision {
+    if decision is :allowed(quote) { result == quote }
+  }
+
   if not @suits_boats(start, boats) { return none }
   :allowed(quote) = @decide(id, start, boats) else return none
   quote

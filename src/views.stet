@@ -42,7 +42,17 @@ pub fn names(boats: [Boat]) -> List<BoatName> {
 // Only a join has an `id`, which is the booked opening's.
 pub data ChoiceView is Json { kind: Kind, id: Int?, start: Text, end: Text, added_waiting: Int }
 
+pub spec fn ChoiceView.shows(self, choice: Choice) -> Bool {
+  @kind == choice.kind
+    and (if choice.kind is :join { @id == choice.span.id } else { @id is none })
+    and @start == dutch_time.format(choice.span.start)
+    and @end == dutch_time.format(choice.span.end)
+    and @added_waiting == choice.cost
+}
+
 pub fn choice_view(choice: Choice) -> ChoiceView {
+  claim result.shows(choice)
+
   ChoiceView {
     kind: choice.kind,
     id: if choice.kind is :join { choice.span.id } else { none },
