@@ -161,7 +161,7 @@ data Day is json.Json { charged: Int }
 
 fn main() {
   url = settings.url("URL") else panic("URL isn't set")
-  var api = web.Client { site: web.site(url) }, server = start()
+  var api = web.Client { site: web.site(url), timeout: 30s }, server = start()
   token = api.post_json<Session>("/login", `{"name":"admin","password":"a long password"}`).token
   api.auth = web.bearer_from_secret(copy token, url)
   set_plan(api, "busiest", 20_000)
