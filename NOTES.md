@@ -89,4 +89,5 @@
   refused searches again, and has no offers or `join_instead` if the bridge has changed once more so
   that it would be allowed.
 - If a queue lasts for days, with a hundred or so openings booked and as many boats waiting, a
-  search takes seconds. With dozens of them at once, some get 503 and save nothing.
+  search takes seconds. With dozens of them at once, some get 503 and save nothing. Choices take
+  longest, at about 8 seconds with 199 openings booked behind a queue that lasts for years.

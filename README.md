@@ -3,7 +3,8 @@
 An HTTP service that meters how long each of a city's drawbridges may stop road traffic. Engineers
 enter a bridge's traffic, bans and daily allowance. Keepers ask for openings for waiting boats, and
 the service charges each one for the waiting that it adds, in vehicle-seconds. It allows the opening
-or offers a cheaper time, and says which other boats could share it.
+or offers a cheaper time, and says which other boats could share it. For a skipper who calls ahead,
+it lists the sensible ways through, from the soonest to the cheapest.
 
 ## Running it
 
@@ -29,6 +30,30 @@ The two `ADMIN_` settings add the first admin. In another shell:
     call /bridges/magere/openings --json '{"boats": [1]}'
     call /bridges/magere/emergencies --json '{"passage_seconds": 240, "reason": "fireboat"}'
     call /bridges/magere/days/$(TZ=Europe/Amsterdam date +%F)
+
+**From a skipper's call to a booking.** Say that an opening is booked for 10:00 tomorrow. Then another
+skipper calls: "I'm there at 09:50, and must be through by 10:30."
+
+    tomorrow() { TZ=Europe/Amsterdam date -d "tomorrow $1" -Iseconds; }
+    tall='"height_cm": 900, "direction": "upstream", "passage_seconds": 180'
+    call /bridges/magere/boats --json '{"name": "Aleida", '"$tall"'}'
+    call /bridges/magere/openings --json '{"boats": [4], "at": "'$(tomorrow 10:00)'"}'
+
+    call /bridges/magere/boats --json '{"name": "Berendina", '"$tall"',
+      "arrives": "'$(tomorrow 09:50)'", "latest": "'$(tomorrow 10:30)'"}'
+    call /bridges/magere/choices --json '{"boats": [6]}'
+
+Use the ids that your replies give. The skipper can go at once, or wait ten minutes and cost the road
+far less:
+
+    {"choices": [
+      {"kind": "open_later", "start": "…T09:50:00+01:00", "end": "…T09:55:00+01:00", "added_waiting": 11250},
+      {"kind": "join", "id": 5, "start": "…T10:00:00+01:00", "end": "…T10:05:20+01:00", "added_waiting": 1550}
+    ], "pass_underneath": []}
+
+The keeper takes the second:
+
+    call /bridges/magere/openings/5/boats --json '{"boats": [6]}'
 
 **If an admin's account is stolen,** the thief can remove the other admins. To get back in:
 
@@ -72,10 +97,11 @@ that a keeper may, and an admin all that an engineer may. A write that's repeate
 | `DELETE /staff/:id` | admin | Removes anyone else, even an admin. The caller's own id gets 409 `own_account` |
 | `PUT /bridges/:bridge` | engineer | Enters or replaces a bridge's plan. `:bridge` has a-z, 0-9 and - |
 | `GET /bridges`, `GET /bridges/:bridge` | keeper | Lists the bridges, or shows a plan |
-| `POST`, `GET /bridges/:bridge/boats` | keeper | Adds a waiting boat, which goes `upstream` or `downstream`, or lists them |
+| `POST`, `GET /bridges/:bridge/boats` | keeper | Adds a waiting boat, which goes `upstream` or `downstream` and may have `arrives` and `latest`, or lists them |
 | `DELETE /bridges/:bridge/boats/:id` | keeper | Removes one that has passed underneath or left |
 | `POST /bridges/:bridge/openings` | keeper | Asks for an opening for `boats`, now or `at` a moment |
 | `POST /bridges/:bridge/previews` | keeper | Gives the same answer, always with 200, and saves nothing |
+| `POST /bridges/:bridge/choices` | keeper | Lists the ways to get `boats` through together, and saves nothing |
 | `POST /bridges/:bridge/openings/:id/boats` | keeper | Asks for more `boats` to share an opening |
 | `GET`, `DELETE /bridges/:bridge/openings/:id` | keeper | Shows an opening, or cancels one that hasn't begun |
 | `POST /bridges/:bridge/emergencies` | keeper | Opens now for `passage_seconds`, with an optional `reason` |
@@ -85,14 +111,27 @@ If a list has a `next`, pass it as `?from=` for the following page. An error has
 a `message`. The answer to a request for an opening has:
 
 - `decision`: `allowed` (201, with the opening's `id`), `no_opening_needed` (200) or `refused` (409,
-  with a `reason`: `banned`, `bridge_busy` or `over_allowance`).
+  with a `reason`: `outside_boat_times`, `banned`, `bridge_busy` or `over_allowance`).
 - `opening`: its `start`, `end`, `day`, `charge`, `vehicles_left_over`, `longest_queue` and
   `queue_clears`. `added_waiting` also counts what it adds to the charges of later openings.
   `could_share` lists boats that could all join it, for a total of `added_waiting_if_shared`.
 - `next_time` and `cheaper_time`, after a refusal: the first later opening that would be allowed,
   and the first that also adds less waiting. Each is like `opening`, and is left out if there's
   none. To take one, ask again `at` its `start`.
+- `join_instead`, after a refused request or preview: the booked opening nearest to the time asked for
+  that the boats could join, as a `join` choice. It's left out if there's none.
 - `allowance_left` for the opening's day, and `pass_underneath`, the named boats that fit under.
+
+A boat's `arrives` and `latest` are the first and the last moment at which its opening may start.
+
+The answer to a request for choices has `pass_underneath` and `choices`, of which the first is the
+soonest and the last is the cheapest. Each has a `start`, an `end`, an `added_waiting` and a `kind`:
+
+| `kind` | To take it |
+|-|-|
+| `open_now` | Ask for an opening without `at` |
+| `open_later` | Ask for an opening `at` its `start` |
+| `join` | Ask for the boats to share the opening that has its `id` |
 
 [NOTES.md](NOTES.md) has the finer rules.
 
@@ -107,9 +146,10 @@ The numbers are those of the rules in [NOTES.md](NOTES.md).
 - (1) The schedule with a new opening has that and every other opening once, in order, and nothing
   else. Its charges together count each second's waiting once, even where openings overlap, and are
   over by less than a vehicle-second each.
-- (2, 3, 7) An ordinary opening is allowed only if no second of it is in a ban, it overlaps no other,
-  and it raises no day's total past the allowance. It's refused only for one of those reasons. Each
-  charge goes to the day on which its opening starts.
+- (2, 3, 7, 10) An ordinary opening is allowed only if it starts within each tall boat's times, no
+  second of it is in a ban, it overlaps no other, and it raises no day's total past the allowance. It's
+  refused only for one of those reasons, and the boats' times come first. Each charge goes to the day
+  on which its opening starts.
 - (4) No opening is needed exactly when every boat is lower than the clearance. A low boat adds no
   time. An opening is exactly as long as "The charge" says, so it has time for any two oncoming tall
   boats to pass in turn.
@@ -120,15 +160,23 @@ The numbers are those of the rules in [NOTES.md](NOTES.md).
   are exactly those that NOTES.md says are picked, and would be allowed together. Those that a saved
   booking or join names are tall, waiting and would be allowed together, whatever has changed since
   the search.
+- (11, 12) Each choice is one of the ways that NOTES.md says are weighed, and would be allowed for the
+  waiting shown. Each is cheaper than those before it and no sooner. For every such way that would be
+  allowed, some choice is as soon and as cheap, so the first is the soonest and the last the cheapest.
+  Low boats alone have none. `join_instead` would be allowed for the waiting shown, and is the nearest
+  that would, or the earlier on a tie. Finding the booked openings that can still be joined, and the
+  limit of 7 days, are only tested.
 - `added_waiting` is the rise in the schedule's charges. If those were all charged by the present plan,
   that's the rise in the road's waiting, but for the rounding of each.
 - An answer has the decision that was made, and the `start`, `end`, `day`, `charge` and
-  `added_waiting` of the opening and of any offers that were searched for.
+  `added_waiting` of the opening and of any offers that were searched for. Each choice and
+  `join_instead` is shown as it was found.
 
 **Proved about the stored data,** taking the store's word for how tables work: no route removes an
 opening that has begun by the machine's clock. Saving, canceling and recharging each move a day's
-total by as much as its charges. The searches for offers and sharers only run in reads, so no write
-waits for one. (9) A removal takes the account that was named, and never the caller's own.
+total by as much as its charges. The searches for offers, sharers, choices and `join_instead` only run
+in reads, so no write waits for one. (9) A removal takes the account that was named, and never the
+caller's own.
 
 **Where the proofs stop.** They take the list of changes to Dutch clocks as given. They don't cover
 loading the right schedule and queue, most of what a route does with a decision, or the timing of
@@ -141,6 +189,7 @@ narrower road.
 
 - A day's total is the sum of its charges, and an opening is charged to the day on which it starts.
 - No boat takes a day over its allowance, which for a past day is the one that it ended with.
+- (10) No boat is in an opening that starts outside its times.
 - An opening that has begun never gets shorter or cheaper.
 - An ordinary opening is exactly as long as its tall boats need, is outside the bans, and overlaps no
   other ordinary one. A new plan leaves no coming opening in a ban or at the wrong length.
@@ -152,10 +201,15 @@ narrower road.
 - Loading and saving schedules, new plans, joining and canceling. Random days of those, with requests
   and emergencies, are compared with a separate second-by-second model of the road. They also take
   offered times, and have one of the boats that could share join alone.
+- (11, 12) That the routes search the right openings and schedule, even while a bridge is rising. For
+  random calls from skippers, the choices and `join_instead` are compared with that model, and then
+  one of them is taken.
+- That a boat's times are read, checked, kept and shown rightly.
 - That a new plan's traffic applies only from when it's entered. Random runs of openings and changes
   of traffic are compared with the same model.
 - That the built server records an emergency with 200 openings booked behind a five-year queue, and
-  doesn't keep one waiting for another bridge's slow bookings.
+  doesn't keep one waiting for another bridge's slow bookings or for a slow search for choices. It
+  also lists choices with 200 boats, whether they're waiting or booked.
 - (5) That an emergency's body is read rightly, with any reason, a null one or none.
 - (8) That every route refuses someone who's been removed, even while their request was arriving. A
   read that the server has already begun to answer is finished.
