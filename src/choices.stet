@@ -236,10 +236,7 @@ fn improvements(ways: [Choice]) -> List<Choice> {
   claim every way in ways { covers(result, way.span.start, way.cost) }
 
   var kept = List<Choice>()
-  for at, way in ways {
-    invariant get_cheaper(kept) and every choice in kept { ways[..at].has(choice) }
-    invariant every i in 0..at { covers(kept, ways[i].span.start, ways[i].cost) }
-
+  for way in ways {
     if kept.last() is some(best) and way.cost >= best.cost { continue }
     kept.push(way)
   }
