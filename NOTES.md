@@ -1,5 +1,12 @@
 # Notes
 
+## Open questions
+- Should a correction to a booked boat ever override rules 2, 3, 4, 7 or 10? The ticket for corrections
+  says that the boat stays in its opening, which is timed and charged again, and names no refusal. But
+  the opening could then overspend a day, reach a ban or the next opening, have only low boats, or
+  start outside the boat's times. For now those rules win: such a correction gets 409, and the keeper
+  has to cancel the opening first.
+
 ## Rules that must always hold
 1. An opening is charged for all the waiting that it adds until its queue clears, counting the cars
    left from the one before, and no waiting is charged twice.
@@ -17,6 +24,9 @@
 11. Every choice and `join_instead` is allowed, for the waiting shown, if it's taken before anything
     changes.
 12. No way that's weighed is sooner than the first choice, or cheaper than the last.
+13. A corrected boat keeps its id and its place in the order of entry.
+14. A correction changes no other boat's details, and no opening's start.
+15. A correction that's refused changes nothing.
 
 ## Other rules
 - A boat exactly as high as the clearance needs an opening. A lower one stays on the waiting list
@@ -24,7 +34,13 @@
 - A boat's `arrives` and `latest` are the first and the last second at which its opening may start.
   One that's left out or null sets no limit, and isn't shown. Parts of a second are dropped before
   they're checked. Either may be in the past, but not over 30 days from now either way, and `latest`
-  can't be before `arrives`. A low boat's times never matter.
+  can't be before `arrives`. A waiting low boat's times never matter.
+- A correction holds only the times that it sends to those 30 days, so an older one can stay.
+- A booked boat that's corrected to fit underneath stays in its opening, and adds no time to it. Its
+  times still have to include the start, since a new plan could make it tall again. If no tall boat
+  would be left, the correction gets `no_opening_needed`, whatever the times are.
+- An emergency that overlaps a boat's opening doesn't make a correction `bridge_busy`. On a day that's
+  overspent, a correction is only refused if it adds to the day's total.
 - Boats are listed in the order that they were entered, whatever their times. One whose `latest` has
   passed stays listed until it's removed.
 - `outside_boat_times` comes before the other reasons for a refusal.
