@@ -1,4 +1,4 @@
-// The routes by which keepers list the boats that wait at a bridge.
+// The routes by which keepers list and correct the boats that wait at a bridge.
 import error
 import json { Json }
 import server/http { Request, Response }
@@ -17,6 +17,7 @@ const max_days_away = 30
 pub fn add_routes(edit router: http.Router<Text>) {
   router.read("GET /bridges/:bridge/boats", list)
   router.write("POST /bridges/:bridge/boats", add)
+  router.write("PATCH /bridges/:bridge/boats/:id", correct)
   router.write("DELETE /bridges/:bridge/boats/:id", remove)
 }
 
@@ -32,11 +33,42 @@ data NewBoat is Json {
 // A new boat's `arrives` and `latest`, in whole seconds.
 fn NewBoat.times(self, now: Int) -> (Int?, Int?) {
   (arrives, latest) = (nearby_second(@arrives, now), nearby_second(@latest, now))
+  check_order(arrives, latest)
+  (arrives, latest)
+}
+
+// A field that's left out is none. Only the times may be null, which is some(none).
+data Correction {
+  name: Name? = none,
+  height_cm: Centimeters? = none,
+  direction: Direction? = none,
+  passage_seconds: PassageSeconds? = none,
+  arrives: Moment?? = none,
+  latest: Moment?? = none,
+}
+
+Correction is Json { null_is_none = false }
+
+// A time that isn't sent stays, however long ago it now is.
+fn Correction.applied_to(self, boat: Boat, now: Int) -> Boat {
+  arrives = if @arrives is some(sent) { nearby_second(sent, now) } else { boat.arrives }
+  latest = if @latest is some(sent) { nearby_second(sent, now) } else { boat.latest }
+  check_order(arrives, latest)
+  Boat {
+    id: boat.id,
+    name: @name else boat.name,
+    height_cm: @height_cm else boat.height_cm,
+    direction: @direction else boat.direction,
+    passage_seconds: @passage_seconds else boat.passage_seconds,
+    arrives,
+    latest,
+  }
+}
+
+fn check_order(arrives: Int?, latest: Int?) {
   if arrives is some(first) and latest is some(last) {
     error.check(first <= last, "`latest` is before `arrives`.", code: "latest_before_arrives")
   }
-
-  (arrives, latest)
 }
 
 fn nearby_second(moment: Moment?, now: Int) -> Int? {
@@ -98,6 +130,21 @@ fn add(keeper: Keeper, request: Request, bridge: BridgeId, new: NewBoat) -> Resp
     boat = Boat { id: state.new_id(), name, height_cm, direction, passage_seconds, arrives, latest }
     state.waiting.insert((bridge, boat.id), boat)
     http.json_of(201, view(boat, plan))
+  })
+}
+
+fn correct(
+  keeper: Keeper,
+  request: Request,
+  bridge: BridgeId,
+  id: Int,
+  sent: Correction,
+) -> Response {
+  database.write(request, keeper, (state, tx) => {
+    boat =
+      sent.applied_to(error.found(state.waiting.get((bridge, id))), dutch_time.second_of(tx.now))
+    state.waiting.put((bridge, id), boat)
+    http.json_of(200, view(boat, state.plan(bridge)))
   })
 }
 

@@ -604,6 +604,7 @@ fn set_up_staff(name: Str) -> Customer {
   bridge = "/bridges/{name}"
   _ = engineer.put(bridge, plan_json)
   boats = List.filled_by(4, _ => keeper.post("{bridge}/boats", boat_json()).int_at("id"))
+  _ = keeper.patch("{bridge}/boats/{boats[2]}", `{"passage_seconds":200}`)
   _ = keeper.post("{bridge}/previews", wanted_json([boats[0]], "11:00:00"))
   _ = keeper.post("{bridge}/choices", json.object().put("boats", [boats[0]]).finish())
   id = keeper.post("{bridge}/openings", wanted_json([boats[0]], "11:00:00")).int_at("id")
@@ -1439,5 +1440,122 @@ test "of keepers who take the same join at once, only as many get it as the allo
       simulate(only: [], () => tasks.map(boats, boat => join(keeper, booked, boat).status()))
     expect statuses.sorted() == [200, 409, 409]
     expect keeper.get("{magere}/days/2027-03-02").int_at("charged") == 12_800
+  })
+}
+
+fn correct(keeper: TestClient, boat: Int, body: Str) -> Reply {
+  keeper.patch("{magere}/boats/{boat}", body)
+}
+
+// Corrects `arrives` or `latest` to a time tomorrow.
+fn correct_time(keeper: TestClient, boat: Int, field: Str, clock: Str) -> Reply {
+  correct(keeper, boat, json.object().put(field, tomorrow(clock)).finish())
+}
+
+fn waiting_list(keeper: TestClient) -> Reply { keeper.get("{magere}/boats") }
+
+test "a waiting boat that's corrected keeps its id, its place and what wasn't sent" {
+  with_server(() => {
+    keeper = set_up_bridge()
+    (first, other) = (add_boat(keeper), keeper.post("{magere}/boats", boat_json()))
+    corrected = correct(keeper, first, `{"name":"Aleida","passage_seconds":240}`)
+    expect corrected.status() == 200 and not corrected.body.contains(`"opening"`)
+    expect corrected.int_at("id") == first and corrected.int_at("height_cm") == 900
+    expect corrected.text_at("name") == "Aleida"
+    expect waiting_list(keeper).json_at("boats") == "[{corrected.body},{other.body}]"
+
+    previewed = preview_tomorrow(keeper, [first], "10:00:00")
+    expect previewed.text_at("opening.end") == tomorrow("10:06:00")
+    expect previewed.int_at("opening.charge") == 16_200
+  })
+}
+
+test "a corrected time has to be in order with the other, unless that's removed" {
+  with_server(() => {
+    keeper = set_up_bridge()
+    boat = add_timed_boat(keeper, "09:50:00", "10:30:00")
+    expect correct_time(keeper, boat, "arrives", "10:10:00").status() == 200
+    expect choices_for(keeper, [boat]) == [open_later("10:10:00", "10:15:00", 11_250)]
+
+    for (field, clock) in [("arrives", "10:31:00"), ("latest", "10:09:59")] {
+      refused = correct_time(keeper, boat, field, clock)
+      expect refused.status() == 400 and refused.text_at("error") == "latest_before_arrives"
+    }
+
+    expect waiting_list(keeper).text_at("boats.0.arrives") == tomorrow("10:10:00")
+    expect correct_time(keeper, boat, "arrives", "10:30:00.9").status() == 200
+
+    later = correct(keeper, boat, `{"arrives":"2027-03-02T10:31:00+01:00","latest":null}`)
+    expect later.status() == 200 and later.text_at("arrives") == tomorrow("10:31:00")
+    expect not later.body.contains("latest")
+    expect not correct(keeper, boat, `{"arrives":null}`).body.contains("arrives")
+  })
+}
+
+test "only the times that a correction sends have to be within 30 days of now" {
+  with_server(() => {
+    keeper = set_up_bridge()
+    long_ago = time.format(Clock.now() - 24h * 30)
+    boat = call_ahead(keeper, long_ago, long_ago).int_at("id")
+    wait(1s)
+    expect correct(keeper, boat, `{"name":"Aleida"}`).status() == 200
+    for field in ["arrives", "latest"] {
+      for moment in [long_ago, time.format(Clock.now() + 24h * 30 + 1s)] {
+        refused = correct(keeper, boat, json.object().put(field, moment).finish())
+        expect refused.status() == 400 and refused.text_at("error") == "too_far_away"
+      }
+    }
+
+    expect correct_time(keeper, boat, "latest", "10:00:00").status() == 200
+  })
+}
+
+test "a correction's values are checked as a new boat's are, and an empty one changes nothing" {
+  with_server(() => {
+    keeper = set_up_bridge()
+    added = keeper.post("{magere}/boats", boat_json())
+    lowered = correct(keeper, added.int_at("id"), `{"height_cm":200}`)
+    expect lowered.body == added.body.replace(":900", ":200").replace(":true", ":false")
+    expect lowered.json_at("needs_opening") == "false"
+
+    for body in [
+      `{"name":null}`,
+      `{"height_cm":null}`,
+      `{"direction":null}`,
+      `{"passage_seconds":null}`,
+      `{"name":" "}`,
+      `{"height_cm":-1}`,
+      `{"direction":"sideways"}`,
+      `{"passage_seconds":0}`,
+      `{"name":"Aleida","passage_seconds":3601}`,
+      `{"arrives":"tomorrow"}`,
+      `{"id":1}`,
+      `{"id":null}`,
+      `{"needs_opening":true}`,
+      "null",
+      "[]",
+    ] {
+      expect correct(keeper, added.int_at("id"), body).status() == 400
+    }
+
+    unchanged = correct(keeper, added.int_at("id"), `{}`)
+    expect unchanged.status() == 200 and unchanged.body == lowered.body
+  })
+}
+
+test "a boat that was removed, or is at another bridge, can't be corrected" {
+  with_server(() => {
+    keeper = set_up_bridge()
+    expect log_in("admin").put("{magere}-2", plan_json).status() == 201
+    removed = add_boat(keeper)
+    expect keeper.delete("{magere}/boats/{removed}").status() == 204
+    elsewhere = List.filled_by(2, _ => keeper.post("{magere}-2/boats", boat_json()).int_at("id"))
+    expect keeper.post("{magere}-2/openings", wanted_json(elsewhere[..1], "11:00:00")).status()
+      == 201
+    for boat in elsewhere + [removed, 99] {
+      expect correct(keeper, boat, `{"name":"Aleida"}`).status() == 404
+    }
+
+    expect keeper.patch("/bridges/other/boats/{elsewhere[1]}", `{}`).status() == 404
   })
 }
