@@ -263,11 +263,12 @@ pub State is saved_state.Stored {
     )
 
     // An emergency may overspend a day, and so may recharging openings that were already allowed.
-    admits_no_boat = openings.all_changes(before.openings, (_, old_row, new_row) => {
-      (new_row?.boats().size else 0) <= (old_row?.boats().size else 0)
+    changes_no_boat = openings.all_changes(before.openings, (_, old_row, new_row) => {
+      row = new_row else return true
+      row.is_emergency() or old_row?.purpose == row.purpose
     })
 
-    tx.guard_rule("no boat takes a day over its allowance", within_allowance or admits_no_boat)
+    tx.guard_rule("no boat takes a day over its allowance", within_allowance or changes_no_boat)
 
     follows_plan = openings.all_changes(before.openings, (_, old_row, new_row) => {
       row = new_row else return true

@@ -50,6 +50,14 @@ test "no boat takes a day over its allowance" {
     == "no boat takes a day over its allowance"
 }
 
+test "nor does a booked boat that gets slower" {
+  (passage_seconds, expected) =
+    each((240, none), (480, some("no boat takes a day over its allowance")))
+  purpose = Purpose.boats([Boat { ..boat(2), passage_seconds }])
+  expect broken_rule(state => state.force(2, "11:00:00", purpose, 120 + passage_seconds))
+    == expected
+}
+
 test "a day that has ended keeps its own allowance, whatever the plan now says" {
   (daily_allowance, expected) =
     each((4_500, none), (4_499, some("no boat takes a day over its allowance")))
