@@ -21,6 +21,10 @@ fn Span.is_before(self, other: Span) -> Bool {
   (@start, @id) < (other.start, other.id)
 }
 
+fn Span.clashes_with(self, other: Span) -> Bool {
+  other.id != @id and other.start < @end and @start < other.end
+}
+
 // This also means that none of them comes twice.
 pub spec fn is_in_order(spans: [Span]) -> Bool {
   every j in 0..spans.size {
@@ -197,6 +201,26 @@ pub fn Schedule.if_allowed(self, id: Int, start: Int, boats: [Boat]) -> Quote? {
   quote
 }
 
+// Decides whether a booked opening can stand with its boats as they've been corrected. It's laxer
+// than `decide` in that only the `ordinary` openings are in its way, since an emergency may already
+// overlap it. It's stricter in that a low boat's times count, since that boat stays in it.
+pub fn Schedule.decide_again(
+  self,
+  id: Int,
+  start: Int,
+  boats: [Boat],
+  ordinary: [Span],
+) -> Decision {
+  seconds = opening_seconds(@plan, boats) else return :no_opening_needed
+  span = Span { id, start, end: start + seconds }
+  quote = @quote(span)
+  if not boats.all(boat => boat.can_pass_at(start)) { return :refused(:outside_boat_times, quote) }
+  if @plan.has_ban_during(span.start, span.end) { return :refused(:banned, quote) }
+  if ordinary.any(other => span.clashes_with(other)) { return :refused(:bridge_busy, quote) }
+  if @is_overspent_by(quote.slots) { return :refused(:over_allowance, quote) }
+  :allowed(quote)
+}
+
 // Charges the whole schedule with this opening in it, without asking whether it's allowed.
 pub fn Schedule.quote(self, span: Span) -> Quote {
   claim @is_quote_for(span, result)
@@ -245,10 +269,7 @@ fn Schedule.suits_boats(self, start: Int, boats: [Boat]) -> Bool {
 fn Schedule.is_busy_during(self, span: Span) -> Bool {
   claim result == @overlaps(span)
 
-  span.start < @previous.at
-    or @slots.any(
-      slot => slot.span.id != span.id and slot.span.start < span.end and span.start < slot.span.end
-    )
+  span.start < @previous.at or @slots.any(slot => span.clashes_with(slot.span))
 }
 
 // Every day counts, since a queue can run past midnight and make the next day's openings dearer.

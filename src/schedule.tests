@@ -72,6 +72,43 @@ test "an opening is refused if its queue would take tomorrow over its allowance"
   expect schedule.at(midnight - 360) is :allowed(_)
 }
 
+// The decision on the first opening, if these were its boats.
+fn Schedule.corrected(self, boats: [Boat]) -> Decision {
+  Span { id, start, .. } = @slots[0].span
+  @decide_again(id, start, boats, @slots.map(slot => slot.span))
+}
+
+fn taking(passage_seconds: Int) -> Boat { Boat { ..boat(0), passage_seconds } }
+
+test "a corrected opening may reach a ban, the next opening or the allowance, but go no further" {
+  (schedule, reason) = each(
+    (booked_at([monday("16:24:00")], 1_000_000), Refusal.banned),
+    (booked_at([monday("10:00:00"), monday("10:06:00")], 1_000_000), Refusal.bridge_busy),
+    (booked_at([monday("10:00:00")], 16_200), Refusal.over_allowance),
+  )
+  expect schedule.corrected([taking(240)]) is :allowed(_)
+  expect schedule.corrected([taking(241)]) is :refused(given, _) and given == reason
+}
+
+test "a corrected opening is refused if its queue would take tomorrow over its allowance" {
+  midnight = monday("23:59:59") + 1
+
+  // A passage of 200 seconds leaves 10 vehicles at midnight, which add 3,600 to tomorrow's 4,500.
+  schedule = booked_at([midnight - 360, midnight], 8_100)
+  expect schedule.corrected([taking(200)]) is :allowed(_)
+  expect schedule.corrected([taking(201)]) is :refused(:over_allowance, quote)
+    and quote.slot.delay.charge < 8_100
+}
+
+test "a corrected opening needs a tall boat, and has to suit the times of a low one too" {
+  schedule = booked_at([monday("10:00:00")])
+  low = Boat { ..taking(900), height_cm: 249 }
+  gone = Boat { ..low, latest: monday("09:59:59") }
+  expect schedule.corrected([each(low, gone)]) is :no_opening_needed
+  expect schedule.corrected([low, boat(1)]) is :allowed(quote) and quote.slots == schedule.slots
+  expect schedule.corrected([gone, boat(1)]) is :refused(:outside_boat_times, _)
+}
+
 // Following each day of these queues would take hours, so this would reach its time limit.
 test "an emergency charges 200 openings again, behind a queue that lasts for centuries" {
   flows =
