@@ -1,5 +1,6 @@
 // The routes by which keepers list and correct the boats that wait at a bridge.
 import error
+import format
 import json { Json }
 import server/http { Request, Response }
 import server/verbs { Verbs }
@@ -7,7 +8,9 @@ import ./accounts { Keeper }
 import ./boats { Boat, Direction, PassageSeconds }
 import ./dutch_time
 import ./plan { Centimeters, Name, Plan }
-import ./state { BridgeId, database }
+import ./schedule { Refusal, Span }
+import ./state { BridgeId, Opening, State, database }
+import ./views { OpeningView }
 
 // This counts the boats whose opening hasn't begun, so it also limits the size of a schedule.
 const max_waiting_boats = 200
@@ -133,6 +136,9 @@ fn add(keeper: Keeper, request: Request, bridge: BridgeId, new: NewBoat) -> Resp
   })
 }
 
+// Only a booked boat has an `opening`.
+data Corrected is Json { boat: format.Flat<BoatView>, opening: OpeningView? }
+
 fn correct(
   keeper: Keeper,
   request: Request,
@@ -141,11 +147,62 @@ fn correct(
   sent: Correction,
 ) -> Response {
   database.write(request, keeper, (state, tx) => {
-    boat =
-      sent.applied_to(error.found(state.waiting.get((bridge, id))), dutch_time.second_of(tx.now))
-    state.waiting.put((bridge, id), boat)
-    http.json_of(200, view(boat, state.plan(bridge)))
+    (boat, opening) = record_correction(edit state, bridge, id, sent, dutch_time.second_of(tx.now))
+    http.json_of(200, Corrected {
+      boat: format.Flat(view(boat, state.plan(bridge))),
+      opening: opening.map(it => views.opening_view(it)),
+    })
   })
+}
+
+// Returns the corrected boat, and its opening if it's booked.
+fn record_correction(
+  edit state: State,
+  bridge: Str,
+  id: Int,
+  sent: Correction,
+  now: Int,
+) -> (Boat, Opening?) {
+  if state.waiting.get((bridge, id)) is some(waiting) {
+    boat = sent.applied_to(waiting, now)
+    state.waiting.put((bridge, id), boat)
+    return (boat, none)
+  }
+
+  coming = state.openings_after(bridge, now)
+  for opening in coming {
+    var boats = opening.boats()
+    place = boats.find_where(it => it.id == id) else continue
+    boat = sent.applied_to(boats[place], now)
+    if boat == boats[place] { return (boat, opening) }
+    boats[place] = boat
+
+    Span { id: opening_id, start, .. } = opening.slot.span
+    ordinary = coming.filter(it => not it.is_emergency()).map(it => it.slot.span)
+    quote = match state.schedule_after(bridge, now)
+        .decide_again(opening_id, start, boats, ordinary) {
+      :allowed(allowed) => allowed
+      :no_opening_needed => fail conflict(opening_id, "wouldn't be needed", "no_opening_needed")
+      :refused(reason, _) => fail conflict(opening_id, problem(reason), reason.name)
+    }
+
+    state.save(Opening { ..opening, purpose: :boats(boats) })
+    state.save_slots(bridge, quote.slots)
+    return (boat, state.opening(bridge, opening_id))
+  }
+
+  fail error.not_found()
+}
+
+table problem(reason: Refusal) -> Literal {
+  :outside_boat_times => "would start outside the boat's times"
+  :banned             => "would be in a ban"
+  :bridge_busy        => "would run into the next one"
+  :over_allowance     => "would take a day over its allowance"
+}
+
+fn conflict(opening_id: Int, why: Literal, code: Literal) -> error.Error {
+  error.conflict("Opening {opening_id} {why}. Cancel it first.", code: "{code}")
 }
 
 // For a boat that has passed underneath or turned back.

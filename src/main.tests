@@ -609,6 +609,7 @@ fn set_up_staff(name: Str) -> Customer {
   _ = keeper.post("{bridge}/choices", json.object().put("boats", [boats[0]]).finish())
   id = keeper.post("{bridge}/openings", wanted_json([boats[0]], "11:00:00")).int_at("id")
   _ = keeper.post("{bridge}/openings/{id}/boats", json.object().put("boats", [boats[1]]).finish())
+  _ = keeper.patch("{bridge}/boats/{boats[1]}", `{"passage_seconds":200}`)
   _ = keeper.post("{bridge}/emergencies", `{"passage_seconds":60}`)
   _ = keeper.get("{bridge}/days/2027-03-01")
   Customer {
@@ -1187,12 +1188,15 @@ test "a choice suits all of the tall boats, and low boats alone have none" {
   })
 }
 
+fn steady_plan_without_ban() -> Text {
+  steady = plan_json.replace(":300", ":600").replace(":1200", ":600")
+  steady.replace(`{"from":"16:30","until":"18:00","days":["monday","friday"]}`, "")
+}
+
 test "a boat that has already arrived can have an opening now" {
   with_server(() => {
     keeper = log_in("admin")
-    steady = plan_json.replace(":300", ":600").replace(":1200", ":600")
-    no_ban = steady.replace(`{"from":"16:30","until":"18:00","days":["monday","friday"]}`, "")
-    expect keeper.put(magere, no_ban).status() == 201
+    expect keeper.put(magere, steady_plan_without_ban()).status() == 201
     boat = call_ahead(keeper, time.format(Clock.now() - 1h), none).int_at("id")
     ways = choices_for(keeper, [boat])
     booked = ask_now(keeper, boat)
@@ -1557,5 +1561,173 @@ test "a boat that was removed, or is at another bridge, can't be corrected" {
     }
 
     expect keeper.patch("/bridges/other/boats/{elsewhere[1]}", `{}`).status() == 404
+  })
+}
+
+fn second_day(keeper: TestClient) -> Reply { keeper.get("{magere}/days/2027-03-02") }
+
+fn passage_json(seconds: Int) -> Text { json.object().put("passage_seconds", seconds).finish() }
+
+test "a booked boat that's corrected stays in its opening, which is timed and charged again" {
+  with_server(() => {
+    keeper = set_up_bridge()
+    (first, other) = (add_boat(keeper), add_boat(keeper))
+    booked = ask_tomorrow(keeper, [first], "10:00:00")
+    corrected = correct(keeper, first, passage_json(240))
+    expect corrected.status() == 200 and corrected.int_at("id") == first
+    expect corrected.int_at("opening.id") == booked.int_at("id")
+    expect corrected.text_at("opening.end") == tomorrow("10:06:00")
+    expect corrected.int_at("opening.charge") == 16_200
+
+    power_loss()
+    start([])
+    expect second_day(keeper).int_at("charged") == 16_200
+    expect keeper.get(opening_path(booked)).body == corrected.json_at("opening")
+    expect correct(keeper, first, `{}`).body == corrected.body
+
+    expect keeper.delete(opening_path(booked)).status() == 204
+    waiting = waiting_list(keeper)
+    expect waiting.int_at("boats.0.passage_seconds") == 240
+      and waiting.int_at("boats.1.id") == other
+    expect corrected.body.replace(",\"opening\":{corrected.json_at("opening")}", "")
+      == waiting.json_at("boats.0")
+  })
+}
+
+test "a booked boat that turns out to go the other way takes its turn" {
+  with_server(() => {
+    keeper = set_up_bridge()
+    boats = [add_boat(keeper), add_boat(keeper)]
+    expect ask_tomorrow(keeper, boats, "10:00:00").int_at("opening.charge") == 12_800
+    corrected = correct(keeper, boats[1], `{"direction":"downstream"}`)
+    expect corrected.text_at("opening.end") == tomorrow("10:08:00")
+    expect corrected.int_at("opening.charge") == 28_800
+    expect waiting_list(keeper).int_at("boats.size") == 0
+  })
+}
+
+test "later openings' charges and the day's total follow a correction" {
+  with_server(() => {
+    keeper = set_up_bridge()
+    boat = add_boat(keeper)
+    _ = ask_tomorrow(keeper, [boat], "10:00:00")
+    later = ask_tomorrow(keeper, [add_boat(keeper)], "10:06:00")
+    expect later.int_at("opening.charge") == 24_750
+
+    corrected = correct(keeper, boat, passage_json(120))
+    expect corrected.text_at("opening.end") == tomorrow("10:04:00")
+    expect corrected.int_at("opening.charge") == 7_200
+    recharged = keeper.get(opening_path(later))
+    expect recharged.text_at("start") == tomorrow("10:06:00")
+      and recharged.int_at("charge") == 11_250
+    expect second_day(keeper).int_at("charged") == 18_450
+  })
+}
+
+test "a boat can be corrected until its opening begins" {
+  with_server(() => {
+    keeper = log_in("admin")
+    expect keeper.put(magere, steady_plan_without_ban()).status() == 201
+    (leaving, booked) = (add_boat(keeper), add_boat(keeper))
+    expect ask_now(keeper, leaving).status() == 201
+    expect correct(keeper, leaving, `{"name":"Aleida"}`).status() == 404
+
+    opening = ask(keeper, [booked], "11:00:00")
+    expect correct(keeper, opening.int_at("id"), `{}`).status() == 404
+    for (clock, status) in [("10:59:59", 200), ("11:00:00", 404), ("12:00:00", 404)] {
+      wait_until(monday(clock))
+      expect correct(keeper, booked, `{"name":"Aleida"}`).status() == status
+    }
+  })
+}
+
+test "a correction is no way round the rules, and one that's refused changes nothing" {
+  with_server(() => {
+    keeper = set_up_daily_ban(100_000)
+    (early, next, late) = (add_boat(keeper), add_boat(keeper), add_boat(keeper))
+    bookings = [(early, "10:00:00"), (next, "10:06:00"), (late, "16:25:00")].map(
+      ((boat, clock)) => ask_tomorrow(keeper, [boat], clock)
+    )
+    before = second_day(keeper).body
+    for (boat, field, status, code) in [
+      (early, `"passage_seconds":241`, 409, "bridge_busy"),
+      (late, `"passage_seconds":181`, 409, "banned"),
+      (next, `"passage_seconds":600`, 409, "over_allowance"),
+      (early, `"height_cm":249`, 409, "no_opening_needed"),
+      (early, `"arrives":"2027-03-02T10:00:01+01:00"`, 409, "outside_boat_times"),
+      (early, `"latest":"2027-03-02T09:59:59+01:00"`, 409, "outside_boat_times"),
+      (early, `"latest":"2027-05-01T10:00:00+02:00"`, 400, "too_far_away"),
+    ] {
+      refused = correct(keeper, boat, "\{\"name\":\"Aleida\",{field}}")
+      expect refused.status() == status and refused.text_at("error") == code
+      expect second_day(keeper).body == before
+    }
+
+    for booked in bookings { expect keeper.delete(opening_path(booked)).status() == 204 }
+    expect waiting_list(keeper).json_at("boats")
+      == "[{[early, next, late].map(id => sample_view(id)).join(",")}]"
+  })
+}
+
+// A boat from `add_boat`, as the waiting list shows it.
+fn sample_view(id: Int) -> Text {
+  boat_json().replace("\{", "\{\"id\":{id},").replace("}", `,"needs_opening":true}`)
+}
+
+test "a booked boat that turns out to be low stays, adds no time, and is still held to its times" {
+  with_server(() => {
+    keeper = set_up_bridge()
+    (low, tall) = (add_boat(keeper), add_boat(keeper))
+    _ = ask_tomorrow(keeper, [low, tall], "10:00:00")
+    lowered = correct(keeper, low, `{"height_cm":249,"passage_seconds":900}`)
+    expect lowered.json_at("needs_opening") == "false"
+      and lowered.int_at("opening.charge") == 11_250
+    expect lowered.int_at("opening.boats.0.id") == low
+      and lowered.int_at("opening.boats.1.id") == tall
+
+    expect correct_time(keeper, low, "arrives", "10:00:01").text_at("error") == "outside_boat_times"
+    expect correct_time(keeper, low, "arrives", "10:00:00").status() == 200
+    expect correct(keeper, tall, `{"height_cm":249}`).text_at("error") == "no_opening_needed"
+    expect correct(keeper, low, `{"height_cm":250}`).text_at("error") == "over_allowance"
+  })
+}
+
+test "an emergency that overlaps a boat's opening doesn't hold up a correction" {
+  with_server(() => {
+    keeper = set_up_bridge()
+    boat = add_boat(keeper)
+    expect ask(keeper, [boat], "10:05:00").status() == 201
+    expect emergency(keeper, 240).status() == 201
+    move_clock(each(0s, -1m))
+    expect correct(keeper, boat, `{"name":"Aleida"}`).text_at("opening.boats.0.name") == "Aleida"
+    expect correct(keeper, boat, passage_json(200)).text_at("opening.end")
+      == "2027-03-01T10:10:20+01:00"
+    check_first_day(keeper)
+  })
+}
+
+test "on a day that's overspent, a correction is only refused if it adds waiting" {
+  with_server(() => {
+    keeper = set_up_bridge()
+    boat = add_boat(keeper)
+    expect ask(keeper, [boat], "12:00:00").status() == 201
+    expect emergency(keeper, 680).int_at("charge") == 80_000
+    expect correct(keeper, boat, passage_json(181)).text_at("error") == "over_allowance"
+    expect correct(keeper, boat, `{"name":"Aleida"}`).int_at("opening.charge") == 11_250
+    expect correct(keeper, boat, passage_json(120)).int_at("opening.charge") == 7_200
+    expect first_day(keeper).int_at("charged") == 87_200
+  })
+}
+
+test "an empty correction changes nothing, even if the clock has gone back past a new plan" {
+  with_server(() => {
+    keeper = set_up_bridge()
+    boat = add_boat(keeper)
+    booked = ask(keeper, [boat], "10:05:00")
+    wait(20m)
+    expect log_in("admin").put(magere, raising_in(90)).status() == 200
+    before = keeper.get(opening_path(booked)).body
+    move_clock(-20m)
+    expect correct(keeper, boat, `{}`).json_at("opening") == before
   })
 }
