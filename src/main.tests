@@ -7,6 +7,7 @@ import server/request_search
 import server/scenarios {
   Reply, TestClient, anonymous, as_user, kill, move_clock, power_loss, served_routes, start, wait,
 }
+import ./boats { Direction }
 import ./dutch_time
 import ./road_model
 import ./samples { monday, plan_json, second }
@@ -656,8 +657,18 @@ type Step =
   | idle(Minutes)
   | share(Minutes, Passage)
   | replan(Minutes)
+  | amend(Pick, Passage)
 
-data Recorded is json.Json { id: Int, start: Text, end: Text, charge: Int, is_emergency: Bool }
+data Aboard is json.Json { id: Int }
+
+data Recorded is json.Json {
+  id: Int,
+  start: Text,
+  end: Text,
+  charge: Int,
+  is_emergency: Bool,
+  boats: List<Aboard>,
+}
 
 fn recorded(report: Reply) -> List<Recorded> {
   json.try_decode<List<Recorded>>(report.json_at("openings")) else panic("a report has openings")
@@ -712,6 +723,12 @@ fn take_step(keeper: TestClient, admin: TestClient, step: Step) {
     :replan(slowness) => {
       reply = admin.put(magere, raising_in(30 + 10 * slowness))
       expect reply.status() == 200 or reply.text_at("error") == "opening_conflicts"
+    }
+    :amend(pick, passage) => {
+      booked = recorded(first_day(keeper)).flat_map(opening => opening.boats)
+      if booked.is_empty() { return }
+      reply = correct(keeper, booked[pick % booked.size].id, passage_json(passage))
+      expect reply.status() is 200 | 404 | 409
     }
   }
 }
@@ -1408,6 +1425,15 @@ fn answer_call(keeper: TestClient, call: Call) {
 
 type Between = nothing | pause(Pick) | alarm(Passage) | drop(Pick)
 
+fn take_break(keeper: TestClient, between: Between) {
+  match between {
+    :nothing => {}
+    :pause(length) => wait(30s * length * length)
+    :alarm(passage) => take_step(keeper, keeper, :alarm(passage))
+    :drop(pick) => take_step(keeper, keeper, :drop(pick))
+  }
+}
+
 test "whoever calls, the choices and `join_instead` are the model's, and can be taken" (
   calls: [(Call, Between); 6],
 ) {
@@ -1419,12 +1445,7 @@ test "whoever calls, the choices and `join_instead` are the model's, and can be 
     wait_until(monday("15:50:00"))
     for (call, between) in calls {
       answer_call(keeper, call)
-      match between {
-        :nothing => {}
-        :pause(length) => wait(30s * length * length)
-        :alarm(passage) => take_step(keeper, keeper, :alarm(passage))
-        :drop(pick) => take_step(keeper, keeper, :drop(pick))
-      }
+      take_break(keeper, between)
     }
 
     check_first_day(keeper)
@@ -1729,5 +1750,189 @@ test "an empty correction changes nothing, even if the clock has gone back past 
     before = keeper.get(opening_path(booked)).body
     move_clock(-20m)
     expect correct(keeper, boat, `{}`).json_at("opening") == before
+  })
+}
+
+// A boat as the model has it, and as the waiting list shows it.
+data Details is json.Json {
+  id: Int,
+  name: Text,
+  height_cm: Int,
+  direction: Direction,
+  passage_seconds: Int,
+  arrives: Moment? = none,
+  latest: Moment? = none,
+}
+
+fn waiting_details(keeper: TestClient) -> List<Details> {
+  json.try_decode<List<Details>>(waiting_list(keeper).json_at("boats")) else panic("they're boats")
+}
+
+type BoatPick = Int where 0 <= it <= 5
+type NearClearance = Int where 249 <= it <= 252
+
+// Times are in minutes from 15:55, so that they often fall on an opening's start.
+type Fix =
+  | rename(Pick)
+  | height(NearClearance)
+  | direction(Direction)
+  | passage(Passage)
+  | arrives(Offset?)
+  | latest(Offset?)
+
+// Makes a fix to the model's boat, and returns the field that asks for it.
+fn Details.fix(edit self, fix: Fix) -> (Text, Text) {
+  first = Moment.from_seconds(monday("15:55:00"))
+  match fix {
+    :rename(number) => {
+      @name = "Aleida {number}"
+      ("name", json.encode(@name))
+    }
+    :height(cm) => {
+      @height_cm = cm
+      ("height_cm", "{cm}")
+    }
+    :direction(direction) => {
+      @direction = direction
+      ("direction", json.quote(direction.name))
+    }
+    :passage(seconds) => {
+      @passage_seconds = seconds
+      ("passage_seconds", "{seconds}")
+    }
+    :arrives(offset) => {
+      @arrives = offset.map(minutes => first + 1m * minutes)
+      ("arrives", json.encode(@arrives))
+    }
+    :latest(offset) => {
+      @latest = offset.map(minutes => first + 1m * minutes)
+      ("latest", json.encode(@latest))
+    }
+  }
+}
+
+// When the model ends an opening, if it has these boats' details.
+fn modeled_end(opening: Recorded, fleet: [Details]) -> Int? {
+  tall = fleet.filter(boat => boat.height_cm >= 250 and opening.boats.has(Aboard { id: boat.id }))
+  if tall.is_empty() { return none }
+  var end = second(opening.start) + 120
+  for way in Direction.all {
+    passages = tall.filter(boat => boat.direction == way).map(boat => boat.passage_seconds)
+    end += (passages.max() else continue) + 20 * (passages.size - 1)
+  }
+
+  end
+}
+
+const tight_allowance = 60_000
+
+// The error that the model gives for the correction that leaves this boat, and so the fleet, as it
+// is.
+fn modeled_error(day: [Recorded], fleet: [Details], boat: Details, now: Int) -> Text? {
+  booked = day.first_where(opening => opening.boats.has(Aboard { id: boat.id }))
+  if booked is some(begun) and second(begun.start) <= now { return "not_found" }
+  if boat.arrives is some(first) and boat.latest is some(last) and last < first {
+    return "latest_before_arrives"
+  }
+
+  opening = try booked
+  (start, end) =
+    (second(opening.start), modeled_end(opening, fleet) else return "no_opening_needed")
+  at = Moment.from_seconds(start)
+  if at < (boat.arrives else at) or at > (boat.latest else at) { return "outside_boat_times" }
+  if end > monday("16:30:00") { return "banned" }
+  if day.any(it => not it.is_emergency and start < second(it.start) < end) { return "bridge_busy" }
+  stops = day.map(it => (second(it.start), if it.id == opening.id { end } else { second(it.end) }))
+  total = road_model.charges(samples.plan().traffic, stops).sum()
+  if total > max(day.sum(it => it.charge), tight_allowance) { "over_allowance" } else { none }
+}
+
+fn try_fixes(keeper: TestClient, edit fleet: List<Details>, pick: BoatPick, fixes: [Fix]) {
+  before = recorded(first_day(keeper))
+  var wanted = copy fleet, fields = Map<Text, Text>()
+  for fix in fixes {
+    (field, value) = wanted[pick].fix(fix)
+    fields[field] = value
+  }
+
+  expected = modeled_error(before, wanted, wanted[pick], dutch_time.second_of(Clock.now()))
+  body = fields.map((field, value) => "\"{field}\":{value}").join(",")
+  reply = correct(keeper, fleet[pick].id, "\{{body}}")
+  after = recorded(first_day(keeper))
+  if expected is some(code) {
+    expect reply.text_at("error") == code and after == before
+    return
+  }
+
+  expect json.try_decode<Details>(reply.body) == wanted[pick]
+  fleet = wanted
+  expect after.map(it => (it.id, it.start, it.boats))
+    == before.map(it => (it.id, it.start, it.boats))
+  expect after.all(it => it.is_emergency or second(it.end) == modeled_end(it, fleet))
+}
+
+test "whatever is corrected, the answer, the openings and the boats are the model's" (
+  rounds: [(BoatPick, [Fix; 2], Between); 8],
+) {
+  set_time_limit(120s)
+  with_server(() => {
+    keeper = set_up_daily_ban(tight_allowance)
+    wait_until(monday("15:45:00"))
+    ids = List.filled_by(6, _ => add_boat(keeper, passage_seconds: 60))
+    var fleet = waiting_details(keeper)
+    for (from, to, clock) in [(0, 2, "15:55:00"), (2, 3, "16:00:00"), (3, 5, "16:26:00")] {
+      expect ask(keeper, ids[from..to], clock).status() == 201
+    }
+
+    for (pick, fixes, between) in rounds {
+      try_fixes(keeper, edit fleet, pick, fixes)
+      take_break(keeper, between)
+    }
+
+    check_first_day(keeper)
+
+    // A booked boat's details only show once it's waiting again.
+    for opening in recorded(first_day(keeper)) {
+      _ = keeper.delete("{magere}/openings/{opening.id}")
+    }
+
+    gone = recorded(first_day(keeper)).flat_map(opening => opening.boats)
+    expect waiting_details(keeper) == fleet.filter(boat => not gone.has(Aboard { id: boat.id }))
+  })
+}
+
+test "of keepers who correct boats at once, only as many succeed as the allowance covers" {
+  with_server(() => {
+    keeper = set_up_daily_ban(44_000)
+    boats = List.filled_by(3, _ => add_boat(keeper))
+    for i, boat in boats { expect ask(keeper, [boat], "1{i + 1}:00:00").status() == 201 }
+    statuses = simulate(
+      only: [],
+      () => tasks.map(boats, boat => correct(keeper, boat, passage_json(240)).status()),
+    )
+    expect statuses.sorted() == [200, 200, 409]
+    expect first_day(keeper).int_at("charged") == 2 * 16_200 + 11_250
+  })
+}
+
+test "no correction is lost to another, or to a booking or a cancellation at the same time" {
+  with_server(() => {
+    keeper = set_up_bridge()
+    boat = add_boat(keeper)
+    booked = if each(false, true) { some(ask(keeper, [boat], "11:00:00")) } else { none }
+    statuses = simulate(only: [], () => tasks.map_index(3, i => match i {
+      0 => correct(keeper, boat, `{"name":"Aleida"}`).status()
+      1 => correct(keeper, boat, passage_json(240)).status()
+      else => if booked is some(opening) {
+        keeper.delete(opening_path(opening)).status()
+      } else {
+        ask(keeper, [boat], "11:00:00").status()
+      }
+    }))
+
+    expect statuses == [200, 200, if booked is none { 201 } else { 204 }]
+    shown = correct(keeper, boat, `{}`)
+    expect shown.text_at("name") == "Aleida" and shown.int_at("passage_seconds") == 240
+    expect first_day(keeper).int_at("charged") == if booked is none { 16_200 } else { 0 }
   })
 }
