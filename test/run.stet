@@ -96,6 +96,25 @@ fn check_emergency_behind_longest_queue(api: web.Client, first: Moment) {
   if clears < first + 24h * 4 * 365 { panic("the queue should last for years") }
 }
 
+fn correct_passage(api: web.Client, bridge: Str, boat: Int, seconds: Int) {
+  _ = api.request("/bridges/{bridge}/boats/{boat}", web.Request {
+    method: "PATCH",
+    body: :json(json.object().put("passage_seconds", seconds).finish()),
+  })
+}
+
+// The heaviest work for a correction, which changes the queue that each later opening finds.
+fn check_correction_behind_longest_queue(api: web.Client, first: Moment) {
+  _ = book_behind_longest_queue(api, "corrected", first, most_boats)
+  path: Url = "/bridges/corrected/days/{time.date(first)}"
+  before = api.get_json<Day>(path)
+  correct_passage(api, "corrected", before.openings[0].boats[0].id, 240)
+  if api.get_json<Day>(path).openings[most_boats - 1].charge
+      <= before.openings[most_boats - 1].charge {
+    panic("the correction's queue didn't reach the last opening")
+  }
+}
+
 // The heaviest work for a booking, which tries each waiting boat against each booked opening.
 fn check_emergency_during_slow_bookings(api: web.Client, first: Moment) {
   set_plan(api, "quiet", 20_000)
@@ -138,7 +157,8 @@ fn check_emergency_during_slow_choices(api: web.Client, first: Moment) {
   if choices_done < emergency_done { panic("an emergency waited for a search for choices") }
 }
 
-// As many boats as may wait are taken through together, by their cheapest choice.
+// As many boats as may wait are taken through together, by their cheapest choice. Then one of
+// them is corrected.
 fn check_choices_for_most_boats(api: web.Client, first: Moment) {
   set_plan(api, "convoy", 20_000)
   boats = List.filled_by(most_boats, _ => add_boat(api, "convoy"))
@@ -148,6 +168,11 @@ fn check_choices_for_most_boats(api: web.Client, first: Moment) {
   if cheapest.id != booked.id { panic("joining should be the cheapest choice") }
   joined = api.post_json<Joined>("/bridges/convoy/openings/{booked.id}/boats", named(boats[1..]))
   if joined.opening.added_waiting != cheapest.added_waiting { panic("a choice cost more or less") }
+
+  path: Url = "/bridges/convoy/openings/{booked.id}"
+  before = api.get_json<Booked>(path).charge
+  correct_passage(api, "convoy", boats[most_boats - 1], 3_600)
+  if api.get_json<Booked>(path).charge <= before { panic("a slower boat cost nothing more") }
 }
 
 data Charged is json.Json { queue_clears: Moment }
@@ -157,7 +182,8 @@ data Way is json.Json { id: Int?, added_waiting: Int }
 data Choices is json.Json { choices: List<Way> }
 data Joined is json.Json { opening: Way }
 data Refused is json.Json { reason: Text, join_instead: Way? }
-data Day is json.Json { charged: Int }
+data Booked is json.Json { charge: Int, boats: List<Saved> }
+data Day is json.Json { charged: Int, openings: List<Booked> }
 
 fn main() {
   url = settings.url("URL") else panic("URL isn't set")
@@ -189,6 +215,7 @@ fn main() {
   }
 
   check_emergency_behind_longest_queue(api, first)
+  check_correction_behind_longest_queue(api, first)
   check_emergency_during_slow_bookings(api, first)
   check_emergency_during_slow_choices(api, first)
   check_choices_for_most_boats(api, first)
