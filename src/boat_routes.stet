@@ -9,7 +9,7 @@ import ./boats { Boat, Direction, PassageSeconds }
 import ./dutch_time
 import ./plan { Centimeters, Name, Plan }
 import ./schedule { Refusal, Span }
-import ./state { BridgeId, Opening, State, database }
+import ./state { BridgeId, State, database }
 import ./views { OpeningView }
 
 // This counts the boats whose opening hasn't begun, so it also limits the size of a schedule.
@@ -54,6 +54,12 @@ Correction is Json { null_is_none = false }
 
 // A time that isn't sent stays, however long ago it now is.
 fn Correction.applied_to(self, boat: Boat, now: Int) -> Boat {
+  claim if succeeds { result.id == boat.id }
+  claim if self == (Correction {}) and succeeds { result == boat }
+
+  // No boat is left with times that no opening could suit.
+  claim if succeeds and result.arrives is some(first) { not result.is_outside_times(first) }
+
   arrives = if @arrives is some(sent) { nearby_second(sent, now) } else { boat.arrives }
   latest = if @latest is some(sent) { nearby_second(sent, now) } else { boat.latest }
   check_order(arrives, latest)
@@ -147,22 +153,35 @@ fn correct(
   sent: Correction,
 ) -> Response {
   database.write(request, keeper, (state, tx) => {
-    (boat, opening) = record_correction(edit state, bridge, id, sent, dutch_time.second_of(tx.now))
+    (boat, opening_id) =
+      record_correction(edit state, bridge, id, sent, dutch_time.second_of(tx.now))
     http.json_of(200, Corrected {
       boat: format.Flat(view(boat, state.plan(bridge))),
-      opening: opening.map(it => views.opening_view(it)),
+      opening: opening_id.map(it => views.opening_view(state.opening(bridge, it))),
     })
   })
 }
 
-// Returns the corrected boat, and its opening if it's booked.
+// Returns the corrected boat, and its opening's id if it's booked.
 fn record_correction(
   edit state: State,
   bridge: Str,
   id: Int,
   sent: Correction,
   now: Int,
-) -> (Boat, Opening?) {
+) -> (Boat, Int?) {
+  // Rules 13 and 14. The waiting list is in the order of its keys, and an opening's key has its
+  // start and its id.
+  claim every key: (Text, Int) {
+    (was, boat) = ((old state).waiting.row(key), state.waiting.row(key))
+    boat?.id == was?.id and (key == (bridge, id) or boat == was)
+  }
+
+  claim state.keeps_other_boats(old state, bridge, id)
+
+  // Rule 15.
+  claim if fails { identical(state, old state) }
+
   if state.waiting.get((bridge, id)) is some(waiting) {
     boat = sent.applied_to(waiting, now)
     state.waiting.put((bridge, id), boat)
@@ -171,24 +190,24 @@ fn record_correction(
 
   coming = state.openings_after(bridge, now)
   for opening in coming {
+    Span { id: opening_id, start, .. } = opening.slot.span
     var boats = opening.boats()
     place = boats.find_where(it => it.id == id) else continue
     boat = sent.applied_to(boats[place], now)
-    if boat == boats[place] { return (boat, opening) }
+    if boat == boats[place] { return (boat, opening_id) }
     boats[place] = boat
 
-    Span { id: opening_id, start, .. } = opening.slot.span
     ordinary = coming.filter(it => not it.is_emergency()).map(it => it.slot.span)
-    quote = match state.schedule_after(bridge, now)
-        .decide_again(opening_id, start, boats, ordinary) {
+    schedule = state.schedule_after(bridge, now)
+    quote = match schedule.decide_again(opening_id, start, boats, ordinary) {
       :allowed(allowed) => allowed
       :no_opening_needed => fail conflict(opening_id, "wouldn't be needed", "no_opening_needed")
       :refused(reason, _) => fail conflict(opening_id, problem(reason), reason.name)
     }
 
-    state.save(Opening { ..opening, purpose: :boats(boats) })
+    state.replace_boat(bridge, opening.slot, boat)
     state.save_slots(bridge, quote.slots)
-    return (boat, state.opening(bridge, opening_id))
+    return (boat, opening_id)
   }
 
   fail error.not_found()

@@ -136,6 +136,12 @@ pub spec fn Schedule.overlaps(self, span: Span) -> Bool {
   }
 }
 
+spec fn Span.overlaps_any(self, spans: [Span]) -> Bool {
+  any span in spans {
+    span.id != @id and not (span.end <= @start or @end <= span.start)
+  }
+}
+
 spec fn total_on(slots: [Slot], day: Date) -> Int {
   slots.sum(slot => if slot.day == day { slot.delay.charge } else { 0 })
 }
@@ -211,6 +217,28 @@ pub fn Schedule.decide_again(
   boats: [Boat],
   ordinary: [Span],
 ) -> Decision {
+  claim (result is :no_opening_needed)
+    == every boat in boats { boat.height_cm < @plan.clearance_cm }
+  claim if result is :allowed(quote) | :refused(_, quote) {
+    span = quote.slot.span
+    span.id == id
+      and span.start == start
+      and opening_seconds(@plan, boats) == span.end - start
+      and @is_quote_for(span, quote)
+  }
+
+  claim match result {
+    :no_opening_needed => true
+    :allowed(quote) => (every boat in boats { not boat.is_outside_times(start) })
+      and not @breaks_ban(quote.slot.span)
+      and not quote.slot.span.overlaps_any(ordinary)
+      and every day: Date { not @overspends(day, quote.slots) }
+    :refused(:outside_boat_times, _) => any boat in boats { boat.is_outside_times(start) }
+    :refused(:banned, quote) => @breaks_ban(quote.slot.span)
+    :refused(:bridge_busy, quote) => quote.slot.span.overlaps_any(ordinary)
+    :refused(:over_allowance, quote) => any day: Date { @overspends(day, quote.slots) }
+  }
+
   seconds = opening_seconds(@plan, boats) else return :no_opening_needed
   span = Span { id, start, end: start + seconds }
   quote = @quote(span)

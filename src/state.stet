@@ -199,6 +199,37 @@ pub fn State.save_slots(edit self, bridge: Str, slots: [Slot]) {
   }
 }
 
+// They have the same boats in the same order, and only the one with this id may differ.
+spec fn differ_only_in(id: Int, was: Purpose?, purpose: Purpose?) -> Bool {
+  if was is some(:boats(before)) and purpose is some(:boats(after)) {
+    after.size == before.size and every i, boat in before {
+      after[i].id == boat.id and (boat.id == id or after[i] == boat)
+    }
+  } else {
+    purpose == was
+  }
+}
+
+// The bridge has the same openings, and so the same starts, with only this boat's details changed.
+pub spec fn State.keeps_other_boats(self, was: State, bridge: Str, id: Int) -> Bool {
+  every key: OpeningKey {
+    if key.0 == bridge {
+      differ_only_in(id, was.openings.row(key)?.purpose, @openings.row(key)?.purpose)
+    }
+  }
+}
+
+// Puts this boat in place of the one that has its id, in the opening that has this slot.
+pub fn State.replace_boat(edit self, bridge: Str, slot: Slot, boat: Boat) {
+  claim @keeps_other_boats(old self, bridge, boat.id)
+
+  key = key_of(bridge, slot)
+  opening = @openings.get(key) else panic("a slot belongs to a saved opening")
+  :boats(boats) = opening.purpose else panic("an emergency has no boats")
+  replaced = boats.map(it => if it.id == boat.id { boat } else { it })
+  @openings.put(key, Opening { ..opening, purpose: :boats(replaced) })
+}
+
 // Takes the charge that's saved under this key, if any, off its day's total.
 fn State.refund(edit self, key: OpeningKey) {
   saved = @openings.get(key) else return
