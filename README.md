@@ -55,6 +55,11 @@ The keeper takes the second:
 
     call /bridges/magere/openings/5/boats --json '{"boats": [6]}'
 
+If the skipper calls back to say that they're towing, the keeper corrects the boat. It stays in its
+opening, which now ends at 10:06:20:
+
+    call /bridges/magere/boats/6 -X PATCH --json '{"passage_seconds": 240}'
+
 **If an admin's account is stolen,** the thief can remove the other admins. To get back in:
 
 1. Restart the server with a new `ADMIN_NAME` and `ADMIN_PASSWORD`. The name has to be one that nobody
@@ -98,6 +103,7 @@ that a keeper may, and an admin all that an engineer may. A write that's repeate
 | `PUT /bridges/:bridge` | engineer | Enters or replaces a bridge's plan. `:bridge` has a-z, 0-9 and - |
 | `GET /bridges`, `GET /bridges/:bridge` | keeper | Lists the bridges, or shows a plan |
 | `POST`, `GET /bridges/:bridge/boats` | keeper | Adds a waiting boat, which goes `upstream` or `downstream` and may have `arrives` and `latest`, or lists them |
+| `PATCH /bridges/:bridge/boats/:id` | keeper | Corrects one that's waiting, or booked in an opening that hasn't begun |
 | `DELETE /bridges/:bridge/boats/:id` | keeper | Removes one that has passed underneath or left |
 | `POST /bridges/:bridge/openings` | keeper | Asks for an opening for `boats`, now or `at` a moment |
 | `POST /bridges/:bridge/previews` | keeper | Gives the same answer, always with 200, and saves nothing |
@@ -123,6 +129,22 @@ a `message`. The answer to a request for an opening has:
 - `allowance_left` for the opening's day, and `pass_underneath`, the named boats that fit under.
 
 A boat's `arrives` and `latest` are the first and the last moment at which its opening may start.
+
+A correction takes any of a boat's `name`, `height_cm`, `direction`, `passage_seconds`, `arrives` and
+`latest`, and keeps the rest. Only the last two may be null, which removes that limit. The reply is
+the boat, with its `opening` if it's booked. That opening keeps its id and its start, and is timed and
+charged again, as are later ones that its queue reaches. If it couldn't then stand, nothing changes,
+and the reply is 409 with the first of these as its `error`:
+
+| `error` | The opening would |
+|-|-|
+| `no_opening_needed` | have no tall boat left |
+| `outside_boat_times` | start outside the boat's times |
+| `banned` | run into a ban |
+| `bridge_busy` | run into the next ordinary opening |
+| `over_allowance` | take a day over its allowance, or further over |
+
+The keeper can then cancel the opening, correct the boat and ask again.
 
 The answer to a request for choices has `pass_underneath` and `choices`, of which the first is the
 soonest and the last is the cheapest. Each has a `start`, an `end`, an `added_waiting` and a `kind`:
@@ -150,6 +172,10 @@ The numbers are those of the rules in [NOTES.md](NOTES.md).
   second of it is in a ban, it overlaps no other, and it raises no day's total past the allowance. It's
   refused only for one of those reasons, and the boats' times come first. Each charge goes to the day
   on which its opening starts.
+- (2, 3, 4, 7, 10) A correction to a booked boat is allowed only if its opening, at the same start and
+  the new length, has a tall boat, suits every boat's times, is outside the bans and the ordinary
+  openings that it's compared with, and raises no day's total past the allowance. It's refused only for
+  one of those reasons. Finding those openings is only tested.
 - (4) No opening is needed exactly when every boat is lower than the clearance. A low boat adds no
   time. An opening is exactly as long as "The charge" says, so it has time for any two oncoming tall
   boats to pass in turn.
@@ -176,7 +202,9 @@ The numbers are those of the rules in [NOTES.md](NOTES.md).
 opening that has begun by the machine's clock. Saving, canceling and recharging each move a day's
 total by as much as its charges. The searches for offers, sharers, choices and `join_instead` only run
 in reads, so no write waits for one. (9) A removal takes the account that was named, and never the
-caller's own.
+caller's own. (13, 14, 15) A correction leaves every waiting boat, and every boat in that bridge's
+openings, with its id and its place, and all but that one with their details. The bridge has the same
+openings, filed under the same starts. One that's refused changes nothing.
 
 **Where the proofs stop.** They take the list of changes to Dutch clocks as given. They don't cover
 loading the right schedule and queue, most of what a route does with a decision, or the timing of
@@ -188,7 +216,8 @@ narrower road.
 **Checked on every write,** for the rows that it changes:
 
 - A day's total is the sum of its charges, and an opening is charged to the day on which it starts.
-- No boat takes a day over its allowance, which for a past day is the one that it ended with.
+- No boat takes a day over its allowance, by being booked or corrected. For a past day, that's the
+  allowance that it ended with.
 - (10) No boat is in an opening that starts outside its times.
 - An opening that has begun never gets shorter or cheaper.
 - An ordinary opening is exactly as long as its tall boats need, is outside the bans, and overlaps no
@@ -205,11 +234,15 @@ narrower road.
   random calls from skippers, the choices and `join_instead` are compared with that model, and then
   one of them is taken.
 - That a boat's times are read, checked, kept and shown rightly.
+- That a correction finds its boat, sets the fields that were sent, and saves the new charges. Random
+  corrections, and their refusals, are compared with the model. Others race with each other and with
+  bookings.
 - That a new plan's traffic applies only from when it's entered. Random runs of openings and changes
   of traffic are compared with the same model.
 - That the built server records an emergency with 200 openings booked behind a five-year queue, and
   doesn't keep one waiting for another bridge's slow bookings or for a slow search for choices. It
-  also lists choices with 200 boats, whether they're waiting or booked.
+  also lists choices with 200 boats, whether they're waiting or booked, and corrects one of 200 that
+  are booked.
 - (5) That an emergency's body is read rightly, with any reason, a null one or none.
 - (8) That every route refuses someone who's been removed, even while their request was arriving. A
   read that the server has already begun to answer is finished.
