@@ -161,57 +161,68 @@ soonest and the last is the cheapest. Each has a `start`, an `end`, an `added_wa
 
 The numbers are those of the rules in [NOTES.md](NOTES.md).
 
-**Proved,** for the plan, boats and schedule that a calculation is given, and if it returns:
+**Proved about the calculations.** Each is given a plan, some boats and a *schedule*: the bridge's
+coming openings, the queue that's left before them and the days' totals.
 
 - (1) A charge is exactly the added waiting, counted second by second with the cars left from the
-  opening before, and rounded up. `queue_clears` is the first second with no queue on the open road.
-- (1) The schedule with a new opening has that and every other opening once, in order, and nothing
-  else. Its charges together count each second's waiting once, even where openings overlap, and are
-  over by less than a vehicle-second each.
+  opening before, and rounded up. A queue clears at the first second with no cars left on the open road.
+- (1) Adding an opening to a schedule loses or repeats no other. Together the charges count each
+  second's waiting once, even where openings overlap. Rounding adds less than a vehicle-second to each.
+- `added_waiting` is the rise in the schedule's charges. If the present plan charged them all, that's
+  the rise in the road's waiting, apart from rounding.
 - (2, 3, 7, 10) An ordinary opening is allowed only if it starts within each tall boat's times, no
   second of it is in a ban, it overlaps no other, and it raises no day's total past the allowance. It's
   refused only for one of those reasons, and the boats' times come first. Each charge goes to the day
   on which its opening starts.
-- (2, 3, 4, 7, 10) A correction to a booked boat is allowed only if its opening, at the same start and
-  the new length, has a tall boat, suits every boat's times, is outside the bans and the ordinary
-  openings that it's compared with, and raises no day's total past the allowance. It's refused only for
-  one of those reasons. Finding those openings is only tested.
-- (4) No opening is needed exactly when every boat is lower than the clearance. A low boat adds no
-  time. An opening is exactly as long as "The charge" says, so it has time for any two oncoming tall
+- (2, 3, 4, 7, 10) An opening can stand with a corrected boat only if none of the five errors in the
+  table above applies. If it can't, the error that's named does apply. That it's the first in the table
+  isn't proved.
+- (4) An opening is needed exactly when some boat is at least as high as the clearance. A low boat adds
+  no time. An opening is exactly as long as "The charge" says, so it has time for any two oncoming tall
   boats to pass in turn.
-- (5) No ban, allowance or other opening refuses an emergency. It starts at once, lasts as long as was
-  asked, and is put in the record.
-- (6) `next_time` is the first time on offer that would be allowed, and `cheaper_time` the first
-  that also has less `added_waiting`. The search misses neither. The boats that it says could share
-  are exactly those that NOTES.md says are picked, and would be allowed together. Those that a saved
-  booking or join names are tall, waiting and would be allowed together, whatever has changed since
-  the search.
+- (5) No ban, allowance or other opening refuses an emergency. It starts at once, is timed as was
+  asked, and is put in the record with its reason.
+- (6) `next_time` is the first time on offer that would be allowed, and `cheaper_time` the first that
+  also has less `added_waiting`. The search misses neither.
+- (6) In an allowed preview, `could_share` has exactly the boats that NOTES.md says are picked, and they
+  would be allowed together. Any that a saved booking or join names are tall, still waiting and would
+  be allowed together. It's only tested that a booking or a join names as many as a preview would, and
+  that an offer's `could_share` is right.
 - (11, 12) Each choice is one of the ways that NOTES.md says are weighed, and would be allowed for the
-  waiting shown. Each is cheaper than those before it and no sooner. For every such way that would be
-  allowed, some choice is as soon and as cheap, so the first is the soonest and the last the cheapest.
-  Low boats alone have none. `join_instead` would be allowed for the waiting shown, and is the nearest
-  that would, or the earlier on a tie. Finding the booked openings that can still be joined, and the
-  limit of 7 days, are only tested.
-- `added_waiting` is the rise in the schedule's charges. If those were all charged by the present plan,
-  that's the rise in the road's waiting, but for the rounding of each.
-- An answer has the decision that was made, and the `start`, `end`, `day`, `charge` and
-  `added_waiting` of the opening and of any offers that were searched for. Each choice and
+  waiting shown. Each is cheaper than those before it and no sooner. An allowed way is left out only if
+  some choice is as soon and as cheap, so the first is the soonest and the last the cheapest. Low boats
+  alone have none.
+- (11) `join_instead` would be allowed for the waiting shown. It's the nearest opening that would, or
+  the earlier on a tie.
+- An answer shows the decision that was made, and the `start`, `end`, `day`, `charge` and
+  `added_waiting` that were worked out for the opening and for each offer. Each choice and
   `join_instead` is shown as it was found.
 
-**Proved about the stored data,** taking the store's word for how tables work: no route removes an
-opening that has begun by the machine's clock. Saving, canceling and recharging each move a day's
-total by as much as its charges. The searches for offers, sharers, choices and `join_instead` only run
-in reads, so no write waits for one. (9) A removal takes the account that was named, and never the
-caller's own. (13, 14, 15) A correction leaves every waiting boat, and every boat in that bridge's
-openings, with its id and its place, and all but that one with their details. The bridge has the same
-openings, filed under the same starts. One that's refused changes nothing.
+**Proved about the stored data,** assuming that the store's tables work as documented:
 
-**Where the proofs stop.** They take the list of changes to Dutch clocks as given. They don't cover
-loading the right schedule and queue, most of what a route does with a decision, or the timing of
-openings by a new plan. Nor do they say that a request finishes, so that an emergency gets past the
-checks below and is saved within its CPU time is only tested. The calendar ends in 9999, and a queue
-that outlasts it fails the request, which takes years of unbroken emergencies and then a far
-narrower road.
+- No route removes an opening that has begun by the machine's clock.
+- Saving, canceling and recharging openings each change a day's total by as much as its charges change.
+- The searches for offers, sharers, choices and `join_instead` never run inside a write, where they
+  would hold up the other writes.
+- (9) Removing someone from the staff takes the account that was named, and never the caller's own.
+- (13, 14, 15) A correction changes no boat's id or place at that bridge, no other boat's details there,
+  and none of its openings' ids or starts. One that's refused changes nothing.
+
+**Where the proofs stop.** These are only tested, or checked on every write as listed below:
+
+- That a route gives a calculation the right things: the schedule, the boats, the openings that can
+  still be joined or are in a correction's way, and the limit of 7 days on offers and choices.
+- That a booking, a join or a correction obeys the decision. That those and an emergency save the
+  length and the charges that were worked out.
+- How a new plan times the coming openings.
+- The other fields of a reply, such as `queue_clears`, `allowance_left` and `added_waiting_if_shared`.
+- When Dutch clocks change, and how a time is written.
+- That a request finishes, so even that an emergency passes the checks below and is saved within its
+  CPU time. The calendar ends in 9999, and a queue that outlasts it fails the request. That takes years
+  of unbroken emergencies and then a far narrower road.
+
+"Would be allowed" means at the second of the answer. An offer or a choice can lapse just because time
+passes.
 
 **Checked on every write,** for the rows that it changes:
 
