@@ -1936,3 +1936,46 @@ test "no correction is lost to another, or to a booking or a cancellation at the
     expect first_day(keeper).int_at("charged") == if booked is none { 16_200 } else { 0 }
   })
 }
+
+// A refusal's `next_time` and then its `cheaper_time`, if it has them, as in "10:05 for 33750".
+fn offers_in(refused: Reply) -> List<Text> {
+  ["next_time", "cheaper_time"].filter(field => refused.body.contains(field)).map(field => {
+    "{refused.text_at("{field}.start")[11..16]} for {refused.int_at("{field}.added_waiting")}"
+  })
+}
+
+test "after an overlap, the cheaper time is cheaper than the next time, whatever the reason" {
+  with_server(() => {
+    keeper = set_up_bridge()
+    (booked, boats) = (book_at_ten(keeper), [add_boat(keeper)])
+    for clock in ["10:00:00", "10:02:00"] {
+      refused = ask_tomorrow(keeper, boats, clock)
+      expect refused.status() == 409 and refused.text_at("reason") == "bridge_busy"
+      expect offers_in(refused) == ["10:05 for 33750", "10:10 for 11250"]
+      expect join_instead(refused) == joining(booked, "10:00:00", "10:05:20")
+      expect preview_tomorrow(keeper, boats, clock).body == refused.body
+    }
+
+    early = ask_tomorrow(keeper, [add_timed_boat(keeper, "10:03:00", none)], "10:00:00")
+    expect early.text_at("reason") == "outside_boat_times" and join_instead(early) is none
+    expect offers_in(early) == ["10:05 for 33750", "10:10 for 11250"]
+
+    hurried = call_ahead(keeper, none, tomorrow("10:07:00")).int_at("id")
+    expect offers_in(ask_tomorrow(keeper, [hurried], "10:00:00")) == ["10:05 for 33750"]
+  })
+}
+
+test "an opening that only touches another is itself what the cheaper time has to beat" {
+  with_server(() => {
+    keeper = set_up_daily_ban(30_000)
+    _ = book_at_ten(keeper)
+    boats = [add_boat(keeper)]
+    overlapping = ask_tomorrow(keeper, boats, "10:04:00")
+    expect overlapping.text_at("reason") == "bridge_busy"
+    expect offers_in(overlapping) == ["10:10 for 11250", "19:00 for 4500"]
+
+    touching = ask_tomorrow(keeper, boats, "10:05:00")
+    expect touching.text_at("reason") == "over_allowance"
+    expect offers_in(touching) == ["10:10 for 11250", "10:10 for 11250"]
+  })
+}
