@@ -26,13 +26,23 @@ spec fn starts_by(offer: Quote?, start: Int) -> Bool {
   offer is some(quote) and quote.slot.span.start <= start
 }
 
-// If this time would be allowed, the next time is no later. If it also costs less than the one that
-// was refused, the cheaper time is no later.
+// What a cheaper time has to cost less than.
+spec fn Offers.cost_to_beat(self, schedule: Schedule, refused: Quote) -> Int {
+  if schedule.overlaps(refused.slot.span) and @next is some(next) {
+    schedule.cost_of(next)
+  } else {
+    schedule.cost_of(refused)
+  }
+}
+
+// If this time would be allowed, the next time is no later. If it's also cheap enough, the cheaper
+// time is no later.
 spec fn Offers.cover(self, schedule: Schedule, refused: Quote, boats: [Boat], start: Int) -> Bool {
   if schedule.decide(refused.slot.span.id, start, boats) returns decision {
     if decision is :allowed(quote) {
       starts_by(@next, start)
-        and (starts_by(@cheaper, start) or schedule.cost_of(quote) >= schedule.cost_of(refused))
+        and (starts_by(@cheaper, start)
+          or schedule.cost_of(quote) >= @cost_to_beat(schedule, refused))
     }
   }
 }
@@ -53,7 +63,7 @@ pub fn offers(schedule: Schedule, refused: Quote, boats: [Boat], latest: Int) ->
   claim if result.next is some(offer) { can_be_taken(schedule, refused, boats, latest, offer) }
   claim if result.cheaper is some(offer) {
     can_be_taken(schedule, refused, boats, latest, offer)
-      and schedule.cost_of(offer) < schedule.cost_of(refused)
+      and schedule.cost_of(offer) < result.cost_to_beat(schedule, refused)
   }
 
   claim every start: Int {

@@ -91,7 +91,10 @@ pub fn Question.answer(self, decision: Decision, joinable: [Joinable] = []) -> A
   }
 
   claim if result.cheaper_time is some(cheaper) {
-    result.opening is some(asked) and cheaper.added_waiting < asked.added_waiting
+    decision is :refused(_, quote)
+      and (if @schedule.overlaps(quote.slot.span) { result.next_time } else { result.opening })
+        is some(dearer)
+      and cheaper.added_waiting < dearer.added_waiting
   }
 
   plain = @plain_answer(decision)

@@ -1370,6 +1370,18 @@ fn modeled_ways(day: [Recorded], arrives: Int, latest: Int, now: Int) -> List<Wa
   ways
 }
 
+// What `offers_in` should give, if a sample boat that has these ways is refused the time `asked`.
+fn modeled_offers(day: [Recorded], ways: [Way], asked: Int, asked_cost: Int) -> List<Text> {
+  on_offer = ways.filter(
+    way => way.id is none and second(way.start) > asked and second(way.start) % 300 == 0
+  )
+  next = on_offer.first() else return []
+  overlaps = day.any(it => second(it.start) < asked + 300 and asked < second(it.end))
+  to_beat = if overlaps { next.added_waiting } else { asked_cost }
+  offers = [next] + on_offer.filter(way => way.added_waiting < to_beat).first_items(1)
+  offers.map(way => "{way.start[11..16]} for {way.added_waiting}")
+}
+
 fn shown(second: Int) -> Text { dutch_time.format(second) }
 
 fn wanted_at(boat: Int, start: Str) -> Text {
@@ -1412,6 +1424,8 @@ fn answer_call(keeper: TestClient, call: Call) {
   previewed = keeper.post("{magere}/previews", wanted_at(boat, shown(asked)))
   if previewed.text_at("decision") == "refused" {
     expect (previewed.text_at("reason") == "outside_boat_times") == not (arrives <= asked <= latest)
+    expect offers_in(previewed)
+      == modeled_offers(day, ways, asked, previewed.int_at("opening.added_waiting"))
     nearest =
       ways.filter(way => way.kind == "join").min_by(way => (second(way.start) - asked).abs())
     expect join_instead(previewed) == nearest
@@ -1434,7 +1448,7 @@ fn take_break(keeper: TestClient, between: Between) {
   }
 }
 
-test "whoever calls, the choices and `join_instead` are the model's, and can be taken" (
+test "whoever calls, the offers, choices and `join_instead` are the model's, and one is taken" (
   calls: [(Call, Between); 6],
 ) {
   set_time_limit(120s)
