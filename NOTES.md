@@ -27,6 +27,8 @@
 13. A corrected boat keeps its id and its place in the order of entry.
 14. A correction changes no other boat's details, and no opening's start.
 15. A correction that's refused changes nothing.
+16. If a refused opening overlaps another, and an allowed time on offer is cheaper than `next_time`,
+    the keeper is told of the first such time.
 
 ## Other rules
 - A boat exactly as high as the clearance needs an opening. A lower one stays on the waiting list

@@ -122,8 +122,9 @@ a `message`. The answer to a request for an opening has:
   `queue_clears`. `added_waiting` also counts what it adds to the charges of later openings.
   `could_share` lists boats that could all join it, for a total of `added_waiting_if_shared`.
 - `next_time` and `cheaper_time`, after a refusal: the first later opening that would be allowed,
-  and the first that also adds less waiting. Each is like `opening`, and is left out if there's
-  none. To take one, ask again `at` its `start`.
+  and the first that also adds less waiting than the refused one. If that overlaps another opening,
+  ordinary or emergency, `cheaper_time` has to add less than `next_time` instead, whatever the `reason`.
+  Each is like `opening`, and is left out if there's none. To take one, ask again `at` its `start`.
 - `join_instead`, after a refused request or preview: the booked opening nearest to the time asked for
   that the boats could join, as a `join` choice. It's left out if there's none.
 - `allowance_left` for the opening's day, and `pass_underneath`, the named boats that fit under.
@@ -182,8 +183,9 @@ coming openings, the queue that's left before them and the days' totals.
   boats to pass in turn.
 - (5) No ban, allowance or other opening refuses an emergency. It starts at once, is timed as was
   asked, and is put in the record with its reason.
-- (6) `next_time` is the first time on offer that would be allowed, and `cheaper_time` the first that
-  also has less `added_waiting`. The search misses neither.
+- (6, 16) `next_time` is the first time on offer that would be allowed. `cheaper_time` is the first that
+  also has less `added_waiting` than the refused opening, or than `next_time` if the refused one overlaps
+  another. The search misses neither.
 - (6) In an allowed preview, `could_share` has exactly the boats that NOTES.md says are picked, and they
   would be allowed together. Any that a saved booking or join names are tall, still waiting and would
   be allowed together. It's only tested that a booking or a join names as many as a preview would, and

@@ -7,7 +7,9 @@ import ./schedule { Quote, Schedule, Span }
 pub const offer_step = 300
 pub const offer_window = 48 * 3_600
 
-// The first later time that's allowed, and the first that's also cheaper.
+// The first later time that's allowed, and the first that's also cheaper than the refused opening.
+// But one that overlaps another isn't charged for the seconds that they share, so its cost is no
+// guide. The cheaper time then has to beat the next time instead.
 pub data Offers { next: Quote? = none, cheaper: Quote? = none }
 
 spec fn is_allowed(schedule: Schedule, id: Int, boats: [Boat], quote: Quote) -> Bool {
@@ -72,8 +74,9 @@ pub fn offers(schedule: Schedule, refused: Quote, boats: [Boat], latest: Int) ->
 
   asked = refused.slot.span
   last_start = min(asked.start + offer_window, latest)
-  var next: Quote? = none
+  var next: Quote? = none, to_beat = schedule.cost(refused)
   for mark in asked.start.floor_div(offer_step) + 1..last_start.floor_div(offer_step) + 1 {
+    invariant to_beat == Offers { next }.cost_to_beat(schedule, refused)
     invariant if next is some(offer) {
       can_be_taken(schedule, refused, boats, latest, offer)
         and offer.slot.span.start < mark * offer_step
@@ -86,8 +89,13 @@ pub fn offers(schedule: Schedule, refused: Quote, boats: [Boat], latest: Int) ->
     }
 
     quote = schedule.if_allowed(asked.id, mark * offer_step, boats) else continue
-    if next is none { next = quote }
-    if schedule.cost(quote) < schedule.cost(refused) { return Offers { next, cheaper: quote } }
+    cost = schedule.cost(quote)
+    if next is none {
+      next = quote
+      if schedule.is_busy_during(asked) { to_beat = cost }
+    }
+
+    if cost < to_beat { return Offers { next, cheaper: quote } }
   }
 
   Offers { next }

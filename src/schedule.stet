@@ -294,7 +294,7 @@ fn Schedule.suits_boats(self, start: Int, boats: [Boat]) -> Bool {
   boats.all(boat => not boat.needs_opening(@plan) or boat.can_pass_at(start))
 }
 
-fn Schedule.is_busy_during(self, span: Span) -> Bool {
+pub fn Schedule.is_busy_during(self, span: Span) -> Bool {
   claim result == @overlaps(span)
 
   span.start < @previous.at or @slots.any(slot => span.clashes_with(slot.span))
