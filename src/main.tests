@@ -307,6 +307,73 @@ test "an emergency needs a passage, and a reason that's given has to be text" {
   })
 }
 
+// Posts a body in which these bytes take the place of each %.
+fn post_with_bytes(client: TestClient, path: Str, body: Str, bytes: [u8]) -> Reply {
+  client.call_with_bytes("POST", "{magere}/{path}", body.bytes.replace("%", bytes))
+}
+
+fn emergency_for(keeper: TestClient, reason: [u8]) -> Reply {
+  post_with_bytes(keeper, "emergencies", `{"passage_seconds": 60, "reason": "%"}`, reason)
+}
+
+const latin1_patient: List<u8> = concat(["pati", [0xEB], "nt"])
+
+test "an emergency's reason gets U+FFFD for what can't be read, and keeps the rest" {
+  with_server(() => {
+    keeper = set_up_bridge()
+    reasons: List<(List<u8>, Text)> = [
+      (copy `brand \ud83d`.bytes, "brand \u{FFFD}"),
+      (latin1_patient, "pati\u{FFFD}nt"),
+      (copy "patiënt 🚒".bytes, "patiënt 🚒"),
+      (copy `pati\u00ebnt \ud83d\ude92`.bytes, "patiënt 🚒"),
+    ]
+    for index, (sent, _) in reasons {
+      retrying = keeper.with_header("idempotency-key", "fire-{index}")
+      for _ in 0..2 { expect emergency_for(retrying, sent).status() == 201 }
+    }
+
+    power_loss()
+    start([])
+    report = first_day(keeper)
+    expect report.int_at("openings.size") == reasons.size
+    for index, (_, kept) in reasons {
+      expect report.text_at("openings.{index}.emergency_reason") == kept
+    }
+  })
+}
+
+test "all but the text of an emergency's reason is read strictly" {
+  with_server(() => {
+    keeper = set_up_bridge()
+    for body in [
+      `{"passage_seconds": 60, "boats": [1]}`,
+      `{"passage_seconds": 60, "reason": 112}`,
+      `{"passage_seconds": 60, "reason": NaN}`,
+      `{"passage_seconds": 60, "reason": %}`,
+      `{"passage_seconds": 60, "reason": ["%"]}`,
+      `{"passage_seconds": 60, "reason": "%", "boats": [1]}`,
+      `{"passage_seconds": 60, "reason": "%", "passage_seconds": 600}`,
+      `{"passage_seconds": 60, "%": null}`,
+      `{"passage_seconds": 0, "reason": "%"}`,
+      `{"passage_seconds": "60", "reason": "%"}`,
+      `{"passage_seconds": 60, "reason": "%",}`,
+      `{"passage_seconds": 60, "reason": "%"} // a comment`,
+      `{"passage_seconds": 60, "reason": "%`,
+      `[60, "%"]`,
+    ] {
+      for text in [copy "fire".bytes, copy `\ud83d`.bytes, latin1_patient] {
+        expect post_with_bytes(keeper, "emergencies", body, text).status() == 400
+      }
+    }
+
+    expect first_day(keeper).int_at("openings.size") == 0
+
+    boat = boat_json().replace("Jacoba", "%")
+    expect post_with_bytes(keeper, "boats", boat, latin1_patient).status() == 400
+    expect post_with_bytes(keeper, "boats", boat, `\ud83d`).status() == 400
+  })
+}
+
 test "an emergency may overlap other openings, which stand, and no second is charged twice" {
   with_server(() => {
     keeper = set_up_bridge()
