@@ -342,6 +342,60 @@ test "an emergency's reason gets U+FFFD for what can't be read, and keeps the re
   })
 }
 
+type Control = u8 where it < 0x20
+type NotAscii = u8 where it >= 0x80
+type Surrogate = Int where 0xD800 <= it <= 0xDFFF
+type Kept = Int where 1 <= it <= 3
+
+// A way in which a client may write one character of a reason.
+type Written =
+  | proper(Char)
+  | unescaped(Control)
+  | latin1(NotAscii)
+  | cut_utf8(Kept)
+  | half_pair(Surrogate)
+  | cut_escape(digits: Pick)
+  | stray_backslash
+
+// What's sent, and what should be recorded.
+fn Written.sent_and_kept(self) -> (List<u8>, Text) {
+  match self {
+    :proper(char) => {
+      quoted = json.quote("{char}")
+      (copy quoted.bytes[1..quoted.size - 1], "{char}")
+    }
+    :unescaped(byte) => ([byte], "{Char(byte)}")
+    :latin1(byte) => ([byte], "\u{FFFD}")
+    :cut_utf8(size) => (copy "🚒".bytes[..size], "\u{FFFD}")
+    :half_pair(half) => ("\\u{half.hex(4)}".into_bytes(), "\u{FFFD}")
+    :cut_escape(digits) => (copy `\ud83d\ude92`.bytes[..8 + digits], "\u{FFFD}\u{FFFD}")
+    :stray_backslash => (copy `\x`.bytes, "\u{FFFD}x")
+  }
+}
+
+test "however an emergency's reason is written, all that can be read of it is recorded" (
+  reasons: [[Written; 4]; 6],
+  noise: [u8; 200],
+) {
+  set_time_limit(120s)
+  with_server(() => {
+    admin = set_up_steady_bridge()
+    for reason in reasons {
+      // The spaces keep two broken characters from making a whole one.
+      parts = reason.map(written => written.sent_and_kept())
+      reply = emergency_for(admin, parts.flat_map(part => concat([" ", part.0])))
+      expect reply.status() == 201
+      expect reply.text_at("emergency_reason") == parts.map(part => " {part.1}").join("")
+    }
+
+    // A quote would end the reason.
+    noisy = emergency_for(admin, concat(["fire", noise.filter(byte => byte != '"'), " boat"]))
+    expect noisy.status() == 201
+    kept = noisy.text_at("emergency_reason")
+    expect kept.starts_with("fire") and kept.ends_with(" boat")
+  })
+}
+
 test "all but the text of an emergency's reason is read strictly" {
   with_server(() => {
     keeper = set_up_bridge()
