@@ -29,6 +29,7 @@
 15. A correction that's refused changes nothing.
 16. If a refused opening overlaps another, and an allowed time on offer is cheaper than `next_time`,
     the keeper is told of the first such time.
+17. No emergency is refused because of how its reason's text is encoded.
 
 ## Other rules
 - A boat exactly as high as the clearance needs an opening. A lower one stays on the waiting list
@@ -63,6 +64,10 @@
 - An emergency starts at once and names no boats, and none can join it. It may overlap other
   openings, and the seconds that they share are charged to the one that starts first. A `reason`
   that's left out or null is recorded as "".
+- In an emergency's `reason`, U+FFFD stands for bytes that aren't UTF-8, whatever charset is declared,
+  half a surrogate pair, a `\u` with under four digits, and a backslash that begins no escape. Raw
+  control characters are kept. The quotes still have to show where the reason ends, so a body gets 400
+  if its reason has a bare quote, or if the closing one is missing or escaped.
 - An opening can be asked for up to 7 days ahead, and not in the past. Parts of a second are dropped.
 - Offers are on the five-minute marks in the 48 hours after the time that was asked for, within
   those 7 days and the boats' times. So a boat whose times hold none of those marks has no offer, even

@@ -129,6 +129,10 @@ a `message`. The answer to a request for an opening has:
   that the boats could join, as a `join` choice. It's left out if there's none.
 - `allowance_left` for the opening's day, and `pass_underneath`, the named boats that fit under.
 
+An emergency is recorded even if some of its `reason` can't be read, as when that's in Latin-1 or is
+cut inside an emoji. U+FFFD takes the place of that part. An unknown field, or a `reason` that's neither
+text nor null, gets 400. So does unreadable text on any other route.
+
 A boat's `arrives` and `latest` are the first and the last moment at which its opening may start.
 
 A correction takes any of a boat's `name`, `height_cm`, `direction`, `passage_seconds`, `arrives` and
@@ -256,7 +260,7 @@ passes.
   doesn't keep one waiting for another bridge's slow bookings or for a slow search for choices. It
   also lists choices with 200 boats, whether they're waiting or booked, and corrects one of 200 that
   are booked.
-- (5) That an emergency's body is read rightly, with any reason, a null one or none.
+- (5, 17) That an emergency's body is read rightly, with any reason, a miswritten one, a null one or none.
 - (8) That every route refuses someone who's been removed, even while their request was arriving. A
   read that the server has already begun to answer is finished.
 - (9) That whoever removes someone is still an admin at that moment, and so one is left. Random staff

@@ -9,6 +9,7 @@ import ./answers { Answer, ChoiceList, Question }
 import ./boats { Boat }
 import ./choices { Joinable, Search }
 import ./dutch_time
+import ./json_strings
 import ./schedule { Span }
 import ./state { BridgeId, Opening, Purpose, State, database }
 import ./views { OpeningView }
@@ -227,12 +228,23 @@ type EmergencySeconds = Int where 1 <= it <= 86_400
 // It names no boats, so that nothing on the waiting list can stand in its way.
 data Emergency is Json { passage_seconds: EmergencySeconds, reason: Text? = none }
 
+// Rule 17. A body is read like any other, unless it has text that can't be read.
+fn read_emergency(body: [u8], usual: http.Later<Emergency>) -> Emergency {
+  mended = json_strings.mend(body)
+  if mended.bytes == body and not json.has_lone_surrogate(body) { return usual.read() }
+  parsed = json.parse_with(mended, json.Options { from_request: true })
+  parsed.deny_unknown_names(["passage_seconds", "reason"])
+  parsed.root().decode<Emergency>()
+}
+
 fn open_for_emergency(
   keeper: Keeper,
   request: Request,
   bridge: BridgeId,
-  sent: Emergency,
+  body: http.Body,
+  usual: http.Later<Emergency>,
 ) -> Response {
+  sent = read_emergency(body.bytes, usual)
   database.write(request, keeper, (state, tx) => {
     claim if succeeds { Tx.allow_when_full called }  // No test runs the store short of room.
 
