@@ -2114,3 +2114,46 @@ test "an opening that only touches another is itself what the cheaper time has t
     expect offers_in(touching) == ["10:10 for 11250", "10:10 for 11250"]
   })
 }
+
+fn set_allowance(admin: TestClient, allowance: Int) {
+  expect admin.put(magere, plan_json.replace("50000", "{allowance}")).status() is 200 | 201
+}
+
+// The allowances in the reports for the first days of March, on which nothing has been charged.
+fn march_allowances(keeper: TestClient, days: Size) -> List<Int?> {
+  List.filled_by(days, index => {
+    report = keeper.get("{magere}/days/2027-03-{(index + 1).zero_pad(2)}")
+    if report.status() == 404 { return none }
+    expect report.int_at("allowance_left") == report.int_at("allowance")
+    some(report.int_at("allowance"))
+  })
+}
+
+test "a plan replaces the allowance of one that was entered while the clock was fast" {
+  with_server(() => {
+    admin = log_in("admin")
+    move_clock(14h + 1m)  // to 00:01 on 2 March
+    set_allowance(admin, 50_000)
+    move_clock(-5m)
+    set_allowance(admin, 10_000)
+    move_clock(34h + 4m)  // to 10:00 on 3 March
+    start([])
+    expect march_allowances(admin, 4) == [10_000, 10_000, 10_000, 10_000]
+  })
+}
+
+test "an allowance that was entered while the clock was fast holds from when that's put right" {
+  with_server(() => {
+    admin = log_in("admin")
+    if each(true, false) { set_allowance(admin, 50_000) }
+    move_clock(14h + 1m)  // to 00:01 on 2 March
+    set_allowance(admin, 10_000)
+    move_clock(-5m)
+    expect march_allowances(admin, 2) == [10_000, 10_000]
+    expect ask_now(admin, add_boat(admin, passage_seconds: 600)).int_at("allowance_left") == 10_000
+
+    wait(10m)
+    start([])
+    expect march_allowances(admin, 2) == [10_000, 10_000]
+  })
+}
