@@ -2157,3 +2157,41 @@ test "an allowance that was entered while the clock was fast holds from when tha
     expect march_allowances(admin, 2) == [10_000, 10_000]
   })
 }
+
+// A plan is entered while the clock is some days fast, and the clock is then put right.
+type DayStep = enter(days_fast: Pick) | next_day | day_back | restart
+
+test "whatever the clock does, a report shows the allowance that its day is or was last judged by" (
+  steps: [DayStep; 8],
+) {
+  set_time_limit(120s)
+  with_server(() => {
+    admin = set_up_daily_ban(100)
+    boats = json.object().put("boats", [add_boat(admin)]).finish()
+    var allowances = List.filled(12, some(100)), today = 0
+    for index, step in steps {
+      match step {
+        :enter(days_fast) => {
+          move_clock(24h * days_fast)
+          set_allowance(admin, index)
+          move_clock(-24h * days_fast)
+        }
+        :next_day => {
+          move_clock(24h)
+          today += 1
+        }
+        :day_back => if today > 0 {
+          move_clock(-24h)
+          today -= 1
+        }
+        :restart => start([])
+      }
+
+      // None of these allowances covers an opening, so the refusal has all of it left.
+      judged_by = admin.post("{magere}/previews", boats).int_at("allowance_left")
+      for day in today..allowances.size { allowances[day] = judged_by }
+      expect march_allowances(admin, allowances.size) == allowances
+      wait(10s)
+    }
+  })
+}
