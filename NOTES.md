@@ -30,6 +30,9 @@
 16. If a refused opening overlaps another, and an allowed time on offer is cheaper than `next_time`,
     the keeper is told of the first such time.
 17. No emergency is refused because of how its reason's text is encoded.
+18. Today's report shows the allowance by which today's requests are judged, which is that of the plan
+    that was entered last. So do later days' reports.
+19. A day that has ended keeps the allowance that it ended with, and a replaced one doesn't come back.
 
 ## Other rules
 - A boat exactly as high as the clearance needs an opening. A lower one stays on the waiting list
@@ -55,7 +58,6 @@
   an emergency whose length was mistyped.
 - Openings are charged in the order that they start. So adding, lengthening or canceling one changes
   the charges of the later ones that its queue reaches, and the allowance has to cover that too.
-- A day that has ended keeps the allowance that it ended with.
 - Emergencies use up the allowance. They can leave a day overspent, and ordinary openings are then
   refused.
 - Openings that were already allowed stand, even if an emergency or a new plan then leaves their day
@@ -96,7 +98,7 @@
   ban, would run into the next ordinary one or wouldn't be needed.
 - An opening that has begun keeps its charge under a new plan, even if the road is narrowed while its
   queue is clearing.
-- The machine's clock is trusted to say which openings have begun.
+- The machine's clock is trusted to say which openings have begun, and which days have ended.
 - All staff can work every bridge.
 - Only an admin removes staff, and may remove anyone else, even the first admin. Their own account
   gets 409 `own_account`. Of two admins who remove each other at once, only one is removed.

@@ -75,7 +75,9 @@ another as in step 1.
 **Keep the machine's clock right,** since the service trusts it. If it's set back, the ordinary
 openings after the time that it then shows count as not begun, even if they took place. A keeper can
 cancel them, which takes them off the record and refunds their charges, and a new plan times and
-charges them again. Emergencies can't be canceled even then.
+charges them again. Emergencies can't be canceled even then. Likewise, the days from the one that it
+then shows count as not ended, and take the present plan's allowance. They may keep that even if the
+clock is then put forward again.
 
 ## The charge
 
@@ -261,6 +263,8 @@ passes.
   also lists choices with 200 boats, whether they're waiting or booked, and corrects one of 200 that
   are booked.
 - (5, 17) That an emergency's body is read rightly, with any reason, a miswritten one, a null one or none.
+- (18, 19) That reports show the right allowance. Random plans, restarts and moves of the clock are
+  compared with the allowance by which a request is judged.
 - (8) That every route refuses someone who's been removed, even while their request was arriving. A
   read that the server has already begun to answer is finished.
 - (9) That whoever removes someone is still an admin at that moment, and so one is left. Random staff

@@ -1,8 +1,10 @@
 // The routes by which engineers enter bridges, and anyone on the staff reads their days.
 import error
 import json { Json }
+import tasks
 import time { Date }
 import server/http { Request, Response }
+import server/rules
 import server/verbs { Verbs }
 import ./accounts { Engineer, Keeper }
 import ./boats
@@ -19,6 +21,8 @@ pub fn add_routes(edit router: http.Router<Text>) {
 
   // allow(mass-assignment): a plan holds only what an engineer enters.
   router.write("PUT /bridges/:bridge", set_plan)
+
+  router.background(keep_allowances_recorded)
 }
 
 type PageSize = Int where 1 <= it <= 200
@@ -90,8 +94,9 @@ data DayView is Json {
 }
 
 fn show_day(_: Keeper, request: Request, bridge: BridgeId, day: Date, paging: Paging) -> DayView {
+  now = dutch_time.second_of(Clock.now())
   database.read(request, state => {
-    allowance = error.found(state.allowance_on(bridge, day))
+    allowance = error.found(state.allowance_on(bridge, day, now))
     charged = state.charged_on(bridge, day)
     rows = state.openings.all_with_key(it => it.day, (bridge, day))
     page = rows.page(paging.from, paging.limit, (_, opening) => views.opening_view(opening))
@@ -104,4 +109,19 @@ fn show_day(_: Keeper, request: Request, bridge: BridgeId, day: Date, paging: Pa
       next: page.next,
     }
   })
+}
+
+// Rule 19. Nothing announces that the clock has been set back, and the day may end with no other
+// write, so this keeps looking.
+fn keep_allowances_recorded() {
+  loop {
+    today = dutch_time.date(dutch_time.second_of(Clock.now()))
+    if not database.state().misrecorded_bridges(today).is_empty() {
+      database.change(rules.no_caller(), (state, tx) => {
+        state.record_allowances(dutch_time.date(dutch_time.second_of(tx.now)))
+      })
+    }
+
+    if tasks.sleep(5s) is not :woke { return }
+  }
 }

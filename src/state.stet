@@ -75,7 +75,7 @@ pub type State {
   pub readonly openings: store.Table<OpeningKey, Opening, store.OnDisk, OpeningIndexes> =
     store.Table(),
   charged: store.Table<(Text, Date), Int> = store.Table(),     // each day's total
-  allowances: store.Table<(Text, Date), Int> = store.Table(),  // by the day they were set
+  allowances: store.Table<(Text, Date), Int> = store.Table(),  // by the day from which each held
   last_id: Int = 0,
 }
 
@@ -91,14 +91,39 @@ pub fn State.set_plan(edit self, bridge: Str, take plan: Plan, now: Int) {
     @save(Opening { ..last, queue_at_new_plan: left })
   }
 
-  @allowances.put((bridge, dutch_time.date(now)), plan.daily_allowance)
+  // It also replaces any that were entered while the clock showed a later day.
+  today = dutch_time.date(now)
+  for key in @allowances.all().under(bridge).after((bridge, today)).keys() {
+    @allowances.remove(key)
+  }
+
+  @allowances.put((bridge, today), plan.daily_allowance)
   @bridges.put(bridge, plan)
 }
 
 // A past day keeps the allowance that it ended with. A day before the bridge was entered has none.
-pub fn State.allowance_on(self, bridge: Str, day: Date) -> Int? {
+pub fn State.allowance_on(self, bridge: Str, day: Date, now: Int) -> Int? {
+  if day < dutch_time.date(now) { return @recorded_allowance(bridge, day) }
+  @bridges.get(bridge)?.daily_allowance
+}
+
+fn State.recorded_allowance(self, bridge: Str, day: Date) -> Int? {
   latest = @allowances.all().under(bridge).through((bridge, day)).reversed().limit(1).values()
   latest.first()
+}
+
+// The bridges whose present allowance wouldn't be the one on record if today ended now. That
+// happens when the clock is set back to before the day on which a plan was entered.
+pub fn State.misrecorded_bridges(self, today: Date) -> List<Text> {
+  @bridges.all()
+    .keys()
+    .filter(bridge => @recorded_allowance(bridge, today) != @plan(bridge).daily_allowance)
+}
+
+pub fn State.record_allowances(edit self, today: Date) {
+  for bridge in @misrecorded_bridges(today) {
+    @allowances.put((bridge, today), @plan(bridge).daily_allowance)
+  }
 }
 
 // In the order that they were entered.
@@ -283,12 +308,7 @@ pub State is saved_state.Stored {
       before.charged,
       ((bridge, day), old_total, new_total) => {
         total = new_total else 0
-        allowance = if day < dutch_time.date(now) {
-          after.allowance_on(bridge, day)
-        } else {
-          bridges.get(bridge)?.daily_allowance
-        }
-
+        allowance = after.allowance_on(bridge, day, now)
         total <= (old_total else 0) or (allowance is some(most) and total <= most)
       },
     )
