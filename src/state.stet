@@ -112,16 +112,31 @@ fn State.recorded_allowance(self, bridge: Str, day: Date) -> Int? {
   latest.first()
 }
 
-// The bridges whose present allowance wouldn't be the one on record if today ended now. That
-// happens when the clock is set back to before the day on which a plan was entered.
+// Data from an earlier version may end with allowances that a fast clock dated after the plan that
+// replaced them.
+fn State.replaced_allowances(self, bridge: Str) -> List<(Text, Date)> {
+  present = @plan(bridge).daily_allowance
+  var replaced = List<(Text, Date)>()
+  for row in @allowances.all().under(bridge).reversed() {
+    if row.value() == present { break }
+    replaced.push(row.key())
+  }
+
+  replaced
+}
+
+// The bridges whose present allowance wouldn't stay on record as days end. That happens when the
+// clock is set back to before the day on which a plan was entered.
 pub fn State.misrecorded_bridges(self, today: Date) -> List<Text> {
-  @bridges.all()
-    .keys()
-    .filter(bridge => @recorded_allowance(bridge, today) != @plan(bridge).daily_allowance)
+  @bridges.all().keys().filter(bridge => {
+    @recorded_allowance(bridge, today) != @plan(bridge).daily_allowance
+      or not @replaced_allowances(bridge).is_empty()
+  })
 }
 
 pub fn State.record_allowances(edit self, today: Date) {
   for bridge in @misrecorded_bridges(today) {
+    for key in @replaced_allowances(bridge) { @allowances.remove(key) }
     @allowances.put((bridge, today), @plan(bridge).daily_allowance)
   }
 }

@@ -189,3 +189,33 @@ test "whenever the traffic changes, an opening pays for the cars that are really
     }
   }
 }
+
+fn march(day: Int) -> Int { monday("10:00:00") + (day - 1) * 86_400 }
+
+fn State.set_allowance(edit self, daily_allowance: Int, day: Int) {
+  @set_plan("magere", Plan { ..samples.plan(), daily_allowance }, march(day))
+}
+
+// The allowances of the first four days of March, once they've ended.
+fn State.past_allowances(self) -> List<Int?> {
+  List.filled_by(4, index => @allowance_on("magere", dutch_time.date(march(index + 1)), march(5)))
+}
+
+test "a replaced allowance that an earlier version left on record is removed" {
+  var state = State {}
+  state.set_allowance(70_000, 1)
+  state.set_allowance(10_000, 2)
+  state.allowances.put(("magere", dutch_time.date(march(3))), 50_000)
+  today = dutch_time.date(march(each(2..6)))
+  state.record_allowances(today)
+  expect state.past_allowances() == [70_000, 10_000, 10_000, 10_000]
+  expect state.misrecorded_bridges(today).is_empty()
+}
+
+test "past days keep their allowances if the machine starts with its clock in 1970" {
+  var state = State {}
+  state.set_allowance(70_000, 1)
+  state.set_allowance(10_000, 3)
+  state.record_allowances(dutch_time.date(0))
+  expect state.past_allowances() == [70_000, 70_000, 10_000, 10_000]
+}
