@@ -2195,3 +2195,27 @@ test "whatever the clock does, a report shows the allowance that its day is or w
     }
   })
 }
+
+fn lowering_in(seconds: Int) -> Text {
+  steady_plan_without_ban().replace(`"lowering_seconds":60`, "\"lowering_seconds\":{seconds}")
+}
+
+test "a join is too late after a new plan, even if an emergency came first" {
+  with_server(() => {
+    keeper = log_in("admin")
+    expect keeper.put(magere, steady_plan_without_ban()).status() == 201
+    opening = ask_now(keeper, add_boat(keeper))
+    boats = [add_boat(keeper), add_timed_boat(keeper, "10:00:00", none)]
+    expect emergency(keeper, 60).status() == 201
+    expect join(keeper, opening, boats[0]).text_at("reason") == "bridge_busy"
+
+    expect keeper.put(magere, lowering_in(30)).status() == 200
+    before = (first_day(keeper).body, waiting_list(keeper).body)
+    for boat in boats {
+      refused = join(keeper, opening, boat)
+      expect refused.status() == 409 and refused.text_at("error") == "too_late"
+    }
+
+    expect (first_day(keeper).body, waiting_list(keeper).body) == before
+  })
+}
