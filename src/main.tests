@@ -2219,3 +2219,39 @@ test "a join is too late after a new plan, even if an emergency came first" {
     expect (first_day(keeper).body, waiting_list(keeper).body) == before
   })
 }
+
+type WhileRising = nothing | alarm(Passage) | replan(lowering_seconds: Passage)
+
+test "whatever happens while a bridge rises, a join is too late exactly if there's been a new plan" (
+  rounds: [[(Pick, WhileRising); 4]; 4],
+) {
+  set_time_limit(120s)
+  with_server(() => {
+    keeper = log_in("admin")
+    expect keeper.put(magere, steady_plan_without_ban()).status() == 201
+    for events in rounds {
+      move_clock(24h)
+      opening = ask_now(keeper, add_boat(keeper))
+      for index, (pause, event) in events {
+        wait(1s * pause)
+        match event {
+          :nothing => {}
+          :alarm(passage) => expect emergency(keeper, passage).status() == 201
+          :replan(seconds) => expect keeper.put(magere, lowering_in(seconds)).status() == 200
+        }
+
+        boat = add_boat(keeper)
+        is_offered = choices_for(keeper, [boat]).any(way => way.kind == "join")
+        joined = join(keeper, opening, boat)
+        expect joined.status() == if is_offered { 200 } else { 409 }
+        so_far = events[..index + 1]
+        if so_far.any(it => it.1 is :replan(_)) {
+          expect joined.text_at("error") == "too_late"
+        } else {
+          expect is_offered == so_far.all(it => it.1 is :nothing)
+          expect joined.int_at("opening.added_waiting") >= 0
+        }
+      }
+    }
+  })
+}
