@@ -252,6 +252,8 @@ passes.
 - (11, 12) That the routes search the right openings and schedule, even while a bridge is rising. For
   random calls from skippers, the choices and `join_instead` are compared with that model, and then
   one of them is taken.
+- That a join is `too_late` once a plan has been entered since the opening began. Random plans and
+  emergencies arrive while a bridge is rising.
 - That a boat's times are read, checked, kept and shown rightly.
 - That a correction finds its boat, sets the fields that were sent, and saves the new charges. Random
   corrections, and their refusals, are compared with the model. Others race with each other and with

@@ -151,7 +151,7 @@ fn joinable_openings(state: State, bridge: Str, now: Int) -> List<Joinable> {
   coming = Frozen.of(state.schedule_after(bridge, now))
   state.openings_after(bridge, now - coming.plan.raising_seconds).filter_map(opening => {
     if opening.is_emergency() or opening.is_up(coming.plan, now) { return none }
-    if opening.began_under_earlier_plan() { return none }
+    if state.began_under_earlier_plan(opening) { return none }
     span = opening.slot.span
     schedule = if span.start > now {
       coming
@@ -179,7 +179,7 @@ fn joining_question(state: State, bridge: Str, id: Int, sent: Named, now: Int) -
 
   // Low boats alone change nothing, so they're only told to pass underneath.
   adds_tall_boat = joining.any(boat => boat.needs_opening(schedule.plan))
-  if adds_tall_boat and opening.began_under_earlier_plan() {
+  if adds_tall_boat and state.began_under_earlier_plan(opening) {
     fail error.conflict("The plan has changed since the opening began.", code: "too_late")
   }
 

@@ -46,9 +46,6 @@ pub fn Opening.is_up(self, plan: Plan, now: Int) -> Bool {
   now >= min(@slot.span.start + plan.raising_seconds, @slot.span.end)
 }
 
-// The present plan mustn't time, charge or pay for such an opening.
-pub fn Opening.began_under_earlier_plan(self) -> Bool { @queue_at_new_plan is not none }
-
 fn Opening.follows(self, plan: Plan) -> Bool {
   Span { start, end, .. } = @slot.span
   @is_emergency()
@@ -172,6 +169,18 @@ pub fn State.openings_after(self, bridge: Str, second: Int) -> List<Opening> {
 
 fn State.last_begun(self, bridge: Str, second: Int) -> Opening? {
   @openings.all().under(bridge).through((bridge, second)).reversed().limit(1).values().first()
+}
+
+// For an opening that hasn't ended. If so, the present plan mustn't time, charge or pay for it.
+pub fn State.began_under_earlier_plan(self, opening: Opening) -> Bool {
+  // A plan only marks the last opening to have begun, which may be an emergency during this one.
+  Opening { bridge, slot, .. } = opening
+  @openings.all()
+    .under(bridge)
+    .from(key_of(bridge, slot))
+    .before((bridge, slot.span.end))
+    .values()
+    .any(it => it.queue_at_new_plan is not none)
 }
 
 pub fn State.charged_on(self, bridge: Str, day: Date) -> Int { @charged.get((bridge, day)) else 0 }
