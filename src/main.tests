@@ -2255,3 +2255,32 @@ test "whatever happens while a bridge rises, a join is too late exactly if there
     }
   })
 }
+
+fn sent_underneath(reply: Reply) -> List<Int> {
+  listed =
+    json.try_decode<List<Aboard>>(reply.json_at("pass_underneath")) else panic("they're boats")
+  listed.map(boat => boat.id)
+}
+
+fn join_together(keeper: TestClient, opening: Reply, boats: [Int]) -> Reply {
+  keeper.post("{opening_path(opening)}/boats", json.object().put("boats", boats).finish())
+}
+
+test "a join doesn't send a booked boat underneath" {
+  with_server(() => {
+    keeper = set_up_bridge()
+    shrunk = add_boat(keeper, height_cm: 300)
+    booked = ask_tomorrow(keeper, [add_boat(keeper), shrunk], "10:00:00")
+    if each(true, false) {
+      expect correct(keeper, shrunk, `{"height_cm":200}`).status() == 200
+    } else {
+      expect log_in("admin").put(magere, plan_json.replace(":250", ":400")).status() == 200
+    }
+
+    low = List.filled_by(each(0, 1), _ => add_boat(keeper, height_cm: 200))
+    joined = join_together(keeper, booked, low + [add_boat(keeper)])
+    expect joined.status() == 200 and joined.text_at("opening.end") == tomorrow("10:05:20")
+    expect joined.int_at("opening.added_waiting") == 1_550
+    expect sent_underneath(joined) == low
+  })
+}
