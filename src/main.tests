@@ -2284,3 +2284,40 @@ test "a join doesn't send a booked boat underneath" {
     expect sent_underneath(joined) == low
   })
 }
+
+type Part = booked | named | bystander
+
+test "every answer sends just the named low boats underneath, and each can then be removed" (
+  fleet: [(Part, NearClearance); 6],
+  is_refused: Bool,
+) {
+  set_time_limit(120s)
+  with_server(() => {
+    keeper = set_up_daily_ban(100_000)
+    opening = book_at_ten(keeper)
+    var named = List<Int>(), low = List<Int>()
+    for (part, height_cm) in fleet {
+      boat = add_boat(keeper)
+      if part is :booked { expect join(keeper, opening, boat).status() == 200 }
+      expect correct(keeper, boat, json.object().put("height_cm", height_cm).finish()).status()
+        == 200
+      if part is not :named { continue }
+      named.push(boat)
+      if height_cm < 250 { low.push(boat) }
+    }
+
+    if named.is_empty() { named.push(add_boat(keeper)) }
+    if is_refused { set_allowance(keeper, 0) }
+    expect sent_underneath(ask_for_choices(keeper, named)) == low
+    expect sent_underneath(preview_tomorrow(keeper, named, "12:00:00")) == low
+
+    own = ask_tomorrow(keeper, named, "12:00:00")
+    expect sent_underneath(own) == low
+    if own.status() == 201 { expect keeper.delete(opening_path(own)).status() == 204 }
+
+    expect sent_underneath(join_together(keeper, opening, named)) == low
+    for boat in low {
+      expect keeper.delete("{magere}/boats/{boat}").status() == 204
+    }
+  })
+}
