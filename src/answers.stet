@@ -36,7 +36,8 @@ pub data Question {
   schedule: Schedule,
   id: Int,
   start: Int,
-  boats: List<Boat>,
+  boats: List<Boat>,  // For a join, these include those that are already in the opening.
+  named: List<Boat>,
   waiting: List<Boat>,
   latest_offer: Int,
 }
@@ -151,7 +152,7 @@ fn Question.plain_answer(self, decision: Decision) -> Answer {
   claim result.join_instead is none
   claim if result.opening is some(view) { view.could_share.is_empty() }
 
-  pass_underneath = low_boats(@schedule.plan, @boats)
+  pass_underneath = low_boats(@schedule.plan, @named)
   match decision {
     :no_opening_needed => Answer { decision: :no_opening_needed, pass_underneath }
     :allowed(quote) => Answer {

@@ -3,7 +3,15 @@ import ./schedule { booked_at }
 
 fn question(schedule: Schedule, waiting: [Boat]) -> Question {
   start = monday("10:00:00")
-  Question { schedule, id: 99, start, boats: [boat(1)], waiting, latest_offer: start }
+  Question {
+    schedule,
+    id: 99,
+    start,
+    boats: [boat(1)],
+    named: [boat(1)],
+    waiting,
+    latest_offer: start,
+  }
 }
 
 // The ids of the boats that a write says could share, after a read has found that 2 and 3 could.

@@ -573,8 +573,12 @@ test "an opening and an offer both say which boats could share them" {
   })
 }
 
+fn join_together(keeper: TestClient, opening: Reply, boats: [Int]) -> Reply {
+  keeper.post("{opening_path(opening)}/boats", json.object().put("boats", boats).finish())
+}
+
 fn join(keeper: TestClient, opening: Reply, boat: Int) -> Reply {
-  keeper.post("{opening_path(opening)}/boats", json.object().put("boats", [boat]).finish())
+  join_together(keeper, opening, [boat])
 }
 
 test "a boat can join an opening until the bridge is up, and pays only for what it adds" {
@@ -2260,10 +2264,6 @@ fn sent_underneath(reply: Reply) -> List<Int> {
   listed =
     json.try_decode<List<Aboard>>(reply.json_at("pass_underneath")) else panic("they're boats")
   listed.map(boat => boat.id)
-}
-
-fn join_together(keeper: TestClient, opening: Reply, boats: [Int]) -> Reply {
-  keeper.post("{opening_path(opening)}/boats", json.object().put("boats", boats).finish())
 }
 
 test "a join doesn't send a booked boat underneath" {

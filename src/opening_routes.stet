@@ -57,11 +57,15 @@ fn keeper_name(tx: Tx) -> Text {
 }
 
 fn question_for(state: State, bridge: Str, wanted: Wanted, now: Int) -> Question {
+  schedule = state.schedule_after(bridge, now)
+  start = wanted.start(now)
+  named = find_waiting(state, bridge, wanted.boats)
   Question {
-    schedule: state.schedule_after(bridge, now),
+    schedule,
     id: state.next_id(),
-    start: wanted.start(now),
-    boats: find_waiting(state, bridge, wanted.boats),
+    start,
+    boats: named,
+    named,
     waiting: state.waiting_boats(bridge),
     latest_offer: latest_start(now),
   }
@@ -188,6 +192,7 @@ fn joining_question(state: State, bridge: Str, id: Int, sent: Named, now: Int) -
     id,
     start: span.start,
     boats: if adds_tall_boat { opening.boats() + joining } else { joining },
+    named: joining,
     waiting: state.waiting_boats(bridge),
     latest_offer: span.start,  // Other boats count on this time, so no other is offered.
   }
