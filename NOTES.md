@@ -1,11 +1,8 @@
 # Notes
 
 ## Open questions
-- Should a correction to a booked boat ever override rules 2, 3, 4, 7 or 10? The ticket for corrections
-  says that the boat stays in its opening, which is timed and charged again, and names no refusal. But
-  the opening could then overspend a day, reach a ban or the next opening, have only low boats, or
-  start outside the boat's times. For now those rules win: such a correction gets 409, and the keeper
-  has to cancel the opening first.
+- Should an emergency be recorded if its reason is cut just after a backslash, as in `"brand \ud83d\"}`?
+  That escapes the closing quote, so it looks like a body that was cut short. For now it gets 400.
 
 ## Rules that must always hold
 1. An opening is charged for all the waiting that it adds until its queue clears, counting the cars
@@ -22,7 +19,7 @@
 9. Removing staff never leaves the service without an admin.
 10. No boat is ever in an opening that starts outside its times.
 11. Every choice and `join_instead` is allowed, for the waiting shown, if it's taken before anything
-    changes.
+    changes. The one exception is that just after the clock is set back, a join may get `too_late`.
 12. No way that's weighed is sooner than the first choice, or cheaper than the last.
 13. A corrected boat keeps its id and its place in the order of entry.
 14. A correction changes no other boat's details, and no opening's start.
@@ -41,6 +38,8 @@
   One that's left out or null sets no limit, and isn't shown. Parts of a second are dropped before
   they're checked. Either may be in the past, but not over 30 days from now either way, and `latest`
   can't be before `arrives`. A waiting low boat's times never matter.
+- A correction never overrides rules 2, 3, 4, 7 or 10. A boat leaves a shared opening only when that's
+  canceled.
 - A correction holds only the times that it sends to those 30 days, so an older one can stay.
 - A booked boat that's corrected to fit underneath stays in its opening, and adds no time to it. Its
   times still have to include the start, since a new plan could make it tall again. If no tall boat
@@ -57,7 +56,8 @@
 - An opening is charged for the length that was asked for. One that has begun can't be shortened, even
   an emergency whose length was mistyped.
 - Openings are charged in the order that they start. So adding, lengthening or canceling one changes
-  the charges of the later ones that its queue reaches, and the allowance has to cover that too.
+  the charges of the later ones that its queue reaches, and the allowance has to cover that too. So
+  `over_allowance` may be about a later day, which it doesn't name.
 - Emergencies use up the allowance. They can leave a day overspent, and ordinary openings are then
   refused.
 - Openings that were already allowed stand, even if an emergency or a new plan then leaves their day
@@ -66,6 +66,7 @@
 - An emergency starts at once and names no boats, and none can join it. It may overlap other
   openings, and the seconds that they share are charged to the one that starts first. A `reason`
   that's left out or null is recorded as "".
+- An emergency during another opening shows the queue at that opening's end as `vehicles_left_over`.
 - In an emergency's `reason`, U+FFFD stands for bytes that aren't UTF-8, whatever charset is declared,
   half a surrogate pair, a `\u` with under four digits, and a backslash that begins no escape. Raw
   control characters are kept. The quotes still have to show where the reason ends, so a body gets 400
@@ -106,8 +107,8 @@
   The openings that they asked for keep that name. A restart doesn't bring them back, even if
   `ADMIN_NAME` still names them. But if it names them for the first time after they've gone, that
   adds a new admin with the free name.
-- A bridge has at most 96 flows, 50 bans and 200 boats whose opening hasn't begun. A boat's passage
-  takes at most an hour, and an emergency's a day.
+- A bridge has at most 96 flows, 50 bans and 200 boats whose opening hasn't begun, counting low
+  ones. A boat's passage takes at most an hour, and an emergency's a day.
 - The searches for offers, sharers, `join_instead` and choices are made before anything is saved, and
   hold up no write. If the bridge changes meanwhile, a booking or a join names the sharers that were
   found and still wait, if they could all still share, and otherwise none. A booking that's then

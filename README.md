@@ -77,7 +77,8 @@ openings after the time that it then shows count as not begun, even if they took
 cancel them, which takes them off the record and refunds their charges, and a new plan times and
 charges them again. Emergencies can't be canceled even then. Likewise, the days from the one that it
 then shows count as not ended, and take the present plan's allowance. They may keep that even if the
-clock is then put forward again.
+clock is then put forward again. Just after the clock is set back, a join that's offered may get
+`too_late`.
 
 ## The charge
 
@@ -94,7 +95,8 @@ of the others. The two ways take turns.
 
 Bodies are JSON. Times of day and dates are Dutch, and moments are RFC 3339. An engineer may do all
 that a keeper may, and an admin all that an engineer may. A write that's repeated with the same
-`idempotency-key` header is done only once.
+`idempotency-key` header is never done twice, but its reply may differ from the first, or be out of
+date. A token runs out 30 days after logging in, even if it's in use.
 
 | Route | Who | What it does |
 |-|-|-|

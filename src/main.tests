@@ -74,6 +74,19 @@ test "a new password ends the old sessions" {
   })
 }
 
+test "a token runs out 30 days after logging in, even if it's in use" {
+  with_server(() => {
+    admin = log_in("admin")
+    for _ in 0..30 {
+      move_clock(24h - 1m)
+      expect admin.get("/bridges").status() == 200
+    }
+
+    move_clock(31m)
+    expect admin.get("/bridges").status() == 401
+  })
+}
+
 const magere = "/bridges/magere"
 
 // Enters the sample bridge, and returns its keeper.
