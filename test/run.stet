@@ -83,12 +83,13 @@ fn book_behind_longest_queue(api: web.Client, bridge: Str, first: Moment, count:
   last
 }
 
-// The heaviest work for an emergency.
+// The heaviest work for an emergency, whose body is also full of emoji that were cut in half.
 fn check_emergency_behind_longest_queue(api: web.Client, first: Moment) {
   bridge = "narrowed"
   last = book_behind_longest_queue(api, bridge, first, most_boats)
+  reason = `\ud83d`.repeat(10_900)
   for seconds in [240, 86_400] {
-    body = json.object().put("passage_seconds", seconds).finish()
+    body: Text = "\{\"passage_seconds\":{seconds},\"reason\":\"{reason}\"}"
     _ = api.post_json<Saved>("/bridges/{bridge}/emergencies", body)
   }
 
