@@ -99,7 +99,9 @@
   ban, would run into the next ordinary one or wouldn't be needed.
 - An opening that has begun keeps its charge under a new plan, even if the road is narrowed while its
   queue is clearing.
-- The machine's clock is trusted to say which openings have begun, and which days have ended.
+- The machine's clock is trusted to say which openings have begun, and which days have ended. If it's
+  set back to before the last plan's day, the server records that plan's allowance for the day that it
+  shows within five seconds, or when it next starts. A day that ends before then keeps its earlier one.
 - All staff can work every bridge.
 - Only an admin removes staff, and may remove anyone else, even the first admin. Their own account
   gets 409 `own_account`. Of two admins who remove each other at once, only one is removed.

@@ -135,7 +135,7 @@ a `message`. The answer to a request for an opening has:
 
 An emergency is recorded even if some of its `reason` can't be read, as when that's in Latin-1 or is
 cut inside an emoji. U+FFFD takes the place of that part. An unknown field, or a `reason` that's neither
-text nor null, gets 400. So does unreadable text on any other route.
+text nor null, gets 400. Other routes read text strictly.
 
 A boat's `arrives` and `latest` are the first and the last moment at which its opening may start.
 

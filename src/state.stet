@@ -171,7 +171,7 @@ fn State.last_begun(self, bridge: Str, second: Int) -> Opening? {
   @openings.all().under(bridge).through((bridge, second)).reversed().limit(1).values().first()
 }
 
-// For an opening that hasn't ended. If so, the present plan mustn't time, charge or pay for it.
+// The present plan mustn't time, charge or pay for such an opening. Only ask before it has ended.
 pub fn State.began_under_earlier_plan(self, opening: Opening) -> Bool {
   // A plan only marks the last opening to have begun, which may be an emergency during this one.
   Opening { bridge, slot, .. } = opening
