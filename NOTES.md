@@ -1,35 +1,30 @@
 # Notes
 
-## Open questions
-- Should an emergency be recorded if its reason is cut just after a backslash, as in `"brand \ud83d\"}`?
-  That escapes the closing quote, so it looks like a body that was cut short. For now it gets 400.
-
 ## Rules that must always hold
+Comments in the code refer to these by number.
+
 1. An opening is charged for all the waiting that it adds until its queue clears, counting the cars
    left from the one before, and no waiting is charged twice.
 2. No ordinary opening is allowed if it would take a day over its allowance.
 3. No ordinary opening is allowed if it would stop the road during any part of a ban.
 4. A boat that fits under the bridge never causes an opening, or makes one longer.
-5. An emergency opening is always allowed, whether its reason is given, left out or null, and its
-   record is never lost.
-6. A time that's offered, or a boat that's said to be able to share, is allowed if the keeper asks
-   for it before anything else changes.
+5. An emergency opening is always allowed, and its record is never lost. That holds whether its reason
+   is given, left out or null, and however the reason's text is encoded.
+6. Whatever a keeper is offered is allowed, for the waiting shown, if it's taken before anything
+   changes. That covers other times, boats that could share, choices and `join_instead`. The one
+   exception is that just after the clock is set back, a join may get `too_late`.
 7. No two ordinary openings of a bridge overlap.
 8. Someone who has been removed can read and change nothing.
 9. Removing staff never leaves the service without an admin.
 10. No boat is ever in an opening that starts outside its times.
-11. Every choice and `join_instead` is allowed, for the waiting shown, if it's taken before anything
-    changes. The one exception is that just after the clock is set back, a join may get `too_late`.
-12. No way that's weighed is sooner than the first choice, or cheaper than the last.
-13. A corrected boat keeps its id and its place in the order of entry.
-14. A correction changes no other boat's details, and no opening's start.
-15. A correction that's refused changes nothing.
-16. If a refused opening overlaps another, and an allowed time on offer is cheaper than `next_time`,
+11. No way that's weighed is sooner than the first choice, or cheaper than the last.
+12. If a refused opening overlaps another, and an allowed time on offer is cheaper than `next_time`,
     the keeper is told of the first such time.
-17. No emergency is refused because of how its reason's text is encoded.
-18. Today's report shows the allowance by which today's requests are judged, which is that of the plan
-    that was entered last. So do later days' reports.
-19. A day that has ended keeps the allowance that it ended with, and a replaced one doesn't come back.
+13. A correction keeps the boat's id and its place in the order of entry, and changes no other boat's
+    details and no opening's start. One that's refused changes nothing.
+14. A day's report shows the allowance by which that day is or was last judged. For today and later
+    days, that's the allowance of the plan that was entered last. A day that has ended keeps the one
+    that it ended with, and a replaced one doesn't come back.
 
 ## Other rules
 - A boat exactly as high as the clearance needs an opening. A lower one stays on the waiting list
@@ -70,7 +65,8 @@
 - In an emergency's `reason`, U+FFFD stands for bytes that aren't UTF-8, whatever charset is declared,
   half a surrogate pair, a `\u` with under four digits, and a backslash that begins no escape. Raw
   control characters are kept. The quotes still have to show where the reason ends, so a body gets 400
-  if its reason has a bare quote, or if the closing one is missing or escaped.
+  if its reason has a bare quote, or if the closing one is missing or escaped. One that's escaped can't
+  be told from a body that was cut short.
 - An opening can be asked for up to 7 days ahead, and not in the past. Parts of a second are dropped.
 - Offers are on the five-minute marks in the 48 hours after the time that was asked for, within
   those 7 days and the boats' times. So a boat whose times hold none of those marks has no offer, even

@@ -191,18 +191,18 @@ coming openings, the queue that's left before them and the days' totals.
   boats to pass in turn.
 - (5) No ban, allowance or other opening refuses an emergency. It starts at once, is timed as was
   asked, and is put in the record with its reason.
-- (6, 16) `next_time` is the first time on offer that would be allowed. `cheaper_time` is the first that
+- (6, 12) `next_time` is the first time on offer that would be allowed. `cheaper_time` is the first that
   also has less `added_waiting` than the refused opening, or than `next_time` if the refused one overlaps
   another. The search misses neither.
 - (6) In an allowed preview, `could_share` has exactly the boats that NOTES.md says are picked, and they
   would be allowed together. Any that a saved booking or join names are tall, still waiting and would
   be allowed together. It's only tested that a booking or a join names as many as a preview would, and
   that an offer's `could_share` is right.
-- (11, 12) Each choice is one of the ways that NOTES.md says are weighed, and would be allowed for the
+- (6, 11) Each choice is one of the ways that NOTES.md says are weighed, and would be allowed for the
   waiting shown. Each is cheaper than those before it and no sooner. An allowed way is left out only if
   some choice is as soon and as cheap, so the first is the soonest and the last the cheapest. Low boats
   alone have none.
-- (11) `join_instead` would be allowed for the waiting shown. It's the nearest opening that would, or
+- (6) `join_instead` would be allowed for the waiting shown. It's the nearest opening that would, or
   the earlier on a tie.
 - An answer shows the decision that was made, and the `start`, `end`, `day`, `charge` and
   `added_waiting` that were worked out for the opening and for each offer. Each choice and
@@ -215,7 +215,7 @@ coming openings, the queue that's left before them and the days' totals.
 - The searches for offers, sharers, choices and `join_instead` never run inside a write, where they
   would hold up the other writes.
 - (9) Removing someone from the staff takes the account that was named, and never the caller's own.
-- (13, 14, 15) A correction changes no boat's id or place at that bridge, no other boat's details there,
+- (13) A correction changes no boat's id or place at that bridge, no other boat's details there,
   and none of its openings' ids or starts. One that's refused changes nothing.
 
 **Where the proofs stop.** These are only tested, or checked on every write as listed below:
@@ -251,7 +251,7 @@ passes.
 - Loading and saving schedules, new plans, joining and canceling. Random days of those, with requests
   and emergencies, are compared with a separate second-by-second model of the road. They also take
   offered times, and have one of the boats that could share join alone.
-- (11, 12) That the routes search the right openings and schedule, even while a bridge is rising. For
+- (6, 11) That the routes search the right openings and schedule, even while a bridge is rising. For
   random calls from skippers, the choices and `join_instead` are compared with that model, and then
   one of them is taken.
 - That a join is `too_late` once a plan has been entered since the opening began. Random plans and
@@ -266,8 +266,8 @@ passes.
   doesn't keep one waiting for another bridge's slow bookings or for a slow search for choices. It
   also lists choices with 200 boats, whether they're waiting or booked, and corrects one of 200 that
   are booked.
-- (5, 17) That an emergency's body is read rightly, with any reason, a miswritten one, a null one or none.
-- (18, 19) That reports show the right allowance. Random plans, restarts and moves of the clock are
+- (5) That an emergency's body is read rightly, with any reason, a miswritten one, a null one or none.
+- (14) That reports show the right allowance. Random plans, restarts and moves of the clock are
   compared with the allowance by which a request is judged.
 - (8) That every route refuses someone who's been removed, even while their request was arriving. A
   read that the server has already begun to answer is finished.

@@ -170,7 +170,7 @@ fn record_correction(
   sent: Correction,
   now: Int,
 ) -> (Boat, Int?) {
-  // Rules 13 and 14. The waiting list is in the order of its keys, and an opening's key has its
+  // Rule 13. The waiting list is in the order of its keys, and an opening's key has its
   // start and its id.
   claim every key: (Text, Int) {
     (was, boat) = ((old state).waiting.row(key), state.waiting.row(key))
@@ -178,8 +178,6 @@ fn record_correction(
   }
 
   claim state.keeps_other_boats(old state, bridge, id)
-
-  // Rule 15.
   claim if fails { identical(state, old state) }
 
   if state.waiting.get((bridge, id)) is some(waiting) {

@@ -111,7 +111,7 @@ fn show_day(_: Keeper, request: Request, bridge: BridgeId, day: Date, paging: Pa
   })
 }
 
-// Rule 19. Nothing announces that the clock has been set back, and the day may end with no other
+// Rule 14. Nothing announces that the clock has been set back, and the day may end with no other
 // write, so this keeps looking.
 fn keep_allowances_recorded() {
   loop {

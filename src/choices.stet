@@ -96,7 +96,7 @@ pub fn Search.choices(self) -> List<Choice> {
   claim if not @has_tall_boat() { result.is_empty() }
   claim get_cheaper(result)
 
-  // Rule 11.
+  // Rule 6.
   claim every choice in result { @grants_opening(choice) or @grants_join(choice) }
 
   // No way is left out unless a choice is as good.
@@ -117,7 +117,7 @@ pub fn Search.choices(self) -> List<Choice> {
   improvements(ways.sorted_by(way => way.span.start))
 }
 
-// Rule 12, for any way that `Search.choices` covers.
+// Rule 11, for any way that `Search.choices` covers.
 pub proof fn first_is_soonest_and_last_is_cheapest(choices: [Choice], start: Int, cost: Int) {
   require get_cheaper(choices), covers(choices, start, cost)
 
@@ -190,7 +190,7 @@ spec fn is_as_near(start: Int, other: Int, asked: Int) -> Bool {
 // Of the openings that these boats could join, the one that starts nearest to `asked`, and the
 // earlier on a tie.
 pub fn nearest_join(joinable: [Joinable], boats: [Boat], asked: Int) -> Choice? {
-  // Rule 11.
+  // Rule 6.
   claim if result is some(choice) {
     any opening in joinable { opening.grants(boats, choice) }
   }

@@ -233,7 +233,7 @@ type EmergencySeconds = Int where 1 <= it <= 86_400
 // It names no boats, so that nothing on the waiting list can stand in its way.
 data Emergency is Json { passage_seconds: EmergencySeconds, reason: Text? = none }
 
-// Rule 17. A body is read like any other, unless it has text that can't be read.
+// Rule 5. A body is read like any other, unless it has text that can't be read.
 fn read_emergency(body: [u8], usual: http.Later<Emergency>) -> Emergency {
   mended = json_strings.mend(body)
   if mended.bytes == body and not json.has_lone_surrogate(body) { return usual.read() }
