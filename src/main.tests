@@ -30,20 +30,6 @@ fn add_staff(name: Str, role: Str) -> TestClient {
   log_in(name)
 }
 
-test "a bridge survives a crash, and is only shown to staff" {
-  with_server(() => {
-    admin = log_in("admin")
-    expect anonymous().put("/bridges/magere", plan_json).status() == 401
-    expect admin.put("/bridges/magere", plan_json).status() == 201
-    expect admin.put("/bridges/magere", plan_json).status() == 200
-    kill()
-    start([])
-    expect admin.get("/bridges/magere").body == plan_json.replace("\n", "")
-    expect admin.get("/bridges/other").status() == 404
-    expect anonymous().get("/bridges/magere").status() == 401
-  })
-}
-
 test "engineers enter plans, and only an admin manages staff" {
   with_server(() => {
     (keeper, engineer) = (add_staff("kees", "keeper"), add_staff("els", "engineer"))
@@ -219,21 +205,6 @@ test "a day's report lists its openings in order, and keeps its allowance" {
     expect keeper.get("{magere}/days/2027-03-01?from={next}").int_at("openings.0.charge") == 4_500
     expect keeper.get("{magere}/days/2027-03-02").int_at("allowance_left") == 70_000
     expect keeper.get("{magere}/days/2027-02-28").status() == 404
-  })
-}
-
-test "each bridge has its own boats, queue and allowance" {
-  with_server(() => {
-    keeper = set_up_bridge()
-    expect log_in("admin").put("{magere}-2", plan_json).status() == 201
-    expect keeper.get("/bridges").int_at("bridges.size") == 2
-    first = ask(keeper, [add_boat(keeper)], "11:00:00")
-
-    boat = keeper.post("{magere}-2/boats", boat_json()).int_at("id")
-    expect ask(keeper, [boat], "12:00:00").text_at("error") == "not_waiting"
-    other = keeper.post("{magere}-2/openings", wanted_json([boat], "11:01:00"))
-    expect other.int_at("allowance_left") == 50_000 - 11_250
-    expect keeper.get("{magere}-2/openings/{first.int_at("id")}").status() == 404
   })
 }
 
@@ -476,84 +447,6 @@ test "canceling an opening gives back all that it added, until it begins" {
 
 fn raising_in(seconds: Int) -> Text {
   plan_json.replace(`"raising_seconds":60`, "\"raising_seconds\":{seconds}")
-}
-
-test "a new plan times and charges the coming openings again, and leaves the past alone" {
-  with_server(() => {
-    keeper = set_up_bridge()
-    past = ask_now(keeper, add_boat(keeper))
-    coming = ask(keeper, [add_boat(keeper)], "12:00:00")
-    wait(1h)
-    expect log_in("admin").put(magere, raising_in(360)).status() == 200
-    expect keeper.get(opening_path(past)).int_at("charge") == 11_250
-    expect keeper.get(opening_path(coming)).text_at("end") == "2027-03-01T12:10:00+01:00"
-    expect first_day(keeper).int_at("allowance_left") == 50_000 - 11_250 - 45_000
-  })
-}
-
-// By day, a queue on this road shrinks by only 30 vehicles an hour, and not by 1,200.
-fn roadworks() -> Text { plan_json.replace(":1200", ":600").replace(":1800", ":630") }
-
-test "a narrower road doesn't bring back a queue that has cleared" {
-  with_server(() => {
-    keeper = set_up_bridge()
-    expect ask(keeper, [add_boat(keeper)], "10:05:00").status() == 201
-    coming = ask(keeper, [add_boat(keeper)], "10:50:00")
-    wait(40m)
-    expect log_in("admin").put(magere, roadworks()).status() == 200
-
-    // Its own 50 vehicles take 6,000 seconds to clear.
-    recharged = keeper.get(opening_path(coming))
-    expect recharged.int_at("vehicles_left_over") == 0
-    expect recharged.int_at("charge") == 50 * 6_300 / 2
-  })
-}
-
-test "a wider road doesn't make the vehicles that are still queuing vanish" {
-  with_server(() => {
-    (keeper, admin) = (set_up_bridge(), log_in("admin"))
-    expect admin.put(magere, roadworks().replace("50000", "500000")).status() == 200
-    expect ask(keeper, [add_boat(keeper)], "10:05:00").status() == 201
-    wait(30m)
-    expect admin.put(magere, plan_json).status() == 200
-    power_loss()
-    start([])
-    expect emergency(keeper).int_at("vehicles_left_over") == 40
-  })
-}
-
-test "a plan that rules out a coming opening is refused until that's canceled" {
-  with_server(() => {
-    (keeper, admin) = (set_up_bridge(), log_in("admin"))
-    coming = ask(keeper, [add_boat(keeper)], "12:00:00")
-    changed = each(plan_json.replace("16:30", "12:04"), plan_json.replace(":250", ":901"))
-    expect admin.put(magere, changed).text_at("error") == "opening_conflicts"
-    expect keeper.delete(opening_path(coming)).status() == 204
-    expect admin.put(magere, changed).status() == 200
-  })
-}
-
-test "a plan may make ordinary openings touch, but not overlap" {
-  with_server(() => {
-    (keeper, admin) = (set_up_bridge(), log_in("admin"))
-    first = ask(keeper, [add_boat(keeper)], "11:00:00")
-    next = ask(keeper, [add_boat(keeper)], "11:07:00")
-    expect admin.put(magere, raising_in(181)).text_at("error") == "opening_conflicts"
-    expect keeper.get(opening_path(first)).text_at("end") == "2027-03-01T11:05:00+01:00"
-    expect admin.put(magere, raising_in(180)).status() == 200
-    expect keeper.delete(opening_path(next)).status() == 204
-    expect admin.put(magere, raising_in(181)).status() == 200
-  })
-}
-
-test "an emergency that overlaps an opening doesn't hold up a new plan" {
-  with_server(() => {
-    keeper = set_up_bridge()
-    coming = ask(keeper, [add_boat(keeper)], "10:05:00")
-    expect emergency(keeper, 600).status() == 201
-    expect log_in("admin").put(magere, raising_in(200)).status() == 200
-    expect keeper.get(opening_path(coming)).text_at("end") == "2027-03-01T10:12:20+01:00"
-  })
 }
 
 test "a preview saves nothing, and the cheaper time that a refusal offers can be taken" {

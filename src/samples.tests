@@ -2,8 +2,9 @@
 import json
 import time
 import ./boats { Boat }
-import ./dutch_time
-import ./plan { Plan }
+import ./dutch_time { ClockTime }
+import ./plan { Ban, Plan }
+import ./traffic { Band, Capacity, Flow, Traffic }
 
 pub fn second(timestamp: Str) -> Int {
   dutch_time.second_of(time.parse(timestamp) else panic("that's not a timestamp"))
@@ -23,8 +24,28 @@ pub const plan_json = """
   "bans":[\{"from":"16:30","until":"18:00","days":["monday","friday"]}]}
   """
 
+// To vary a plan, name what differs, as in `Plan { ..samples.plan(), clearance_cm: 400 }`.
 pub fn plan() -> Plan {
   json.try_decode<Plan>(plan_json) else panic("the sample is a plan")
+}
+
+pub fn daily_ban_plan() -> Plan { Plan { ..plan(), bans: [daily_ban("16:30", "18:00")] } }
+
+// An opening costs the same at any hour, and is never banned.
+pub fn steady_plan() -> Plan { Plan { ..plan(), traffic: road([("00:00", 600)]), bans: [] } }
+
+pub fn daily_ban(from: Str, until: Str) -> Ban {
+  Ban { from: clock_time(from), until: clock_time(until) }
+}
+
+// Each flow is a time such as "06:00", and the vehicles an hour from then on.
+pub fn road(flows: [(Str, Flow)], capacity_per_hour: Capacity = 1_800) -> Traffic {
+  bands = flows.map(((from, flow)) => Band { from: clock_time(from), vehicles_per_hour: flow })
+  Traffic { capacity_per_hour, flows: bands }
+}
+
+fn clock_time(text: Str) -> ClockTime {
+  ClockTime.read(text) else panic("that's not a time of day")
 }
 
 // It needs the sample bridge to stop the road for 300 seconds.

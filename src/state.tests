@@ -1,9 +1,8 @@
 // Most of these tests break a rule in `State.rules` on purpose. The routes never do, so nothing
 // else would notice if a rule were weakened or removed.
-import json
 import ./dutch_time { ClockTime }
 import ./road_model
-import ./samples { boat, monday }
+import ./samples { boat, daily_ban, monday }
 import ./traffic { Band, Traffic }
 
 // Saves an opening without asking whether it's allowed.
@@ -99,13 +98,12 @@ test "no boat is in an opening that starts outside its times" {
 }
 
 test "a new plan has to suit the coming ordinary openings, and no others" {
-  (from, to, expected) = each(
-    ("16:30", "11:04", some(follows_plan)),
-    ("16:30", "11:05", none),
-    (`"raising_seconds":60`, `"raising_seconds":61`, some(follows_plan)),
-    (`"16:30","until":"18:00"`, `"10:00","until":"11:00"`, none),
+  (changed, expected) = each<(Plan, Text?)>(
+    (Plan { ..samples.plan(), bans: [daily_ban("11:04", "18:00")] }, some(follows_plan)),
+    (Plan { ..samples.plan(), bans: [daily_ban("11:05", "18:00")] }, none),
+    (Plan { ..samples.plan(), raising_seconds: 61 }, some(follows_plan)),
+    (Plan { ..samples.plan(), bans: [daily_ban("10:00", "11:00")] }, none),
   )
-  changed = json.decode<Plan>(samples.plan_json.replace(from, to))
   expect broken_rule(state => state.set_plan("magere", changed, 0), by: :engineer) == expected
 }
 

@@ -1,0 +1,137 @@
+// Entering bridges, and what a new plan does to their openings and queues.
+import json
+import server/scenarios { anonymous, kill, power_loss, start, wait }
+import ../plan { Plan }
+import ../samples { daily_ban, daily_ban_plan, plan_json, road }
+import ./helpers {
+  add_boat, ask, cancel, day_report, emergency, enter_plan, id_of, log_in, magere, other_bridge,
+  set_up_bridge, show_opening, today, with_server,
+}
+
+with scenarios
+
+test "a bridge survives a crash, and is only shown to staff" {
+  with_server(() => {
+    admin = log_in("admin")
+    expect enter_plan(anonymous(), samples.plan()).status() == 401
+    expect enter_plan(admin, samples.plan()).status() == 201
+    expect enter_plan(admin, samples.plan()).status() == 200
+    kill()
+    start([])
+    expect admin.get(magere).body == plan_json.replace("\n", "")
+    expect admin.get("/bridges/other").status() == 404
+    expect anonymous().get(magere).status() == 401
+  })
+}
+
+test "a ban that's sent without its days holds on all of them" {
+  with_server(() => {
+    admin = log_in("admin")
+    without_days = plan_json.replace(`,"days":["monday","friday"]`, "")
+    expect admin.put(magere, without_days).status() == 201
+    expect admin.get(magere).body == json.encode(daily_ban_plan())
+  })
+}
+
+test "each bridge has its own boats, queue and allowance" {
+  with_server(() => {
+    keeper = set_up_bridge()
+    expect enter_plan(log_in("admin"), samples.plan(), other_bridge).status() == 201
+    expect keeper.get("/bridges").int_at("bridges.size") == 2
+    first = ask(keeper, [add_boat(keeper)], today.at("11:00:00"))
+
+    boat = add_boat(keeper, bridge: other_bridge)
+    expect ask(keeper, [boat], today.at("12:00:00")).text_at("error") == "not_waiting"
+    other = ask(keeper, [boat], today.at("11:01:00"), other_bridge)
+    expect other.int_at("allowance_left") == 50_000 - 11_250
+    expect keeper.get("{other_bridge}/openings/{id_of(first)}").status() == 404
+  })
+}
+
+test "a new plan times and charges the coming openings again, and leaves the past alone" {
+  with_server(() => {
+    keeper = set_up_bridge()
+    past = ask(keeper, [add_boat(keeper)])
+    coming = ask(keeper, [add_boat(keeper)], today.at("12:00:00"))
+    wait(1h)
+    expect enter_plan(log_in("admin"), Plan { ..samples.plan(), raising_seconds: 360 }).status()
+      == 200
+    expect show_opening(keeper, id_of(past)).int_at("charge") == 11_250
+    expect show_opening(keeper, id_of(coming)).text_at("end") == today.at("12:10:00")
+    expect day_report(keeper, today).int_at("allowance_left") == 50_000 - 11_250 - 45_000
+  })
+}
+
+// By day, a queue on this road shrinks by only 30 vehicles an hour, and not by 1,200.
+fn roadworks() -> Plan {
+  traffic = road([("00:00", 300), ("06:00", 600), ("19:00", 300)], capacity_per_hour: 630)
+  Plan { ..samples.plan(), traffic }
+}
+
+test "a narrower road doesn't bring back a queue that has cleared" {
+  with_server(() => {
+    keeper = set_up_bridge()
+    expect ask(keeper, [add_boat(keeper)], today.at("10:05:00")).status() == 201
+    coming = ask(keeper, [add_boat(keeper)], today.at("10:50:00"))
+    wait(40m)
+    expect enter_plan(log_in("admin"), roadworks()).status() == 200
+
+    // Its own 50 vehicles take 6,000 seconds to clear.
+    recharged = show_opening(keeper, id_of(coming))
+    expect recharged.int_at("vehicles_left_over") == 0
+    expect recharged.int_at("charge") == 50 * 6_300 / 2
+  })
+}
+
+test "a wider road doesn't make the vehicles that are still queuing vanish" {
+  with_server(() => {
+    (keeper, admin) = (set_up_bridge(), log_in("admin"))
+    expect enter_plan(admin, Plan { ..roadworks(), daily_allowance: 500_000 }).status() == 200
+    expect ask(keeper, [add_boat(keeper)], today.at("10:05:00")).status() == 201
+    wait(30m)
+    expect enter_plan(admin, samples.plan()).status() == 200
+    power_loss()
+    start([])
+    expect emergency(keeper).int_at("vehicles_left_over") == 40
+  })
+}
+
+test "a plan that rules out a coming opening is refused until that's canceled" {
+  with_server(() => {
+    (keeper, admin) = (set_up_bridge(), log_in("admin"))
+    coming = ask(keeper, [add_boat(keeper)], today.at("12:00:00"))
+    changed = each(
+      Plan { ..samples.plan(), bans: [daily_ban("12:04", "18:00")] },
+      Plan { ..samples.plan(), clearance_cm: 901 },
+    )
+    expect enter_plan(admin, changed).text_at("error") == "opening_conflicts"
+    expect cancel(keeper, id_of(coming)).status() == 204
+    expect enter_plan(admin, changed).status() == 200
+  })
+}
+
+test "a plan may make ordinary openings touch, but not overlap" {
+  with_server(() => {
+    (keeper, admin) = (set_up_bridge(), log_in("admin"))
+    first = ask(keeper, [add_boat(keeper)], today.at("11:00:00"))
+    next = ask(keeper, [add_boat(keeper)], today.at("11:07:00"))
+    touching = Plan { ..samples.plan(), raising_seconds: 180 }
+    overlapping = Plan { ..samples.plan(), raising_seconds: 181 }
+    expect enter_plan(admin, overlapping).text_at("error") == "opening_conflicts"
+    expect show_opening(keeper, id_of(first)).text_at("end") == today.at("11:05:00")
+    expect enter_plan(admin, touching).status() == 200
+    expect cancel(keeper, id_of(next)).status() == 204
+    expect enter_plan(admin, overlapping).status() == 200
+  })
+}
+
+test "an emergency that overlaps an opening doesn't hold up a new plan" {
+  with_server(() => {
+    keeper = set_up_bridge()
+    coming = ask(keeper, [add_boat(keeper)], today.at("10:05:00"))
+    expect emergency(keeper, 600).status() == 201
+    expect enter_plan(log_in("admin"), Plan { ..samples.plan(), raising_seconds: 200 }).status()
+      == 200
+    expect show_opening(keeper, id_of(coming)).text_at("end") == today.at("10:12:20")
+  })
+}
