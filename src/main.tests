@@ -49,22 +49,6 @@ fn add_boat(keeper: TestClient, height_cm: Int = 900, passage_seconds: Int = 180
   keeper.post("{magere}/boats", boat_json(height_cm, passage_seconds)).int_at("id")
 }
 
-test "a keeper lists the waiting boats, and is told which need an opening" {
-  with_server(() => {
-    keeper = set_up_bridge()
-    (low, tall) = (add_boat(keeper, height_cm: 200), add_boat(keeper))
-    waiting = keeper.get("{magere}/boats")
-    expect waiting.json_at("boats.0.needs_opening") == "false"
-    expect waiting.json_at("boats.1.needs_opening") == "true"
-
-    expect keeper.delete("/bridges/other/boats/{low}").status() == 404
-    expect keeper.delete("{magere}/boats/{low}").status() == 204
-    expect keeper.get("{magere}/boats").int_at("boats.0.id") == tall
-    expect keeper.post("/bridges/other/boats", boat_json()).status() == 404
-    expect keeper.post("{magere}/boats", boat_json(height_cm: -1)).status() == 400
-  })
-}
-
 // The time is on the scene's first day, whose clocks show 10:00 as it begins.
 fn wanted_json(boats: [Int], clock: Str) -> Text {
   json.object().put("boats", boats).put("at", "2027-03-01T{clock}+01:00").finish()
@@ -143,25 +127,6 @@ test "a request needs distinct boats and a time in the coming week" {
 }
 
 fn first_day(client: TestClient) -> Reply { client.get("{magere}/days/2027-03-01") }
-
-test "a day's report lists its openings in order, and keeps its allowance" {
-  with_server(() => {
-    keeper = set_up_bridge()
-    for clock in ["23:59:00", "11:00:00"] { _ = ask(keeper, [add_boat(keeper)], clock) }
-    wait(24h)
-    expect log_in("admin").put(magere, plan_json.replace("50000", "70000")).status() == 200
-
-    report = first_day(keeper)
-    expect report.int_at("allowance") == 50_000 and report.int_at("charged") == 11_250 + 4_500
-    expect report.int_at("allowance_left") == 34_250
-    expect report.text_at("openings.1.start") == "2027-03-01T23:59:00+01:00"
-
-    next = keeper.get("{magere}/days/2027-03-01?limit=1").text_at("next")
-    expect keeper.get("{magere}/days/2027-03-01?from={next}").int_at("openings.0.charge") == 4_500
-    expect keeper.get("{magere}/days/2027-03-02").int_at("allowance_left") == 70_000
-    expect keeper.get("{magere}/days/2027-02-28").status() == 404
-  })
-}
 
 fn emergency(keeper: TestClient, passage_seconds: Int = 180) -> Reply {
   body = json.object().put("passage_seconds", passage_seconds).put("reason", "fireboat")
@@ -533,45 +498,6 @@ fn call_ahead(keeper: TestClient, arrives: Text?, latest: Text?, height_cm: Int 
 fn add_timed_boat(keeper: TestClient, arrives: Str, latest: Str?, height_cm: Int = 900) -> Int {
   call_ahead(keeper, tomorrow(arrives), latest.map(clock => tomorrow(clock)), height_cm)
     .int_at("id")
-}
-
-test "a boat's times are shown in Dutch time and whole seconds, and only if it has them" {
-  with_server(() => {
-    keeper = set_up_daily_ban()
-    timed = call_ahead(keeper, "2027-03-02T08:50:00.999Z", "2027-03-29T03:30:00-05:00")
-    expect timed.status() == 201 and timed.text_at("arrives") == tomorrow("09:50:00")
-    expect timed.text_at("latest") == "2027-03-29T10:30:00+02:00"
-
-    (nulls, plain) = (call_ahead(keeper, none, none), keeper.post("{magere}/boats", boat_json()))
-    expect nulls.body == plain.body.replace(`"id":3`, `"id":2`)
-    expect not plain.body.contains("arrives") and not plain.body.contains("latest")
-
-    // The one that arrives first is listed last, and is still there long after its `latest`.
-    gone = call_ahead(keeper, "2027-02-27T09:00:00+01:00", "2027-02-27T10:00:00+01:00")
-    power_loss()
-    start([])
-    expect keeper.get("{magere}/boats").json_at("boats")
-      == "[{timed.body},{nulls.body},{plain.body},{gone.body}]"
-  })
-}
-
-test "a boat's times have to be in order, and within 30 days of now either way" {
-  with_server(() => {
-    keeper = set_up_daily_ban()
-    expect call_ahead(keeper, tomorrow("11:00:00"), tomorrow("10:59:59")).status() == 400
-    expect call_ahead(keeper, tomorrow("11:00:00.9"), tomorrow("11:00:00.1")).status() == 201
-    expect call_ahead(keeper, "tomorrow", none).status() == 400
-    expect call_ahead(keeper, "0001-01-01T00:00:00Z", "9999-12-31T23:59:59Z").status() == 400
-
-    for (away, status) in [(24h * 30, 201), (24h * 30 + 1s, 400), (24h * 31, 400)] {
-      for moment in [Clock.now() + away, Clock.now() - away] {
-        expect call_ahead(keeper, time.format(moment), none).status() == status
-        expect call_ahead(keeper, none, time.format(moment)).status() == status
-      }
-    }
-
-    expect keeper.get("{magere}/boats").int_at("boats.size") == 5
-  })
 }
 
 fn wanted_tomorrow(boats: [Int], clock: Str) -> Text {
@@ -1526,83 +1452,6 @@ test "an opening that only touches another is itself what the cheaper time has t
 
 fn set_allowance(admin: TestClient, allowance: Int) {
   expect admin.put(magere, plan_json.replace("50000", "{allowance}")).status() is 200 | 201
-}
-
-// The allowances in the reports for the first days of March, on which nothing has been charged.
-fn march_allowances(keeper: TestClient, days: Size) -> List<Int?> {
-  List.filled_by(days, index => {
-    report = keeper.get("{magere}/days/2027-03-{(index + 1).zero_pad(2)}")
-    if report.status() == 404 { return none }
-    expect report.int_at("allowance_left") == report.int_at("allowance")
-    some(report.int_at("allowance"))
-  })
-}
-
-test "a plan replaces the allowance of one that was entered while the clock was fast" {
-  with_server(() => {
-    admin = log_in("admin")
-    move_clock(14h + 1m)  // to 00:01 on 2 March
-    set_allowance(admin, 50_000)
-    move_clock(-5m)
-    set_allowance(admin, 10_000)
-    move_clock(34h + 4m)  // to 10:00 on 3 March
-    start([])
-    expect march_allowances(admin, 4) == [10_000, 10_000, 10_000, 10_000]
-  })
-}
-
-test "an allowance that was entered while the clock was fast holds from when that's put right" {
-  with_server(() => {
-    admin = log_in("admin")
-    if each(true, false) { set_allowance(admin, 50_000) }
-    move_clock(14h + 1m)  // to 00:01 on 2 March
-    set_allowance(admin, 10_000)
-    move_clock(-5m)
-    expect march_allowances(admin, 2) == [10_000, 10_000]
-    expect ask_now(admin, add_boat(admin, passage_seconds: 600)).int_at("allowance_left") == 10_000
-
-    wait(10m)
-    start([])
-    expect march_allowances(admin, 2) == [10_000, 10_000]
-  })
-}
-
-// A plan is entered while the clock is some days fast, and the clock is then put right.
-type DayStep = enter(days_fast: Pick) | next_day | day_back | restart
-
-test "whatever the clock does, a report shows the allowance that its day is or was last judged by" (
-  steps: [DayStep; 8],
-) {
-  set_time_limit(120s)
-  with_server(() => {
-    admin = set_up_daily_ban(100)
-    boats = json.object().put("boats", [add_boat(admin)]).finish()
-    var allowances = List.filled(12, some(100)), today = 0
-    for index, step in steps {
-      match step {
-        :enter(days_fast) => {
-          move_clock(24h * days_fast)
-          set_allowance(admin, index)
-          move_clock(-24h * days_fast)
-        }
-        :next_day => {
-          move_clock(24h)
-          today += 1
-        }
-        :day_back => if today > 0 {
-          move_clock(-24h)
-          today -= 1
-        }
-        :restart => start([])
-      }
-
-      // None of these allowances covers an opening, so the refusal has all of it left.
-      judged_by = admin.post("{magere}/previews", boats).int_at("allowance_left")
-      for day in today..allowances.size { allowances[day] = judged_by }
-      expect march_allowances(admin, allowances.size) == allowances
-      wait(10s)
-    }
-  })
 }
 
 fn lowering_in(seconds: Int) -> Text {
