@@ -64,92 +64,11 @@ fn ask_now(keeper: TestClient, boat: Int) -> Reply {
 
 fn opening_path(allowed: Reply) -> Text { "{magere}/openings/{allowed.int_at("id")}" }
 
-test "openings are charged, with the cars left over, until the allowance is gone" {
-  with_server(() => {
-    keeper = set_up_bridge()
-    first = ask_now(keeper, add_boat(keeper))
-    expect first.status() == 201 and first.int_at("opening.charge") == 11_250
-
-    late = ask(keeper, [add_boat(keeper)], "11:06:00")
-    early = ask(keeper, [add_boat(keeper)], "11:00:00")
-    expect early.int_at("opening.charge") == 11_250
-      and early.int_at("opening.added_waiting") == 24_750
-    expect early.int_at("allowance_left") == 2_750
-
-    power_loss()
-    start([])
-    recharged = keeper.get(opening_path(late))
-    expect recharged.int_at("charge") == 24_750 and recharged.int_at("vehicles_left_over") == 30
-    expect recharged.text_at("queue_clears") == "2027-03-01T11:15:00+01:00"
-    expect recharged.text_at("keeper") == "kees"
-
-    refused = ask(keeper, [add_boat(keeper)], "13:00:00")
-    expect refused.status() == 409 and refused.text_at("reason") == "over_allowance"
-    expect keeper.get("{magere}/boats").int_at("boats.size") == 1
-  })
-}
-
-test "an opening that's under way blocks the next, and its queue adds to the next one's charge" {
-  with_server(() => {
-    keeper = set_up_bridge()
-    expect ask(keeper, [add_boat(keeper)], "10:01:00").status() == 201
-    wait(2m)
-    boat = add_boat(keeper)
-    expect ask_now(keeper, boat).text_at("reason") == "bridge_busy"
-    expect ask(keeper, [boat], "10:07:00").int_at("opening.charge") == 24_750
-  })
-}
-
-test "a low boat is sent underneath, and a boat gets only one opening" {
-  with_server(() => {
-    keeper = set_up_bridge()
-    (low, tall) = (add_boat(keeper, height_cm: 249), add_boat(keeper))
-    needless = ask_now(keeper, low)
-    expect needless.status() == 200 and needless.text_at("decision") == "no_opening_needed"
-
-    both = ask(keeper, [low, tall], "11:00:00")
-    expect both.int_at("opening.charge") == 11_250 and both.int_at("pass_underneath.0.id") == low
-    expect keeper.get(opening_path(both)).int_at("boats.size") == 1
-    expect ask(keeper, [tall], "12:00:00").text_at("error") == "not_waiting"
-  })
-}
-
-test "a request needs distinct boats and a time in the coming week" {
-  with_server(() => {
-    keeper = set_up_bridge()
-    boat = add_boat(keeper)
-    expect ask(keeper, [], "11:00:00").status() == 400
-    expect ask(keeper, [boat, boat], "11:00:00").status() == 400
-    expect ask(keeper, [boat], "09:59:59").text_at("error") == "in_the_past"
-    far = wanted_json([boat], "11:00:00").replace("2027", "9999")
-    expect keeper.post("{magere}/openings", far).text_at("error") == "too_far_ahead"
-  })
-}
-
 fn first_day(client: TestClient) -> Reply { client.get("{magere}/days/2027-03-01") }
 
 fn emergency(keeper: TestClient, passage_seconds: Int = 180) -> Reply {
   body = json.object().put("passage_seconds", passage_seconds).put("reason", "fireboat")
   keeper.post("{magere}/emergencies", body.finish())
-}
-
-test "canceling an opening gives back all that it added, until it begins" {
-  with_server(() => {
-    keeper = set_up_bridge()
-    boat = add_boat(keeper)
-    (early, late) = (ask(keeper, [boat], "10:04:00"), ask(keeper, [add_boat(keeper)], "10:10:00"))
-    expect keeper.delete(opening_path(early)).status() == 204
-    expect keeper.delete(opening_path(early)).status() == 404
-    expect first_day(keeper).int_at("charged") == 11_250
-    expect keeper.get(opening_path(late)).int_at("vehicles_left_over") == 0
-    expect keeper.get("{magere}/boats").int_at("boats.0.id") == boat
-
-    wait(10m)
-    expect keeper.delete(opening_path(late)).text_at("error") == "begun"
-    recorded = emergency(keeper)
-    move_clock(-1h)
-    expect keeper.delete(opening_path(recorded)).text_at("error") == "begun"
-  })
 }
 
 fn raising_in(seconds: Int) -> Text {
@@ -227,21 +146,6 @@ test "a booking and a join name the boats that could still share, as a preview d
   })
 }
 
-test "a low boat that asks to join changes nothing, even if the bridge has since got slower" {
-  with_server(() => {
-    keeper = set_up_bridge()
-    opening = ask_now(keeper, add_boat(keeper))
-    before = keeper.get(opening_path(opening)).body
-    expect log_in("admin").put(magere, raising_in(200)).status() == 200
-
-    low = add_boat(keeper, height_cm: 249)
-    joined = join(keeper, opening, low)
-    expect keeper.get(opening_path(opening)).body == before
-    expect joined.status() == 200 and joined.text_at("decision") == "no_opening_needed"
-    expect joined.int_at("pass_underneath.0.id") == low
-  })
-}
-
 test "a boat can't join an opening that began under another plan, and have it timed again" {
   with_server(() => {
     keeper = set_up_bridge()
@@ -295,43 +199,6 @@ test "joining is no way round a ban or the allowance" {
     evening = ask(keeper, [add_boat(keeper)], "21:00:00")
     expect join(keeper, evening, slow).text_at("reason") == "over_allowance"
     expect join(keeper, emergency(keeper), slow).text_at("error") == "emergency"
-  })
-}
-
-test "of keepers who ask at once, only as many get an opening as the allowance covers" {
-  with_server(() => {
-    keeper = set_up_bridge()
-    boats = List.filled_by(3, _ => add_boat(keeper, passage_seconds: 300))
-    replies =
-      simulate(only: [], () => tasks.map_index(3, i => ask(keeper, [boats[i]], "1{i + 1}:00:00")))
-    expect replies.map(reply => reply.status()).sorted() == [201, 201, 409]
-    expect replies.any(reply => reply.status() == 409 and reply.contains("cheaper_time"))
-    expect replies.any(reply => reply.status() == 409 and reply.contains("join_instead"))
-    expect first_day(keeper).int_at("charged") == 2 * 420 * 420 / 8
-  })
-}
-
-test "of keepers who ask at once for the same boat, only one gets an opening" {
-  with_server(() => {
-    keeper = set_up_bridge()
-    boat = add_boat(keeper)
-    statuses = simulate(
-      only: [],
-      () => tasks.map_index(2, i => ask(keeper, [boat], "1{i + 1}:00:00").status()),
-    )
-    expect statuses.sorted() == [201, 409]
-  })
-}
-
-test "a repeat of an allowed request gets the first reply, even after its time" {
-  with_server(() => {
-    keeper = set_up_bridge()
-    boat = add_boat(keeper)
-    retrying = keeper.with_header("idempotency-key", "once")
-    first = ask(retrying, [boat], "11:00:00")
-    wait(each(1s, 2h))
-    expect ask(retrying, [boat], "11:00:00").body == first.body
-    expect first_day(keeper).int_at("charged") == 11_250
   })
 }
 
@@ -519,33 +386,6 @@ fn book_at_ten(keeper: TestClient) -> Reply {
   booked
 }
 
-test "an opening has to start within a boat's times, and so does an offer" {
-  with_server(() => {
-    keeper = set_up_daily_ban()
-    _ = book_at_ten(keeper)
-    boats = [add_timed_boat(keeper, "11:02:00", "11:20:00")]
-    for clock in ["11:02:00", "11:20:00"] {
-      expect preview_tomorrow(keeper, boats, clock).text_at("decision") == "allowed"
-    }
-
-    early = preview_tomorrow(keeper, boats, "11:01:59")
-    expect early.text_at("reason") == "outside_boat_times"
-    expect early.text_at("next_time.start") == tomorrow("11:05:00")
-    expect not early.body.contains("cheaper_time")
-    asked = ask_tomorrow(keeper, boats, "11:01:59")
-    expect asked.status() == 409 and asked.body == early.body
-
-    late = preview_tomorrow(keeper, boats, "11:20:01")
-    expect late.text_at("reason") == "outside_boat_times"
-    expect late.int_at("opening.charge") == 11_250 and late.int_at("allowance_left") == 38_750
-    for field in ["next_time", "cheaper_time", "join_instead"] {
-      expect not late.body.contains(field)
-    }
-
-    expect preview_tomorrow(keeper, boats, "17:00:00").text_at("reason") == "outside_boat_times"
-  })
-}
-
 test "a boat can't join an opening that starts outside its times, and still waits" {
   with_server(() => {
     keeper = set_up_daily_ban()
@@ -578,17 +418,6 @@ test "only boats that are there could share, and a canceled opening's boats keep
     expect waiting.int_at("boats.0.id") == in_time
     expect waiting.text_at("boats.0.arrives") == tomorrow("09:00:00")
     expect waiting.text_at("boats.0.latest") == tomorrow("10:00:00")
-  })
-}
-
-test "a low boat's times start to matter once a new plan makes it tall" {
-  with_server(() => {
-    keeper = set_up_daily_ban()
-    low = add_timed_boat(keeper, "12:00:00", none, height_cm: 200)
-    booked = ask_tomorrow(keeper, [add_boat(keeper), low], "10:00:00")
-    expect booked.status() == 201 and booked.int_at("pass_underneath.0.id") == low
-    expect keeper.put(magere, plan_json.replace(":250", ":200")).status() == 200
-    expect join(keeper, booked, low).text_at("reason") == "outside_boat_times"
   })
 }
 
@@ -1450,10 +1279,6 @@ test "an opening that only touches another is itself what the cheaper time has t
   })
 }
 
-fn set_allowance(admin: TestClient, allowance: Int) {
-  expect admin.put(magere, plan_json.replace("50000", "{allowance}")).status() is 200 | 201
-}
-
 fn lowering_in(seconds: Int) -> Text {
   steady_plan_without_ban().replace(`"lowering_seconds":60`, "\"lowering_seconds\":{seconds}")
 }
@@ -1510,68 +1335,6 @@ test "whatever happens while a bridge rises, a join is too late exactly if there
           expect joined.int_at("opening.added_waiting") >= 0
         }
       }
-    }
-  })
-}
-
-fn sent_underneath(reply: Reply) -> List<Int> {
-  listed =
-    json.try_decode<List<Aboard>>(reply.json_at("pass_underneath")) else panic("they're boats")
-  listed.map(boat => boat.id)
-}
-
-test "a join doesn't send a booked boat underneath" {
-  with_server(() => {
-    keeper = set_up_bridge()
-    shrunk = add_boat(keeper, height_cm: 300)
-    booked = ask_tomorrow(keeper, [add_boat(keeper), shrunk], "10:00:00")
-    if each(true, false) {
-      expect correct(keeper, shrunk, `{"height_cm":200}`).status() == 200
-    } else {
-      expect log_in("admin").put(magere, plan_json.replace(":250", ":400")).status() == 200
-    }
-
-    low = List.filled_by(each(0, 1), _ => add_boat(keeper, height_cm: 200))
-    joined = join_together(keeper, booked, low + [add_boat(keeper)])
-    expect joined.status() == 200 and joined.text_at("opening.end") == tomorrow("10:05:20")
-    expect joined.int_at("opening.added_waiting") == 1_550
-    expect sent_underneath(joined) == low
-  })
-}
-
-type Part = booked | named | bystander
-
-test "every answer sends just the named low boats underneath, and each can then be removed" (
-  fleet: [(Part, NearClearance); 6],
-  is_refused: Bool,
-) {
-  set_time_limit(120s)
-  with_server(() => {
-    keeper = set_up_daily_ban(100_000)
-    opening = book_at_ten(keeper)
-    var named = List<Int>(), low = List<Int>()
-    for (part, height_cm) in fleet {
-      boat = add_boat(keeper)
-      if part is :booked { expect join(keeper, opening, boat).status() == 200 }
-      expect correct(keeper, boat, json.object().put("height_cm", height_cm).finish()).status()
-        == 200
-      if part is not :named { continue }
-      named.push(boat)
-      if height_cm < 250 { low.push(boat) }
-    }
-
-    if named.is_empty() { named.push(add_boat(keeper)) }
-    if is_refused { set_allowance(keeper, 0) }
-    expect sent_underneath(ask_for_choices(keeper, named)) == low
-    expect sent_underneath(preview_tomorrow(keeper, named, "12:00:00")) == low
-
-    own = ask_tomorrow(keeper, named, "12:00:00")
-    expect sent_underneath(own) == low
-    if own.status() == 201 { expect keeper.delete(opening_path(own)).status() == 204 }
-
-    expect sent_underneath(join_together(keeper, opening, named)) == low
-    for boat in low {
-      expect keeper.delete("{magere}/boats/{boat}").status() == 204
     }
   })
 }

@@ -48,6 +48,9 @@ fn clock_time(text: Str) -> ClockTime {
   ClockTime.read(text) else panic("that's not a time of day")
 }
 
+// Only the first of these heights fits under the sample bridge.
+pub type NearClearance = Int where 249 <= it <= 252
+
 // It needs the sample bridge to stop the road for 300 seconds.
 pub fn boat(id: Int) -> Boat {
   Boat { id, name: "Boat {id}", height_cm: 900, direction: :upstream, passage_seconds: 180 }

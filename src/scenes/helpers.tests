@@ -124,3 +124,10 @@ pub fn emergency(client: TestClient, passage_seconds: Int = 180) -> Reply {
   body = json.object().put("passage_seconds", passage_seconds).put("reason", "fireboat")
   client.post("{magere}/emergencies", body.finish())
 }
+
+// Books a boat that has no times at 10:00 tomorrow.
+pub fn book_at_ten(keeper: TestClient) -> Reply {
+  booked = ask(keeper, [add_boat(keeper)], tomorrow.at("10:00:00"))
+  expect booked.status() == 201 and booked.int_at("opening.added_waiting") == 11_250
+  booked
+}
