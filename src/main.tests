@@ -308,42 +308,6 @@ fn check_first_day(keeper: TestClient) {
   }
 }
 
-test "whatever the staff do, the day's charges agree with a count of each second" (
-  steps: [Step; 8],
-) {
-  set_time_limit(120s)
-  with_server(() => {
-    (keeper, admin) = (set_up_bridge(), log_in("admin"))
-    wait(5h + 50m)  // The flow doubles in ten minutes, and a ban begins in forty.
-    var charged_before = 0
-    for step in steps {
-      take_step(keeper, admin, step)
-      charged = first_day(keeper).int_at("charged")
-      expect step is :alarm(_) | :replan(_) or charged <= max(charged_before, 50_000)
-      charged_before = charged
-    }
-
-    check_first_day(keeper)
-  })
-}
-
-test "of a booking and a slower plan that clash, one is refused, and an emergency never is" {
-  set_time_limit(120s)
-  with_server(() => {
-    (keeper, admin) = (set_up_bridge(), log_in("admin"))
-    expect ask(keeper, [add_boat(keeper, passage_seconds: 30)], "10:10:00").status() == 201
-    boat = add_boat(keeper, passage_seconds: 30)
-    statuses = simulate(only: [], () => tasks.map_index(3, i => match i {
-      0 => emergency(keeper, 30).status()
-      1 => ask(keeper, [boat], "10:12:30").status()
-      else => admin.put(magere, raising_in(61)).status()
-    }))
-
-    expect statuses == [201, 201, 409] or statuses == [201, 409, 200]
-    check_first_day(keeper)
-  })
-}
-
 // Enters the sample bridge with its ban on every day, and returns the first admin.
 fn set_up_daily_ban(daily_allowance: Int = 50_000) -> TestClient {
   admin = log_in("admin")

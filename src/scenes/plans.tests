@@ -1,12 +1,14 @@
 // Entering bridges, and what a new plan does to their openings and queues.
 import json
+import tasks
 import server/scenarios { anonymous, kill, power_loss, start, wait }
 import ../plan { Plan }
 import ../samples { daily_ban, daily_ban_plan, plan_json, road }
 import ./helpers {
-  add_boat, ask, cancel, day_report, emergency, enter_plan, id_of, log_in, magere, other_bridge,
-  set_up_bridge, show_opening, today, with_server,
+  NewBoat, add_boat, ask, cancel, day_report, emergency, enter_plan, id_of, log_in, magere,
+  other_bridge, set_up_bridge, show_opening, today, with_server,
 }
+import ./random_days { check_todays_openings }
 
 with scenarios
 
@@ -133,5 +135,24 @@ test "an emergency that overlaps an opening doesn't hold up a new plan" {
     expect enter_plan(log_in("admin"), Plan { ..samples.plan(), raising_seconds: 200 }).status()
       == 200
     expect show_opening(keeper, id_of(coming)).text_at("end") == today.at("10:12:20")
+  })
+}
+
+test "of a booking and a slower plan that clash, one is refused, and an emergency never is" {
+  set_time_limit(120s)
+  with_server(() => {
+    (keeper, admin) = (set_up_bridge(), log_in("admin"))
+    expect ask(keeper, [add_boat(keeper, NewBoat { passage_seconds: 30 })], today.at("10:10:00"))
+        .status()
+      == 201
+    boat = add_boat(keeper, NewBoat { passage_seconds: 30 })
+    statuses = simulate(only: [], () => tasks.map_index(3, i => match i {
+      0 => emergency(keeper, 30).status()
+      1 => ask(keeper, [boat], today.at("10:12:30")).status()
+      else => enter_plan(admin, Plan { ..samples.plan(), raising_seconds: 61 }).status()
+    }))
+
+    expect statuses == [201, 201, 409] or statuses == [201, 409, 200]
+    check_todays_openings(keeper)
   })
 }
