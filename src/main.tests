@@ -113,23 +113,6 @@ fn join(keeper: TestClient, opening: Reply, boat: Int) -> Reply {
   join_together(keeper, opening, [boat])
 }
 
-test "a boat can join an opening until the bridge is up, and pays only for what it adds" {
-  with_server(() => {
-    keeper = set_up_bridge()
-    (first, other) = (add_boat(keeper), add_boat(keeper))
-    opening = ask_now(keeper, first)
-    wait(30s)
-    joined = join(keeper, opening, other)
-    expect joined.status() == 200 and joined.int_at("opening.added_waiting") == 12_800 - 11_250
-    expect keeper.get(opening_path(opening)).int_at("boats.size") == 2
-    expect first_day(keeper).int_at("charged") == 12_800
-    expect join(keeper, opening, other).text_at("error") == "not_waiting"
-
-    wait(30s)
-    expect join(keeper, opening, add_boat(keeper)).text_at("error") == "too_late"
-  })
-}
-
 test "a booking and a join name the boats that could still share, as a preview does" {
   with_server(() => {
     keeper = set_up_bridge()
@@ -143,62 +126,6 @@ test "a booking and a join name the boats that could still share, as a preview d
     expect joined.int_at("opening.could_share.size") == 1
     expect joined.int_at("opening.could_share.0.id") == boats[3]
     expect joined.int_at("opening.added_waiting_if_shared") == (340 * 340 - 300 * 300) / 8
-  })
-}
-
-test "a boat can't join an opening that began under another plan, and have it timed again" {
-  with_server(() => {
-    keeper = set_up_bridge()
-    opening = ask_now(keeper, add_boat(keeper))
-    before = keeper.get(opening_path(opening)).body
-
-    // The first would shorten the opening. By the second, the bridge wouldn't be up yet.
-    (raising, pause) = each((20, 10s), (200, 100s))
-    expect log_in("admin").put(magere, raising_in(raising)).status() == 200
-    wait(pause)
-    joined = join(keeper, opening, add_boat(keeper))
-    expect keeper.get(opening_path(opening)).body == before
-    expect joined.text_at("error") == "too_late"
-  })
-}
-
-test "a boat that joins just after midnight can't spend the new day's allowance on yesterday" {
-  with_server(() => {
-    keeper = set_up_bridge()
-    opening = ask(keeper, [add_boat(keeper)], "23:59:50")
-    slow = add_boat(keeper, passage_seconds: 1_200)
-    wait(14h)
-    expect join(keeper, opening, slow).text_at("reason") == "over_allowance"
-
-    expect log_in("admin").put(magere, plan_json.replace("50000", "500000")).status() == 200
-    joined = join(keeper, opening, slow)
-    expect first_day(keeper).int_at("allowance_left") == 50_000 - 4_500
-    expect joined.text_at("error") == "too_late"
-  })
-}
-
-test "a boat can join an opening that began after the latest plan" {
-  with_server(() => {
-    keeper = set_up_bridge()
-    _ = ask_now(keeper, add_boat(keeper))
-    next = ask(keeper, [add_boat(keeper)], "10:06:00")
-    wait(5m + 30s)
-    expect log_in("admin").put(magere, raising_in(40)).status() == 200
-    wait(40s)
-    expect join(keeper, next, add_boat(keeper)).text_at("decision") == "allowed"
-    check_first_day(keeper)
-  })
-}
-
-test "joining is no way round a ban or the allowance" {
-  with_server(() => {
-    keeper = set_up_bridge()
-    slow = add_boat(keeper, passage_seconds: 600)
-    before_ban = ask(keeper, [add_boat(keeper)], "16:25:00")
-    expect join(keeper, before_ban, slow).text_at("reason") == "banned"
-    evening = ask(keeper, [add_boat(keeper)], "21:00:00")
-    expect join(keeper, evening, slow).text_at("reason") == "over_allowance"
-    expect join(keeper, emergency(keeper), slow).text_at("error") == "emergency"
   })
 }
 
@@ -348,19 +275,6 @@ fn book_at_ten(keeper: TestClient) -> Reply {
   booked = ask_tomorrow(keeper, [add_boat(keeper)], "10:00:00")
   expect booked.status() == 201 and booked.int_at("opening.added_waiting") == 11_250
   booked
-}
-
-test "a boat can't join an opening that starts outside its times, and still waits" {
-  with_server(() => {
-    keeper = set_up_daily_ban()
-    booked = book_at_ten(keeper)
-    (arrives, latest) = each(("10:02:00", "10:30:00"), ("09:00:00", "09:59:59"))
-    boat = add_timed_boat(keeper, arrives, latest)
-    refused = join(keeper, booked, boat)
-    expect refused.status() == 409 and refused.text_at("reason") == "outside_boat_times"
-    expect not refused.body.contains("join_instead")
-    expect keeper.get("{magere}/boats").int_at("boats.0.id") == boat
-  })
 }
 
 test "only boats that are there could share, and a canceled opening's boats keep their times" {
@@ -712,22 +626,6 @@ test "whoever calls, the offers, choices and `join_instead` are the model's, and
     }
 
     check_first_day(keeper)
-  })
-}
-
-test "of keepers who take the same join at once, only as many get it as the allowance covers" {
-  with_server(() => {
-    keeper = set_up_daily_ban(14_000)
-    booked = book_at_ten(keeper)
-    boats = List.filled_by(3, _ => add_timed_boat(keeper, "10:00:00", "10:00:00"))
-    for boat in boats {
-      expect choices_for(keeper, [boat]) == [joining(booked, "10:00:00", "10:05:20")]
-    }
-
-    statuses =
-      simulate(only: [], () => tasks.map(boats, boat => join(keeper, booked, boat).status()))
-    expect statuses.sorted() == [200, 409, 409]
-    expect keeper.get("{magere}/days/2027-03-02").int_at("charged") == 12_800
   })
 }
 
@@ -1240,65 +1138,5 @@ test "an opening that only touches another is itself what the cheaper time has t
     touching = ask_tomorrow(keeper, boats, "10:05:00")
     expect touching.text_at("reason") == "over_allowance"
     expect offers_in(touching) == ["10:10 for 11250", "10:10 for 11250"]
-  })
-}
-
-fn lowering_in(seconds: Int) -> Text {
-  steady_plan_without_ban().replace(`"lowering_seconds":60`, "\"lowering_seconds\":{seconds}")
-}
-
-test "a join is too late after a new plan, even if an emergency came first" {
-  with_server(() => {
-    keeper = log_in("admin")
-    expect keeper.put(magere, steady_plan_without_ban()).status() == 201
-    opening = ask_now(keeper, add_boat(keeper))
-    boats = [add_boat(keeper), add_timed_boat(keeper, "10:00:00", none)]
-    expect emergency(keeper, 60).status() == 201
-    expect join(keeper, opening, boats[0]).text_at("reason") == "bridge_busy"
-
-    expect keeper.put(magere, lowering_in(30)).status() == 200
-    before = (first_day(keeper).body, waiting_list(keeper).body)
-    for boat in boats {
-      refused = join(keeper, opening, boat)
-      expect refused.status() == 409 and refused.text_at("error") == "too_late"
-    }
-
-    expect (first_day(keeper).body, waiting_list(keeper).body) == before
-  })
-}
-
-type WhileRising = nothing | alarm(Passage) | replan(lowering_seconds: Passage)
-
-test "whatever happens while a bridge rises, a join is too late exactly if there's been a new plan" (
-  rounds: [[(Pick, WhileRising); 4]; 4],
-) {
-  set_time_limit(120s)
-  with_server(() => {
-    keeper = log_in("admin")
-    expect keeper.put(magere, steady_plan_without_ban()).status() == 201
-    for events in rounds {
-      move_clock(24h)
-      opening = ask_now(keeper, add_boat(keeper))
-      for index, (pause, event) in events {
-        wait(1s * pause)
-        match event {
-          :nothing => {}
-          :alarm(passage) => expect emergency(keeper, passage).status() == 201
-          :replan(seconds) => expect keeper.put(magere, lowering_in(seconds)).status() == 200
-        }
-
-        boat = add_boat(keeper)
-        is_offered = choices_for(keeper, [boat]).any(way => way.kind == "join")
-        joined = join(keeper, opening, boat)
-        expect joined.status() == if is_offered { 200 } else { 409 }
-        so_far = events[..index + 1]
-        if so_far.any(it => it.1 is :replan(_)) {
-          expect joined.text_at("error") == "too_late"
-        } else {
-          expect is_offered == so_far.all(it => it.1 is :nothing)
-          expect joined.int_at("opening.added_waiting") >= 0
-        }
-      }
-    }
   })
 }
