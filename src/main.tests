@@ -75,58 +75,12 @@ fn raising_in(seconds: Int) -> Text {
   plan_json.replace(`"raising_seconds":60`, "\"raising_seconds\":{seconds}")
 }
 
-test "a preview saves nothing, and the cheaper time that a refusal offers can be taken" {
-  with_server(() => {
-    keeper = set_up_bridge()
-    boat = add_boat(keeper)
-    previewed = keeper.post("{magere}/previews", wanted_json([boat], "11:00:00"))
-    expect previewed.text_at("decision") == "allowed" and first_day(keeper).int_at("charged") == 0
-
-    refused = ask(keeper, [boat], "17:00:00")
-    expect refused.body == keeper.post("{magere}/previews", wanted_json([boat], "17:00:00")).body
-    expect refused.text_at("reason") == "banned" and refused.int_at("opening.charge") == 45_000
-    expect refused.text_at("next_time.start") == "2027-03-01T18:00:00+01:00"
-    expect refused.text_at("cheaper_time.start") == "2027-03-01T18:50:00+01:00"
-    expect ask(keeper, [boat], "18:50:00").json_at("opening") == refused.json_at("cheaper_time")
-  })
-}
-
-test "an opening and an offer both say which boats could share them" {
-  with_server(() => {
-    keeper = set_up_bridge()
-    (first, other) = (add_boat(keeper), add_boat(keeper))
-    _ = add_boat(keeper, height_cm: 100)
-    expect ask(keeper, [first], "17:00:00").int_at("cheaper_time.could_share.0.id") == other
-
-    alone = keeper.post("{magere}/previews", wanted_json([first], "11:00:00"))
-    expect alone.int_at("opening.could_share.size") == 1
-    expect alone.int_at("opening.added_waiting_if_shared") == 320 * 320 / 8
-    expect ask(keeper, [first, other], "11:00:00").int_at("opening.charge") == 320 * 320 / 8
-  })
-}
-
 fn join_together(keeper: TestClient, opening: Reply, boats: [Int]) -> Reply {
   keeper.post("{opening_path(opening)}/boats", json.object().put("boats", boats).finish())
 }
 
 fn join(keeper: TestClient, opening: Reply, boat: Int) -> Reply {
   join_together(keeper, opening, [boat])
-}
-
-test "a booking and a join name the boats that could still share, as a preview does" {
-  with_server(() => {
-    keeper = set_up_bridge()
-    boats = [180, 180, 3_000, 180].map(passage_seconds => add_boat(keeper, 900, passage_seconds))
-    previewed = keeper.post("{magere}/previews", wanted_json(boats[..1], "11:00:00"))
-    booked = ask(keeper, boats[..1], "11:00:00")
-    expect booked.json_at("opening") == previewed.json_at("opening")
-    expect booked.int_at("opening.could_share.size") == 2
-
-    joined = join(keeper, booked, boats[1])
-    expect joined.int_at("opening.could_share.size") == 1
-    expect joined.int_at("opening.could_share.0.id") == boats[3]
-    expect joined.int_at("opening.added_waiting_if_shared") == (340 * 340 - 300 * 300) / 8
-  })
 }
 
 type Minutes = Int where 0 <= it <= 20
@@ -277,28 +231,6 @@ fn book_at_ten(keeper: TestClient) -> Reply {
   booked
 }
 
-test "only boats that are there could share, and a canceled opening's boats keep their times" {
-  with_server(() => {
-    keeper = set_up_daily_ban()
-    in_time = add_timed_boat(keeper, "09:00:00", "10:00:00")
-    _ = add_timed_boat(keeper, "10:01:00", none)
-    untimed = add_boat(keeper)
-    booked = book_at_ten(keeper)
-    expect booked.int_at("opening.could_share.size") == 2
-    expect booked.int_at("opening.could_share.0.id") == in_time
-    expect booked.int_at("opening.could_share.1.id") == untimed
-    expect booked.int_at("opening.added_waiting_if_shared") == 14_450
-
-    expect join(keeper, booked, in_time).status() == 200
-    expect keeper.delete(opening_path(booked)).status() == 204
-    start([])
-    waiting = keeper.get("{magere}/boats")
-    expect waiting.int_at("boats.0.id") == in_time
-    expect waiting.text_at("boats.0.arrives") == tomorrow("09:00:00")
-    expect waiting.text_at("boats.0.latest") == tomorrow("10:00:00")
-  })
-}
-
 fn ask_for_choices(keeper: TestClient, boats: [Int]) -> Reply {
   keeper.post("{magere}/choices", json.object().put("boats", boats).finish())
 }
@@ -442,56 +374,6 @@ test "choices have a preview's errors" {
 fn join_instead(refused: Reply) -> Way? {
   if not refused.body.contains("join_instead") { return none }
   some(json.try_decode<Way>(refused.json_at("join_instead")) else panic("it's a choice"))
-}
-
-test "a refusal points to the nearest booked opening, and to the earlier on a tie" {
-  with_server(() => {
-    keeper = set_up_daily_ban(25_000)
-    (first, second) = (book_at_ten(keeper), ask_tomorrow(keeper, [add_boat(keeper)], "10:30:00"))
-    boats = [add_boat(keeper)]
-    for (clock, reason, expected) in [
-      ("10:02:00", "bridge_busy", joining(first, "10:00:00", "10:05:20")),
-      ("10:15:00", "over_allowance", joining(first, "10:00:00", "10:05:20")),
-      ("10:16:00", "over_allowance", joining(second, "10:30:00", "10:35:20")),
-    ] {
-      refused = ask_tomorrow(keeper, boats, clock)
-      expect refused.status() == 409 and refused.text_at("reason") == reason
-      expect join_instead(refused) == expected
-      expect preview_tomorrow(keeper, boats, clock).body == refused.body
-    }
-
-    // The allowance has room for one more boat in an opening, and not for two.
-    expect join_instead(ask_tomorrow(keeper, [boats[0], add_boat(keeper)], "10:02:00")) is none
-  })
-}
-
-test "a refusal skips openings that the boat couldn't join, however far away the next one is" {
-  with_server(() => {
-    keeper = set_up_daily_ban(100_000)
-    before_ban = ask_tomorrow(keeper, [add_boat(keeper)], "16:25:00")
-    _ = book_at_ten(keeper)
-    wanted = wanted_tomorrow([add_boat(keeper)], "10:00:00").replace("03-02", "03-07")
-    days_later = keeper.post("{magere}/openings", wanted)
-    boat = add_timed_boat(keeper, "10:00:01", none)
-    expect join_instead(ask_tomorrow(keeper, [boat], "17:00:00"))?.id == days_later.int_at("id")
-
-    // Only a refused request or preview has it.
-    expect join_instead(preview_tomorrow(keeper, [boat], "12:00:00")) is none
-    refused = join(keeper, before_ban, boat)
-    expect refused.text_at("reason") == "banned" and join_instead(refused) is none
-  })
-}
-
-test "a refusal points to an opening whose bridge is rising, but never to an emergency" {
-  with_server(() => {
-    keeper = set_up_daily_ban()
-    is_emergency = each(false, true)
-    begun = if is_emergency { emergency(keeper) } else { ask_now(keeper, add_boat(keeper)) }
-    wait(30s)
-    refused = ask_now(keeper, add_boat(keeper))
-    expect refused.text_at("reason") == "bridge_busy"
-    expect join_instead(refused)?.id == if is_emergency { none } else { some(begun.int_at("id")) }
-  })
 }
 
 // What the model adds to the day's charges if a sample boat has this opening, or none if that isn't
@@ -1102,41 +984,5 @@ test "no correction is lost to another, or to a booking or a cancellation at the
 fn offers_in(refused: Reply) -> List<Text> {
   ["next_time", "cheaper_time"].filter(field => refused.body.contains(field)).map(field => {
     "{refused.text_at("{field}.start")[11..16]} for {refused.int_at("{field}.added_waiting")}"
-  })
-}
-
-test "after an overlap, the cheaper time is cheaper than the next time, whatever the reason" {
-  with_server(() => {
-    keeper = set_up_bridge()
-    (booked, boats) = (book_at_ten(keeper), [add_boat(keeper)])
-    for clock in ["10:00:00", "10:02:00"] {
-      refused = ask_tomorrow(keeper, boats, clock)
-      expect refused.status() == 409 and refused.text_at("reason") == "bridge_busy"
-      expect offers_in(refused) == ["10:05 for 33750", "10:10 for 11250"]
-      expect join_instead(refused) == joining(booked, "10:00:00", "10:05:20")
-      expect preview_tomorrow(keeper, boats, clock).body == refused.body
-    }
-
-    early = ask_tomorrow(keeper, [add_timed_boat(keeper, "10:03:00", none)], "10:00:00")
-    expect early.text_at("reason") == "outside_boat_times" and join_instead(early) is none
-    expect offers_in(early) == ["10:05 for 33750", "10:10 for 11250"]
-
-    hurried = call_ahead(keeper, none, tomorrow("10:07:00")).int_at("id")
-    expect offers_in(ask_tomorrow(keeper, [hurried], "10:00:00")) == ["10:05 for 33750"]
-  })
-}
-
-test "an opening that only touches another is itself what the cheaper time has to beat" {
-  with_server(() => {
-    keeper = set_up_daily_ban(30_000)
-    _ = book_at_ten(keeper)
-    boats = [add_boat(keeper)]
-    overlapping = ask_tomorrow(keeper, boats, "10:04:00")
-    expect overlapping.text_at("reason") == "bridge_busy"
-    expect offers_in(overlapping) == ["10:10 for 11250", "19:00 for 4500"]
-
-    touching = ask_tomorrow(keeper, boats, "10:05:00")
-    expect touching.text_at("reason") == "over_allowance"
-    expect offers_in(touching) == ["10:10 for 11250", "10:10 for 11250"]
   })
 }

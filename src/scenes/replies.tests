@@ -45,3 +45,15 @@ pub fn open_later(start: Str, end: Str, added_waiting: Int) -> Way {
 pub fn joining(booked: Reply, start: Str, end: Str) -> Way {
   Way { ..open_later(start, end, 1_550), kind: "join", id: id_of(booked) }
 }
+
+pub fn join_instead(refused: Reply) -> Way? {
+  if not refused.body.contains("join_instead") { return none }
+  some(value_at<Way>(refused, "join_instead"))
+}
+
+// A refusal's `next_time` and then its `cheaper_time`, if it has them, as in "10:05 for 33750".
+pub fn offers_in(refused: Reply) -> List<Text> {
+  ["next_time", "cheaper_time"].filter(field => refused.body.contains(field)).map(field => {
+    "{refused.text_at("{field}.start")[11..16]} for {refused.int_at("{field}.added_waiting")}"
+  })
+}
