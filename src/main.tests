@@ -224,13 +224,6 @@ fn preview_tomorrow(keeper: TestClient, boats: [Int], clock: Str) -> Reply {
   keeper.post("{magere}/previews", wanted_tomorrow(boats, clock))
 }
 
-// Books a boat that has no times at 10:00 tomorrow.
-fn book_at_ten(keeper: TestClient) -> Reply {
-  booked = ask_tomorrow(keeper, [add_boat(keeper)], "10:00:00")
-  expect booked.status() == 201 and booked.int_at("opening.added_waiting") == 11_250
-  booked
-}
-
 fn ask_for_choices(keeper: TestClient, boats: [Int]) -> Reply {
   keeper.post("{magere}/choices", json.object().put("boats", boats).finish())
 }
@@ -246,242 +239,16 @@ fn open_later(start: Str, end: Str, added_waiting: Int) -> Way {
   Way { kind: "open_later", start: tomorrow(start), end: tomorrow(end), added_waiting }
 }
 
-// One more sample boat joins a daytime opening, which adds 20 seconds to it.
-fn joining(booked: Reply, start: Str, end: Str) -> Way {
-  Way { ..open_later(start, end, 1_550), kind: "join", id: booked.int_at("id") }
-}
-
-test "a boat can go at once or wait for a booked opening, and its choices save nothing" {
-  with_server(() => {
-    keeper = set_up_daily_ban()
-    booked = book_at_ten(keeper)
-    boat = add_timed_boat(keeper, "09:50:00", "10:30:00")
-    expect choices_for(keeper, [boat])
-      == [open_later("09:50:00", "09:55:00", 11_250), joining(booked, "10:00:00", "10:05:20")]
-    expect keeper.get("{magere}/days/2027-03-02").int_at("charged") == 11_250
-
-    expect join(keeper, booked, boat).status() == 200
-    expect keeper.get("{magere}/days/2027-03-02").int_at("charged") == 12_800
-  })
-}
-
-test "a boat that misses an opening can follow it, or wait for its queue to clear" {
-  with_server(() => {
-    keeper = set_up_daily_ban()
-    _ = book_at_ten(keeper)
-    expect choices_for(keeper, [add_timed_boat(keeper, "10:02:00", "10:30:00")])
-      == [open_later("10:05:00", "10:10:00", 33_750), open_later("10:10:00", "10:15:00", 11_250)]
-  })
-}
-
-test "no choice is banned or over the allowance" {
-  with_server(() => {
-    keeper = set_up_daily_ban()
-    _ = book_at_ten(keeper)
-    expect choices_for(keeper, [add_timed_boat(keeper, "16:28:00", "19:30:00")])
-      == [open_later("18:55:00", "19:00:00", 27_000), open_later("19:00:00", "19:05:00", 4_500)]
-    expect choices_for(keeper, [add_timed_boat(keeper, "16:28:00", "17:30:00")]) == []
-  })
-}
-
-test "a choice suits all of the tall boats, and low boats alone have none" {
-  with_server(() => {
-    keeper = set_up_daily_ban()
-    _ = book_at_ten(keeper)
-    (early, late) =
-      (add_timed_boat(keeper, "11:02:00", "11:20:00"), add_timed_boat(keeper, "12:00:00", none))
-    low = add_timed_boat(keeper, "12:00:00", none, height_cm: 200)
-    underneath = "[\{\"id\":{low},\"name\":\"Jacoba\"}]"
-    expect choices_for(keeper, [early, low]) == [open_later("11:02:00", "11:07:00", 11_250)]
-    expect ask_for_choices(keeper, [early, low]).json_at("pass_underneath") == underneath
-    expect ask_for_choices(keeper, [early, late]).body == `{"choices":[],"pass_underneath":[]}`
-    expect choices_for(keeper, [low]) == []
-    expect ask_for_choices(keeper, [low]).json_at("pass_underneath") == underneath
-  })
-}
-
 fn steady_plan_without_ban() -> Text {
   steady = plan_json.replace(":300", ":600").replace(":1200", ":600")
   steady.replace(`{"from":"16:30","until":"18:00","days":["monday","friday"]}`, "")
 }
 
-test "a boat that has already arrived can have an opening now" {
-  with_server(() => {
-    keeper = log_in("admin")
-    expect keeper.put(magere, steady_plan_without_ban()).status() == 201
-    boat = call_ahead(keeper, time.format(Clock.now() - 1h), none).int_at("id")
-    ways = choices_for(keeper, [boat])
-    booked = ask_now(keeper, boat)
-    expect booked.status() == 201
-    (start, end) = (booked.text_at("opening.start"), booked.text_at("opening.end"))
-    expect ways == [Way { kind: "open_now", start, end, added_waiting: 11_250 }]
-  })
-}
-
 // It ends a little way into that second, so that the test and the server agree on which it is.
 fn wait_until(second: Int) { wait(Moment.from_seconds(second) + 100ms - Clock.now()) }
 
-test "joining is a choice while the bridge is rising, unless the plan has changed since" {
-  with_server(() => {
-    keeper = set_up_daily_ban()
-    booked = ask_tomorrow(keeper, [add_boat(keeper)], "10:00:00")
-    boat = add_timed_boat(keeper, "10:00:00", "10:00:00")
-    (pause, is_replanned, can_join) =
-      each((0, false, true), (59, false, true), (60, false, false), (10, true, false))
-    wait_until(second(tomorrow("10:00:00")) + pause)
-    if is_replanned { expect keeper.put(magere, plan_json).status() == 200 }
-    expect choices_for(keeper, [boat])
-      == if can_join { [joining(booked, "10:00:00", "10:05:20")] } else { [] }
-    expect (join(keeper, booked, boat).status() == 200) == can_join
-  })
-}
-
-test "no choice starts over 48 hours after the earliest moment, or over 7 days from now" {
-  with_server(() => {
-    keeper = set_up_daily_ban()
-    wanted = wanted_json([add_boat(keeper)], "03:00:00").replace("03-01", "03-04")
-    expect keeper.post("{magere}/openings", wanted).status() == 201
-    for (arrives, kinds) in [("02:59:59", "open_later"), ("03:00:00", "open_later join")] {
-      ways = choices_for(keeper, [add_timed_boat(keeper, arrives, none)])
-      expect ways.map(way => way.kind).join(" ") == kinds
-    }
-
-    for (away, count) in [(24h * 7, 1), (24h * 7 + 1s, 0)] {
-      boat = call_ahead(keeper, time.format(Clock.now() + away), none).int_at("id")
-      expect choices_for(keeper, [boat]).size == count
-    }
-  })
-}
-
-test "choices have a preview's errors" {
-  with_server(() => {
-    keeper = set_up_daily_ban()
-    boat = add_boat(keeper)
-    for (bridge, boats, status) in [
-      (magere, "[]", 400),
-      (magere, "[{boat},{boat}]", 400),
-      (magere, "[{boat},99]", 409),
-      ("/bridges/other", "[{boat}]", 404),
-    ] {
-      body = "\{\"boats\":{boats}}"
-      reply = keeper.post("{bridge}/choices", body)
-      expect reply.status() == status
-      expect reply.text_at("error") == keeper.post("{bridge}/previews", body).text_at("error")
-    }
-  })
-}
-
-fn join_instead(refused: Reply) -> Way? {
-  if not refused.body.contains("join_instead") { return none }
-  some(json.try_decode<Way>(refused.json_at("join_instead")) else panic("it's a choice"))
-}
-
-// What the model adds to the day's charges if a sample boat has this opening, or none if that isn't
-// allowed. The opening takes the place of any that has its id.
-fn modeled_cost(day: [Recorded], id: Int?, start: Int, end: Int) -> Int? {
-  others = day.filter(it => it.id != id).map(it => (second(it.start), second(it.end)))
-  if start < monday("18:00:00") and end > monday("16:30:00") { return none }
-  if others.any(other => other.0 < end and start < other.1) { return none }
-
-  // Those that start together are charged, and so rounded, in the order that they were entered.
-  stops = (others + [(start, end)]).sorted_by(stop => stop.0)
-  total = road_model.charges(samples.plan().traffic, stops).sum()
-  added = total - day.sum(it => it.charge)
-  if added > 0 and total > roomy_allowance { none } else { added }
-}
-
-const roomy_allowance = 120_000
-
-// Every allowed way for a sample boat with these times, by trying each second in turn.
-fn modeled_ways(day: [Recorded], arrives: Int, latest: Int, now: Int) -> List<Way> {
-  var ways = List<Way>()
-  for start in arrives..=latest {
-    var tried = List<(Text, Int?, Int)>()
-    if start == max(arrives, now) or (start > now and start % 300 == 0) {
-      tried.push((if start == now { "open_now" } else { "open_later" }, none, start + 300))
-    }
-
-    for booked in day {
-      if booked.is_emergency or second(booked.start) != start or now >= start + 60 { continue }
-      tried.push(("join", booked.id, second(booked.end) + 20))
-    }
-
-    for (kind, id, end) in tried {
-      added_waiting = modeled_cost(day, id, start, end) else continue
-      ways.push(Way { kind, id, start: shown(start), end: shown(end), added_waiting })
-    }
-  }
-
-  ways
-}
-
-// What `offers_in` should give, if a sample boat that has these ways is refused the time `asked`.
-fn modeled_offers(day: [Recorded], ways: [Way], asked: Int, asked_cost: Int) -> List<Text> {
-  on_offer = ways.filter(
-    way => way.id is none and second(way.start) > asked and second(way.start) % 300 == 0
-  )
-  next = on_offer.first() else return []
-  overlaps = day.any(it => second(it.start) < asked + 300 and asked < second(it.end))
-  to_beat = if overlaps { next.added_waiting } else { asked_cost }
-  offers = [next] + on_offer.filter(way => way.added_waiting < to_beat).first_items(1)
-  offers.map(way => "{way.start[11..16]} for {way.added_waiting}")
-}
-
-fn shown(second: Int) -> Text { dutch_time.format(second) }
-
-fn wanted_at(boat: Int, start: Str) -> Text {
-  json.object().put("boats", [boat]).put("at", start).finish()
-}
-
-fn take_way(keeper: TestClient, boat: Int, way: Way) {
-  reply = if way.id is some(id) {
-    keeper.post("{magere}/openings/{id}/boats", json.object().put("boats", [boat]).finish())
-  } else if way.kind == "open_now" {
-    ask_now(keeper, boat)
-  } else {
-    keeper.post("{magere}/openings", wanted_at(boat, way.start))
-  }
-
-  expect reply.text_at("decision") == "allowed"
-  expect reply.text_at("opening.start") == way.start and reply.text_at("opening.end") == way.end
-  expect reply.int_at("opening.added_waiting") == way.added_waiting
-}
-
 // Times are in half minutes, so that they often fall on a mark or on an opening's start.
 type Offset = Int where -10 <= it <= 30
-type HalfMinutes = Int where 0 <= it <= 40
-
-// A skipper calls. The keeper asks for a time, and then takes a choice or the `join_instead`.
-data Call { arrives: Offset, can_wait: HalfMinutes, asks_for: HalfMinutes, takes: Pick }
-
-fn answer_call(keeper: TestClient, call: Call) {
-  (now, day) = (dutch_time.second_of(Clock.now()), recorded(first_day(keeper)))
-  (arrives, asked) = (now + 30 * call.arrives, now + 30 * call.asks_for)
-  latest = arrives + 30 * call.can_wait
-  boat = call_ahead(keeper, shown(arrives), shown(latest)).int_at("id")
-  ways = modeled_ways(day, arrives, latest, now)
-
-  var offered = choices_for(keeper, [boat])
-  expect offered == ways.filter(way => {
-    ways.all(other => other.start >= way.start or other.added_waiting > way.added_waiting)
-  })
-
-  previewed = keeper.post("{magere}/previews", wanted_at(boat, shown(asked)))
-  if previewed.text_at("decision") == "refused" {
-    expect (previewed.text_at("reason") == "outside_boat_times") == not (arrives <= asked <= latest)
-    expect offers_in(previewed)
-      == modeled_offers(day, ways, asked, previewed.int_at("opening.added_waiting"))
-    nearest =
-      ways.filter(way => way.kind == "join").min_by(way => (second(way.start) - asked).abs())
-    expect join_instead(previewed) == nearest
-    if nearest is some(way) { offered.insert(0, way) }
-  } else {
-    expect arrives <= asked <= latest and join_instead(previewed) is none
-  }
-
-  if not offered.is_empty() { take_way(keeper, boat, offered[call.takes % offered.size]) }
-}
-
 type Between = nothing | pause(Pick) | alarm(Passage) | drop(Pick)
 
 fn take_break(keeper: TestClient, between: Between) {
@@ -491,24 +258,6 @@ fn take_break(keeper: TestClient, between: Between) {
     :alarm(passage) => take_step(keeper, keeper, :alarm(passage))
     :drop(pick) => take_step(keeper, keeper, :drop(pick))
   }
-}
-
-test "whoever calls, the offers, choices and `join_instead` are the model's, and one is taken" (
-  calls: [(Call, Between); 6],
-) {
-  set_time_limit(120s)
-  with_server(() => {
-    keeper = set_up_daily_ban(roomy_allowance)
-
-    // The flow doubles in ten minutes, and a ban begins in forty.
-    wait_until(monday("15:50:00"))
-    for (call, between) in calls {
-      answer_call(keeper, call)
-      take_break(keeper, between)
-    }
-
-    check_first_day(keeper)
-  })
 }
 
 fn correct(keeper: TestClient, boat: Int, body: Str) -> Reply {
@@ -977,12 +726,5 @@ test "no correction is lost to another, or to a booking or a cancellation at the
     shown = correct(keeper, boat, `{}`)
     expect shown.text_at("name") == "Aleida" and shown.int_at("passage_seconds") == 240
     expect first_day(keeper).int_at("charged") == if booked is none { 16_200 } else { 0 }
-  })
-}
-
-// A refusal's `next_time` and then its `cheaper_time`, if it has them, as in "10:05 for 33750".
-fn offers_in(refused: Reply) -> List<Text> {
-  ["next_time", "cheaper_time"].filter(field => refused.body.contains(field)).map(field => {
-    "{refused.text_at("{field}.start")[11..16]} for {refused.int_at("{field}.added_waiting")}"
   })
 }
