@@ -1,5 +1,5 @@
 // Runs the built server with the largest plan and the most boats that it accepts, on a road that's
-// as busy as a plan allows. Tests of behavior, races and failures are in src/main.tests.
+// as busy as a plan allows. Tests of behavior, races and failures are in src/scenes.
 import exec
 import json
 import settings
