@@ -3,8 +3,8 @@ import tasks
 import server/scenarios { move_clock, power_loss, start, wait }
 import ../samples { daily_ban_plan }
 import ./helpers {
-  NewBoat, add_boat, ask, book_at_ten, cancel, day_report, emergency, id_of, magere, preview,
-  set_up_bridge, show_opening, today, tomorrow, waiting_list, with_server,
+  NewBoat, add_boat, ask, book_at_ten, cancel, day_report, emergency, id_of, preview, set_up_bridge,
+  show_opening, today, tomorrow, waiting_list, with_server,
 }
 
 with scenarios
@@ -60,12 +60,7 @@ test "an opening has to start within a boat's times, and so does an offer" {
   with_server(() => {
     keeper = set_up_bridge(daily_ban_plan())
     _ = book_at_ten(keeper)
-    boats = [
-      add_boat(keeper, NewBoat {
-        arrives: tomorrow.at("11:02:00"),
-        latest: tomorrow.at("11:20:00"),
-      }),
-    ]
+    boats = [add_boat(keeper, tomorrow.boat_between("11:02:00", "11:20:00"))]
     for clock in ["11:02:00", "11:20:00"] {
       expect preview(keeper, boats, tomorrow.at(clock)).text_at("decision") == "allowed"
     }

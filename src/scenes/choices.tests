@@ -7,8 +7,8 @@ import ../plan { Plan }
 import ../road_model
 import ../samples { daily_ban_plan, monday, second, steady_plan }
 import ./helpers {
-  NewBoat, add_boat, ask, ask_for_choices, book_at_ten, day_report, enter_plan, id_of, join, log_in,
-  magere, march, other_bridge, preview, set_up_bridge, today, tomorrow, wait_until, with_server,
+  NewBoat, add_boat, ask, ask_for_choices, book_at_ten, day_report, id_of, join, magere, march,
+  other_bridge, preview, replace_plan, set_up_bridge, today, tomorrow, wait_until, with_server,
 }
 import ./random_days { Between, Pick, check_todays_openings, take_break }
 import ./replies {
@@ -21,11 +21,7 @@ test "a boat can go at once or wait for a booked opening, and its choices save n
   with_server(() => {
     keeper = set_up_bridge(daily_ban_plan())
     booked = book_at_ten(keeper)
-    boat = add_boat(keeper, NewBoat {
-      arrives: tomorrow.at("09:50:00"),
-      latest: tomorrow.at("10:30:00"),
-    })
-
+    boat = add_boat(keeper, tomorrow.boat_between("09:50:00", "10:30:00"))
     expect choices_for(keeper, [boat])
       == [open_later("09:50:00", "09:55:00", 11_250), joining(booked, "10:00:00", "10:05:20")]
     expect day_report(keeper, tomorrow).int_at("charged") == 11_250
@@ -39,12 +35,9 @@ test "a boat that misses an opening can follow it, or wait for its queue to clea
   with_server(() => {
     keeper = set_up_bridge(daily_ban_plan())
     _ = book_at_ten(keeper)
-    expect choices_for(keeper, [
-      add_boat(keeper, NewBoat {
-        arrives: tomorrow.at("10:02:00"),
-        latest: tomorrow.at("10:30:00"),
-      }),
-    ]) == [open_later("10:05:00", "10:10:00", 33_750), open_later("10:10:00", "10:15:00", 11_250)]
+    boat = add_boat(keeper, tomorrow.boat_between("10:02:00", "10:30:00"))
+    expect choices_for(keeper, [boat])
+      == [open_later("10:05:00", "10:10:00", 33_750), open_later("10:10:00", "10:15:00", 11_250)]
   })
 }
 
@@ -52,18 +45,11 @@ test "no choice is banned or over the allowance" {
   with_server(() => {
     keeper = set_up_bridge(daily_ban_plan())
     _ = book_at_ten(keeper)
-    expect choices_for(keeper, [
-      add_boat(keeper, NewBoat {
-        arrives: tomorrow.at("16:28:00"),
-        latest: tomorrow.at("19:30:00"),
-      }),
-    ]) == [open_later("18:55:00", "19:00:00", 27_000), open_later("19:00:00", "19:05:00", 4_500)]
-    expect choices_for(keeper, [
-      add_boat(keeper, NewBoat {
-        arrives: tomorrow.at("16:28:00"),
-        latest: tomorrow.at("17:30:00"),
-      }),
-    ]) == []
+    patient = add_boat(keeper, tomorrow.boat_between("16:28:00", "19:30:00"))
+    expect choices_for(keeper, [patient])
+      == [open_later("18:55:00", "19:00:00", 27_000), open_later("19:00:00", "19:05:00", 4_500)]
+    hurried = add_boat(keeper, tomorrow.boat_between("16:28:00", "17:30:00"))
+    expect choices_for(keeper, [hurried]) == []
   })
 }
 
@@ -71,13 +57,8 @@ test "a choice suits all of the tall boats, and low boats alone have none" {
   with_server(() => {
     keeper = set_up_bridge(daily_ban_plan())
     _ = book_at_ten(keeper)
-    (early, late) = (
-      add_boat(keeper, NewBoat {
-        arrives: tomorrow.at("11:02:00"),
-        latest: tomorrow.at("11:20:00"),
-      }),
-      add_boat(keeper, NewBoat { arrives: tomorrow.at("12:00:00") }),
-    )
+    early = add_boat(keeper, tomorrow.boat_between("11:02:00", "11:20:00"))
+    late = add_boat(keeper, NewBoat { arrives: tomorrow.at("12:00:00") })
     low = add_boat(keeper, NewBoat { arrives: tomorrow.at("12:00:00"), height_cm: 200 })
     underneath = "[\{\"id\":{low},\"name\":\"Jacoba\"}]"
     expect choices_for(keeper, [early, low]) == [open_later("11:02:00", "11:07:00", 11_250)]
@@ -104,11 +85,7 @@ test "joining is a choice while the bridge is rising, unless the plan has change
   with_server(() => {
     keeper = set_up_bridge(daily_ban_plan())
     booked = ask(keeper, [add_boat(keeper)], tomorrow.at("10:00:00"))
-    boat = add_boat(keeper, NewBoat {
-      arrives: tomorrow.at("10:00:00"),
-      latest: tomorrow.at("10:00:00"),
-    })
-
+    boat = add_boat(keeper, tomorrow.boat_between("10:00:00", "10:00:00"))
     (clock, is_replanned, can_join) = each(
       ("10:00:00", false, true),
       ("10:00:59", false, true),
@@ -116,10 +93,7 @@ test "joining is a choice while the bridge is rising, unless the plan has change
       ("10:00:10", true, false),
     )
     wait_until(tomorrow.at(clock))
-    if is_replanned {
-      expect enter_plan(log_in("admin"), samples.plan()).status() == 200
-    }
-
+    if is_replanned { replace_plan(samples.plan()) }
     expect choices_for(keeper, [boat])
       == if can_join { [joining(booked, "10:00:00", "10:05:20")] } else { [] }
     expect (join(keeper, id_of(booked), [boat]).status() == 200) == can_join

@@ -7,8 +7,8 @@ import ../plan { Plan }
 import ../samples { daily_ban_plan, steady_plan }
 import ./helpers {
   NewBoat, add_boat, ask, cancel, correct, day_report, emergency, enter_plan, id_of, log_in,
-  other_bridge, passage_json, post_boat, preview, remove_boat, set_up_bridge, show_opening, today,
-  tomorrow, wait_until, waiting_list, with_server,
+  other_bridge, passage_json, post_boat, preview, remove_boat, replace_plan, set_up_bridge,
+  show_opening, today, tomorrow, wait_until, waiting_list, with_server,
 }
 import ./random_days { check_todays_openings }
 import ./replies { choices_for, open_later }
@@ -39,11 +39,7 @@ test "a waiting boat that's corrected keeps its id, its place and what wasn't se
 test "a corrected time has to be in order with the other, unless that's removed" {
   with_server(() => {
     keeper = set_up_bridge()
-    boat = add_boat(keeper, NewBoat {
-      arrives: tomorrow.at("09:50:00"),
-      latest: tomorrow.at("10:30:00"),
-    })
-
+    boat = add_boat(keeper, tomorrow.boat_between("09:50:00", "10:30:00"))
     expect correct_time(keeper, boat, "arrives", "10:10:00").status() == 200
     expect choices_for(keeper, [boat]) == [open_later("10:10:00", "10:15:00", 11_250)]
 
@@ -286,8 +282,7 @@ test "an empty correction changes nothing, even if the clock has gone back past 
     boat = add_boat(keeper)
     booked = ask(keeper, [boat], today.at("10:05:00"))
     wait(20m)
-    expect enter_plan(log_in("admin"), Plan { ..samples.plan(), raising_seconds: 90 }).status()
-      == 200
+    replace_plan(Plan { ..samples.plan(), raising_seconds: 90 })
     before = show_opening(keeper, id_of(booked)).body
     move_clock(-20m)
     expect correct(keeper, boat, `{}`).json_at("opening") == before

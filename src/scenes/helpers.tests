@@ -52,6 +52,9 @@ pub fn set_up_bridge(plan: Plan = samples.plan()) -> TestClient {
   add_staff("kees", "keeper")
 }
 
+// Has the admin give that bridge another plan, which has to be accepted.
+pub fn replace_plan(plan: Plan) { expect enter_plan(log_in("admin"), plan).status() == 200 }
+
 pub fn enter_plan(client: TestClient, plan: Plan, bridge: Str = magere) -> Reply {
   client.put(bridge, json.encode(plan))
 }
@@ -70,6 +73,10 @@ pub data NewBoat is json.Json {
   passage_seconds: Int = 180,
   arrives: Text?? = none,
   latest: Text?? = none,
+}
+
+pub fn Day.boat_between(self, arrives: Str, latest: Str) -> NewBoat {
+  NewBoat { arrives: @at(arrives), latest: @at(latest) }
 }
 
 pub fn post_boat(client: TestClient, boat: NewBoat = NewBoat {}, bridge: Str = magere) -> Reply {

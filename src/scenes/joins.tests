@@ -4,7 +4,7 @@ import server/scenarios { move_clock, wait }
 import ../plan { Plan }
 import ../samples { daily_ban_plan, steady_plan }
 import ./helpers {
-  NewBoat, add_boat, ask, book_at_ten, day_report, emergency, enter_plan, id_of, join, log_in,
+  NewBoat, add_boat, ask, book_at_ten, day_report, emergency, id_of, join, replace_plan,
   set_up_bridge, show_opening, today, tomorrow, waiting_list, with_server,
 }
 import ./random_days { Passage, check_todays_openings }
@@ -46,7 +46,7 @@ test "a boat can't join an opening that starts outside its times, and still wait
     keeper = set_up_bridge(daily_ban_plan())
     booked = book_at_ten(keeper)
     (arrives, latest) = each(("10:02:00", "10:30:00"), ("09:00:00", "09:59:59"))
-    boat = add_boat(keeper, NewBoat { arrives: tomorrow.at(arrives), latest: tomorrow.at(latest) })
+    boat = add_boat(keeper, tomorrow.boat_between(arrives, latest))
     refused = join(keeper, id_of(booked), [boat])
     expect refused.status() == 409 and refused.text_at("reason") == "outside_boat_times"
     expect not refused.body.contains("join_instead")
@@ -62,8 +62,7 @@ test "a boat that joins just after midnight can't spend the new day's allowance 
     wait(14h)
     expect join(keeper, id_of(opening), [slow]).text_at("reason") == "over_allowance"
 
-    expect enter_plan(log_in("admin"), Plan { ..samples.plan(), daily_allowance: 500_000 }).status()
-      == 200
+    replace_plan(Plan { ..samples.plan(), daily_allowance: 500_000 })
     joined = join(keeper, id_of(opening), [slow])
     expect day_report(keeper, today).int_at("allowance_left") == 50_000 - 4_500
     expect joined.text_at("error") == "too_late"
@@ -74,11 +73,7 @@ test "of keepers who take the same join at once, only as many get it as the allo
   with_server(() => {
     keeper = set_up_bridge(Plan { ..daily_ban_plan(), daily_allowance: 14_000 })
     booked = book_at_ten(keeper)
-    boats = List.filled_by(3, _ => add_boat(keeper, NewBoat {
-      arrives: tomorrow.at("10:00:00"),
-      latest: tomorrow.at("10:00:00"),
-    }))
-
+    boats = List.filled_by(3, _ => add_boat(keeper, tomorrow.boat_between("10:00:00", "10:00:00")))
     for boat in boats {
       expect choices_for(keeper, [boat]) == [joining(booked, "10:00:00", "10:05:20")]
     }
@@ -98,8 +93,7 @@ test "a boat can join an opening that began after the latest plan" {
     _ = ask(keeper, [add_boat(keeper)])
     next = ask(keeper, [add_boat(keeper)], today.at("10:06:00"))
     wait(5m + 30s)
-    expect enter_plan(log_in("admin"), Plan { ..samples.plan(), raising_seconds: 40 }).status()
-      == 200
+    replace_plan(Plan { ..samples.plan(), raising_seconds: 40 })
     wait(40s)
     expect join(keeper, id_of(next), [add_boat(keeper)]).text_at("decision") == "allowed"
     check_todays_openings(keeper)
@@ -114,8 +108,7 @@ test "a boat can't join an opening that began under another plan, and have it ti
 
     // The first would shorten the opening. By the second, the bridge wouldn't be up yet.
     (raising, pause) = each((20, 10s), (200, 100s))
-    expect enter_plan(log_in("admin"), Plan { ..samples.plan(), raising_seconds: raising }).status()
-      == 200
+    replace_plan(Plan { ..samples.plan(), raising_seconds: raising })
     wait(pause)
     joined = join(keeper, id_of(opening), [add_boat(keeper)])
     expect show_opening(keeper, id_of(opening)).body == before
@@ -131,8 +124,7 @@ test "a join is too late after a new plan, even if an emergency came first" {
     expect emergency(keeper, 60).status() == 201
     expect join(keeper, id_of(opening), [boats[0]]).text_at("reason") == "bridge_busy"
 
-    expect enter_plan(log_in("admin"), Plan { ..steady_plan(), lowering_seconds: 30 }).status()
-      == 200
+    replace_plan(Plan { ..steady_plan(), lowering_seconds: 30 })
     before = (day_report(keeper, today).body, waiting_list(keeper).body)
     for boat in boats {
       refused = join(keeper, id_of(opening), [boat])
@@ -153,7 +145,6 @@ test "whatever happens while a bridge rises, a join is too late exactly if there
   set_time_limit(120s)
   with_server(() => {
     keeper = set_up_bridge(steady_plan())
-    admin = log_in("admin")
     for events in rounds {
       move_clock(24h)
       opening = ask(keeper, [add_boat(keeper)])
@@ -162,8 +153,7 @@ test "whatever happens while a bridge rises, a join is too late exactly if there
         match event {
           :nothing => {}
           :alarm(passage) => expect emergency(keeper, passage).status() == 201
-          :replan(lowering_seconds) =>
-            expect enter_plan(admin, Plan { ..steady_plan(), lowering_seconds }).status() == 200
+          :replan(lowering_seconds) => replace_plan(Plan { ..steady_plan(), lowering_seconds })
         }
 
         boat = add_boat(keeper)

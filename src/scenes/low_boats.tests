@@ -4,8 +4,8 @@ import server/scenarios { Reply }
 import ../plan { Plan }
 import ../samples { NearClearance, daily_ban_plan }
 import ./helpers {
-  NewBoat, add_boat, ask, ask_for_choices, book_at_ten, cancel, correct, enter_plan, id_of, join,
-  log_in, preview, remove_boat, set_up_bridge, show_opening, today, tomorrow, with_server,
+  NewBoat, add_boat, ask, ask_for_choices, book_at_ten, cancel, correct, id_of, join, preview,
+  remove_boat, replace_plan, set_up_bridge, show_opening, today, tomorrow, with_server,
 }
 import ./replies { BoatId, value_at }
 
@@ -34,8 +34,7 @@ test "a low boat that asks to join changes nothing, even if the bridge has since
     keeper = set_up_bridge()
     opening = ask(keeper, [add_boat(keeper)])
     before = show_opening(keeper, id_of(opening)).body
-    expect enter_plan(log_in("admin"), Plan { ..samples.plan(), raising_seconds: 200 }).status()
-      == 200
+    replace_plan(Plan { ..samples.plan(), raising_seconds: 200 })
 
     low = add_boat(keeper, NewBoat { height_cm: 249 })
     joined = join(keeper, id_of(opening), [low])
@@ -51,7 +50,7 @@ test "a low boat's times start to matter once a new plan makes it tall" {
     low = add_boat(keeper, NewBoat { arrives: tomorrow.at("12:00:00"), height_cm: 200 })
     booked = ask(keeper, [add_boat(keeper), low], tomorrow.at("10:00:00"))
     expect booked.status() == 201 and booked.int_at("pass_underneath.0.id") == low
-    expect enter_plan(log_in("admin"), Plan { ..samples.plan(), clearance_cm: 200 }).status() == 200
+    replace_plan(Plan { ..samples.plan(), clearance_cm: 200 })
     expect join(keeper, id_of(booked), [low]).text_at("reason") == "outside_boat_times"
   })
 }
@@ -64,8 +63,7 @@ test "a join doesn't send a booked boat underneath" {
     if each(true, false) {
       expect correct(keeper, shrunk, `{"height_cm":200}`).status() == 200
     } else {
-      expect enter_plan(log_in("admin"), Plan { ..samples.plan(), clearance_cm: 400 }).status()
-        == 200
+      replace_plan(Plan { ..samples.plan(), clearance_cm: 400 })
     }
 
     low = List.filled_by(each(0, 1), _ => add_boat(keeper, NewBoat { height_cm: 200 }))
@@ -98,11 +96,7 @@ test "every answer sends just the named low boats underneath, and each can then 
     }
 
     if named.is_empty() { named.push(add_boat(keeper)) }
-    if is_refused {
-      spent = Plan { ..samples.plan(), daily_allowance: 0 }
-      expect enter_plan(log_in("admin"), spent).status() == 200
-    }
-
+    if is_refused { replace_plan(Plan { ..samples.plan(), daily_allowance: 0 }) }
     expect sent_underneath(ask_for_choices(keeper, named)) == low
     expect sent_underneath(preview(keeper, named, tomorrow.at("12:00:00"))) == low
 

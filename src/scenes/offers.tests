@@ -40,11 +40,8 @@ test "after an overlap, the cheaper time is cheaper than the next time, whatever
       expect preview(keeper, boats, tomorrow.at(clock)).body == refused.body
     }
 
-    early = ask(
-      keeper,
-      [add_boat(keeper, NewBoat { arrives: tomorrow.at("10:03:00") })],
-      tomorrow.at("10:00:00"),
-    )
+    on_its_way = add_boat(keeper, NewBoat { arrives: tomorrow.at("10:03:00") })
+    early = ask(keeper, [on_its_way], tomorrow.at("10:00:00"))
     expect early.text_at("reason") == "outside_boat_times" and join_instead(early) is none
     expect offers_in(early) == ["10:05 for 33750", "10:10 for 11250"]
 
@@ -104,11 +101,7 @@ test "a booking and a join name the boats that could still share, as a preview d
 test "only boats that are there could share, and a canceled opening's boats keep their times" {
   with_server(() => {
     keeper = set_up_bridge(daily_ban_plan())
-    in_time = add_boat(keeper, NewBoat {
-      arrives: tomorrow.at("09:00:00"),
-      latest: tomorrow.at("10:00:00"),
-    })
-
+    in_time = add_boat(keeper, tomorrow.boat_between("09:00:00", "10:00:00"))
     _ = add_boat(keeper, NewBoat { arrives: tomorrow.at("10:01:00") })
     untimed = add_boat(keeper)
     booked = book_at_ten(keeper)

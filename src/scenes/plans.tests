@@ -6,7 +6,7 @@ import ../plan { Plan }
 import ../samples { daily_ban, daily_ban_plan, plan_json, road }
 import ./helpers {
   NewBoat, add_boat, ask, cancel, day_report, emergency, enter_plan, id_of, log_in, magere,
-  other_bridge, set_up_bridge, show_opening, today, with_server,
+  other_bridge, replace_plan, set_up_bridge, show_opening, today, with_server,
 }
 import ./random_days { check_todays_openings }
 
@@ -56,8 +56,7 @@ test "a new plan times and charges the coming openings again, and leaves the pas
     past = ask(keeper, [add_boat(keeper)])
     coming = ask(keeper, [add_boat(keeper)], today.at("12:00:00"))
     wait(1h)
-    expect enter_plan(log_in("admin"), Plan { ..samples.plan(), raising_seconds: 360 }).status()
-      == 200
+    replace_plan(Plan { ..samples.plan(), raising_seconds: 360 })
     expect show_opening(keeper, id_of(past)).int_at("charge") == 11_250
     expect show_opening(keeper, id_of(coming)).text_at("end") == today.at("12:10:00")
     expect day_report(keeper, today).int_at("allowance_left") == 50_000 - 11_250 - 45_000
@@ -76,7 +75,7 @@ test "a narrower road doesn't bring back a queue that has cleared" {
     expect ask(keeper, [add_boat(keeper)], today.at("10:05:00")).status() == 201
     coming = ask(keeper, [add_boat(keeper)], today.at("10:50:00"))
     wait(40m)
-    expect enter_plan(log_in("admin"), roadworks()).status() == 200
+    replace_plan(roadworks())
 
     // Its own 50 vehicles take 6,000 seconds to clear.
     recharged = show_opening(keeper, id_of(coming))
@@ -87,11 +86,11 @@ test "a narrower road doesn't bring back a queue that has cleared" {
 
 test "a wider road doesn't make the vehicles that are still queuing vanish" {
   with_server(() => {
-    (keeper, admin) = (set_up_bridge(), log_in("admin"))
-    expect enter_plan(admin, Plan { ..roadworks(), daily_allowance: 500_000 }).status() == 200
+    keeper = set_up_bridge()
+    replace_plan(Plan { ..roadworks(), daily_allowance: 500_000 })
     expect ask(keeper, [add_boat(keeper)], today.at("10:05:00")).status() == 201
     wait(30m)
-    expect enter_plan(admin, samples.plan()).status() == 200
+    replace_plan(samples.plan())
     power_loss()
     start([])
     expect emergency(keeper).int_at("vehicles_left_over") == 40
@@ -132,8 +131,7 @@ test "an emergency that overlaps an opening doesn't hold up a new plan" {
     keeper = set_up_bridge()
     coming = ask(keeper, [add_boat(keeper)], today.at("10:05:00"))
     expect emergency(keeper, 600).status() == 201
-    expect enter_plan(log_in("admin"), Plan { ..samples.plan(), raising_seconds: 200 }).status()
-      == 200
+    replace_plan(Plan { ..samples.plan(), raising_seconds: 200 })
     expect show_opening(keeper, id_of(coming)).text_at("end") == today.at("10:12:20")
   })
 }
@@ -142,10 +140,9 @@ test "of a booking and a slower plan that clash, one is refused, and an emergenc
   set_time_limit(120s)
   with_server(() => {
     (keeper, admin) = (set_up_bridge(), log_in("admin"))
-    expect ask(keeper, [add_boat(keeper, NewBoat { passage_seconds: 30 })], today.at("10:10:00"))
-        .status()
-      == 201
-    boat = add_boat(keeper, NewBoat { passage_seconds: 30 })
+    quick = NewBoat { passage_seconds: 30 }
+    expect ask(keeper, [add_boat(keeper, quick)], today.at("10:10:00")).status() == 201
+    boat = add_boat(keeper, quick)
     statuses = simulate(only: [], () => tasks.map_index(3, i => match i {
       0 => emergency(keeper, 30).status()
       1 => ask(keeper, [boat], today.at("10:12:30")).status()

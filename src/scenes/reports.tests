@@ -3,8 +3,8 @@ import server/scenarios { TestClient, move_clock, start, wait }
 import ../plan { Plan }
 import ../samples { daily_ban_plan }
 import ./helpers {
-  NewBoat, add_boat, ask, day_report, enter_plan, log_in, magere, march, preview, set_up_bridge,
-  today, tomorrow, with_server,
+  NewBoat, add_boat, ask, day_report, enter_plan, log_in, magere, march, preview, replace_plan,
+  set_up_bridge, today, tomorrow, with_server,
 }
 
 with scenarios
@@ -28,8 +28,7 @@ test "a day's report lists its openings in order, and keeps its allowance" {
     keeper = set_up_bridge()
     for clock in ["23:59:00", "11:00:00"] { _ = ask(keeper, [add_boat(keeper)], today.at(clock)) }
     wait(24h)
-    expect enter_plan(log_in("admin"), Plan { ..samples.plan(), daily_allowance: 70_000 }).status()
-      == 200
+    replace_plan(Plan { ..samples.plan(), daily_allowance: 70_000 })
 
     report = day_report(keeper, today)
     expect report.int_at("allowance") == 50_000 and report.int_at("charged") == 11_250 + 4_500
