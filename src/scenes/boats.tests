@@ -1,10 +1,10 @@
 // The waiting list, and the times that a boat may have.
 import time
 import server/scenarios { power_loss, start }
-import ../samples { daily_ban_plan }
+import ../samples { daily_ban_plan, steady_plan }
 import ./helpers {
-  NewBoat, add_boat, other_bridge, post_boat, remove_boat, set_up_bridge, tomorrow, waiting_list,
-  with_server,
+  NewBoat, add_boat, book_at_ten, cancel, id_of, other_bridge, post_boat, remove_boat,
+  set_up_bridge, tomorrow, waiting_list, with_server,
 }
 
 with scenarios
@@ -22,6 +22,24 @@ test "a keeper lists the waiting boats, and is told which need an opening" {
     expect waiting_list(keeper).int_at("boats.0.id") == tall
     expect post_boat(keeper, bridge: other_bridge).status() == 404
     expect post_boat(keeper, NewBoat { height_cm: -1 }).status() == 400
+  })
+}
+
+test "low boats and booked ones count toward the limit of 200" {
+  set_time_limit(120s)
+  with_server(() => {
+    keeper = set_up_bridge(steady_plan())
+    booked = book_at_ten(keeper)
+    low = List.filled_by(199, _ => add_boat(keeper, NewBoat { height_cm: 200 }))
+    refused = post_boat(keeper)
+    expect refused.status() == 409 and refused.text_at("error") == "too_many_boats"
+
+    expect cancel(keeper, id_of(booked)).status() == 204
+    again = post_boat(keeper)
+    expect again.status() == 409 and again.text_at("error") == "too_many_boats"
+
+    expect remove_boat(keeper, low[0]).status() == 204
+    expect post_boat(keeper).status() == 201
   })
 }
 

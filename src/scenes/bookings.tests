@@ -1,10 +1,11 @@
 // Asking for an ordinary opening, and canceling one.
 import tasks
 import server/scenarios { move_clock, power_loss, start, wait }
-import ../samples { daily_ban_plan }
+import ../plan { Plan }
+import ../samples { daily_ban_plan, road, steady_plan }
 import ./helpers {
-  NewBoat, add_boat, ask, book_at_ten, cancel, day_report, emergency, id_of, preview, set_up_bridge,
-  show_opening, today, tomorrow, waiting_list, with_server,
+  NewBoat, add_boat, ask, book_at_ten, cancel, day_report, emergency, id_of, preview, replace_plan,
+  set_up_bridge, show_opening, today, tomorrow, waiting_list, with_server,
 }
 
 with scenarios
@@ -31,6 +32,22 @@ test "openings are charged, with the cars left over, until the allowance is gone
     refused = ask(keeper, [add_boat(keeper)], today.at("13:00:00"))
     expect refused.status() == 409 and refused.text_at("reason") == "over_allowance"
     expect waiting_list(keeper).int_at("boats.size") == 1
+  })
+}
+
+test "on a day that's overspent, only an opening that adds no waiting is allowed" {
+  with_server(() => {
+    empty_at_night = Plan { ..steady_plan(), traffic: road([("00:00", 0), ("06:00", 600)]) }
+    keeper = set_up_bridge(empty_at_night)
+    _ = book_at_ten(keeper)
+    replace_plan(Plan { ..empty_at_night, daily_allowance: 10_000 })
+
+    boat = add_boat(keeper)
+    refused = ask(keeper, [boat], tomorrow.at("12:00:00"))
+    expect refused.status() == 409 and refused.text_at("reason") == "over_allowance"
+    free = ask(keeper, [boat], tomorrow.at("03:00:00"))
+    expect free.status() == 201 and free.int_at("opening.charge") == 0
+    expect free.int_at("allowance_left") == -1_250
   })
 }
 

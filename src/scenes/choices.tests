@@ -41,6 +41,17 @@ test "a boat that misses an opening can follow it, or wait for its queue to clea
   })
 }
 
+test "a boat whose times hold no five-minute mark has a choice, though it gets no offer" {
+  with_server(() => {
+    keeper = set_up_bridge(steady_plan())
+    boat = add_boat(keeper, tomorrow.boat_between("10:01:00", "10:04:00"))
+    refused = ask(keeper, [boat], tomorrow.at("10:00:00"))
+    expect refused.status() == 409 and refused.text_at("reason") == "outside_boat_times"
+    expect offers_in(refused) == [] and join_instead(refused) is none
+    expect choices_for(keeper, [boat]) == [open_later("10:01:00", "10:06:00", 11_250)]
+  })
+}
+
 test "no choice is banned or over the allowance" {
   with_server(() => {
     keeper = set_up_bridge(daily_ban_plan())

@@ -4,7 +4,7 @@ import tasks
 import time
 import server/scenarios { Reply, TestClient, move_clock, power_loss, start, wait }
 import ../plan { Plan }
-import ../samples { daily_ban_plan, steady_plan }
+import ../samples { daily_ban, daily_ban_plan, steady_plan }
 import ./helpers {
   NewBoat, add_boat, ask, cancel, correct, day_report, emergency, enter_plan, id_of, log_in,
   other_bridge, passage_json, post_boat, preview, remove_boat, replace_plan, set_up_bridge,
@@ -247,6 +247,28 @@ test "a correction is no way round the rules, and one that's refused changes not
     for booked in bookings { expect cancel(keeper, id_of(booked)).status() == 204 }
     expect waiting_list(keeper).json_at("boats")
       == "[{[early, next, late].map(id => sample_view(id)).join(",")}]"
+  })
+}
+
+test "a correction that breaks several rules is told of the first" {
+  with_server(() => {
+    keeper = set_up_bridge(Plan { ..steady_plan(), bans: [daily_ban("10:12", "11:00")] })
+    boat = add_boat(keeper)
+    opening = id_of(ask(keeper, [boat], tomorrow.at("10:00:00")))
+    expect ask(keeper, [add_boat(keeper)], tomorrow.at("10:06:00")).status() == 201
+
+    late = json.object().put("passage_seconds", 900).put("arrives", tomorrow.at("10:01:00"))
+    for (body, code, problem) in [
+      (passage_json(600), "bridge_busy", "would run into the next one"),
+      (passage_json(900), "banned", "would be in a ban"),
+      (late.finish(), "outside_boat_times", "would start outside the boat's times"),
+      (late.put("height_cm", 200).finish(), "no_opening_needed", "wouldn't be needed"),
+    ] {
+      refused = correct(keeper, boat, body)
+      expect refused.status() == 409 and refused.text_at("error") == code
+      expect refused.text_at("message") == "Opening {opening} {problem}. Cancel it first."
+      expect day_report(keeper, tomorrow).int_at("charged") == 36_000
+    }
   })
 }
 

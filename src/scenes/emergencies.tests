@@ -1,7 +1,7 @@
 // Emergency openings, and how their bodies are read.
 import json
 import server/scenarios { Reply, TestClient, power_loss, start, wait }
-import ../samples { monday, second }
+import ../samples { monday, second, steady_plan }
 import ./helpers {
   NewBoat, add_boat, ask, day_report, emergency, magere, set_up_bridge, today, with_server,
 }
@@ -37,6 +37,17 @@ test "an emergency may overlap other openings, which stand, and no second is cha
     stopped = monday("10:10:00") - second(started.text_at("start"))
     charged = day_report(keeper, today).int_at("charged")
     expect charged == 480 * 480 / 8 + (stopped * stopped - 480 * 480).ceil_div(8)
+  })
+}
+
+test "an emergency during another opening shows the queue at that one's end as left over" {
+  with_server(() => {
+    keeper = set_up_bridge(steady_plan())
+    expect ask(keeper, [add_boat(keeper)]).status() == 201
+    wait(each(0s, 59s))
+    reply = emergency(keeper, 60)
+    expect reply.status() == 201
+    expect reply.int_at("charge") == 0 and reply.int_at("vehicles_left_over") == 50
   })
 }
 
@@ -196,6 +207,20 @@ test "however an emergency's reason is written, all that can be read of it is re
     expect noisy.status() == 201
     kept = noisy.text_at("emergency_reason")
     expect kept.starts_with("fire") and kept.ends_with(" boat")
+  })
+}
+
+test "an emergency is refused if the quotes don't show where its reason ends" {
+  with_server(() => {
+    keeper = set_up_bridge(steady_plan())
+    for body in [
+      `{"passage_seconds": 60, "reason": "brand \"}`,
+      `{"passage_seconds": 60, "reason": "de "Jan" brandt"}`,
+    ] {
+      expect keeper.post("{magere}/emergencies", body).status() == 400
+    }
+
+    expect day_report(keeper, today).int_at("openings.size") == 0
   })
 }
 

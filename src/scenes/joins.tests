@@ -8,7 +8,7 @@ import ./helpers {
   set_up_bridge, show_opening, today, tomorrow, waiting_list, with_server,
 }
 import ./random_days { Passage, check_todays_openings }
-import ./replies { choices_for, joining }
+import ./replies { choices_for, joining, offers_in }
 
 with scenarios
 
@@ -38,6 +38,15 @@ test "joining is no way round a ban or the allowance" {
     evening = ask(keeper, [add_boat(keeper)], today.at("21:00:00"))
     expect join(keeper, id_of(evening), [slow]).text_at("reason") == "over_allowance"
     expect join(keeper, id_of(emergency(keeper)), [slow]).text_at("error") == "emergency"
+  })
+}
+
+test "a join that's refused is offered no other time" {
+  with_server(() => {
+    keeper = set_up_bridge()
+    before_ban = ask(keeper, [add_boat(keeper)], today.at("16:25:00"))
+    refused = join(keeper, id_of(before_ban), [add_boat(keeper)])
+    expect refused.text_at("reason") == "banned" and offers_in(refused) == []
   })
 }
 
@@ -132,6 +141,29 @@ test "a join is too late after a new plan, even if an emergency came first" {
     }
 
     expect (day_report(keeper, today).body, waiting_list(keeper).body) == before
+  })
+}
+
+test "after a new plan, only a tall boat that's waiting is too late before the bridge is up" {
+  with_server(() => {
+    keeper = set_up_bridge(steady_plan())
+    opening = id_of(ask(keeper, [add_boat(keeper)]))
+    (unknown, low, tall) = (99, add_boat(keeper, NewBoat { height_cm: 200 }), add_boat(keeper))
+    replace_plan(steady_plan())
+    for (boat, status, field, expected) in [
+      (unknown, 409, "error", "not_waiting"),
+      (low, 200, "decision", "no_opening_needed"),
+      (tall, 409, "error", "too_late"),
+    ] {
+      reply = join(keeper, opening, [boat])
+      expect reply.status() == status and reply.text_at(field) == expected
+    }
+
+    wait(60s)
+    for boat in [unknown, low, tall] {
+      reply = join(keeper, opening, [boat])
+      expect reply.status() == 409 and reply.text_at("error") == "too_late"
+    }
   })
 }
 

@@ -3,7 +3,7 @@ import json
 import tasks
 import server/scenarios { anonymous, kill, power_loss, start, wait }
 import ../plan { Plan }
-import ../samples { daily_ban, daily_ban_plan, plan_json, road }
+import ../samples { daily_ban, daily_ban_plan, plan_json, road, steady_plan }
 import ./helpers {
   NewBoat, add_boat, ask, cancel, day_report, emergency, enter_plan, id_of, log_in, magere,
   other_bridge, replace_plan, set_up_bridge, show_opening, today, with_server,
@@ -32,6 +32,24 @@ test "a ban that's sent without its days holds on all of them" {
     without_days = plan_json.replace(`,"days":["monday","friday"]`, "")
     expect admin.put(magere, without_days).status() == 201
     expect admin.get(magere).body == json.encode(daily_ban_plan())
+  })
+}
+
+test "bridges are listed in the order of their ids, a page at a time" {
+  with_server(() => {
+    admin = log_in("admin")
+    for id in ["magere", "blauw", "walter"] {
+      expect enter_plan(admin, steady_plan(), "/bridges/{id}").status() == 201
+    }
+
+    first = admin.get("/bridges?limit=2")
+    expect first.int_at("bridges.size") == 2
+    expect first.text_at("bridges.0.id") == "blauw" and first.text_at("bridges.1.id") == "magere"
+
+    last = admin.get("/bridges?limit=2&from={first.text_at("next")}")
+    expect last.int_at("bridges.size") == 1 and last.text_at("bridges.0.id") == "walter"
+    expect not last.body.contains("next")
+    for limit in [0, 201] { expect admin.get("/bridges?limit={limit}").status() == 400 }
   })
 }
 
@@ -108,6 +126,29 @@ test "a plan that rules out a coming opening is refused until that's canceled" {
     expect enter_plan(admin, changed).text_at("error") == "opening_conflicts"
     expect cancel(keeper, id_of(coming)).status() == 204
     expect enter_plan(admin, changed).status() == 200
+  })
+}
+
+test "a refused plan names the opening to cancel, and an overlap comes after its other faults" {
+  with_server(() => {
+    (keeper, admin) = (set_up_bridge(), log_in("admin"))
+    first = id_of(ask(keeper, [add_boat(keeper)], today.at("11:00:00")))
+    lower = add_boat(keeper, NewBoat { height_cm: 300 })
+    next = id_of(ask(keeper, [lower], today.at("11:05:00")))
+
+    slower = Plan { ..samples.plan(), raising_seconds: 61 }
+    also_banned = Plan { ..slower, bans: [daily_ban("11:08", "12:00")] }
+    also_higher = Plan { ..also_banned, clearance_cm: 400 }
+    for (changed, opening, problem) in [
+      (slower, first, "would run into the next one"),
+      (also_banned, next, "would be in a ban"),
+      (also_higher, next, "wouldn't be needed"),
+    ] {
+      refused = enter_plan(admin, changed)
+      expect refused.status() == 409 and refused.text_at("error") == "opening_conflicts"
+      expect refused.text_at("message") == "Opening {opening} {problem}. Cancel it first."
+      expect admin.get(magere).body == json.encode(samples.plan())
+    }
   })
 }
 
