@@ -4,6 +4,7 @@ import json { Json }
 import server/account
 import server/http { Anyone, NoLimit, Request, Response }
 import server/members
+import server/saved_state { Tx }
 import server/verbs { Verbs }
 import ./state { database }
 
@@ -19,6 +20,10 @@ pub Role is Json
 pub type Keeper = http.SignedIn<Text>
 pub type Engineer = verbs.HasRole<Text, 1>
 type Admin = http.Staff<Text>
+
+pub fn keeper_name(tx: Tx) -> Text {
+  tx.members.get(tx.user_id)?.name else panic("a write's caller is a member")
+}
 
 pub fn add_routes(edit router: http.Router<Text>) {
   router.write("POST /logout", log_out)

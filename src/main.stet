@@ -15,6 +15,7 @@ import ./advice
 import ./boat_routes
 import ./bridge_routes
 import ./choices
+import ./emergency_routes
 import ./opening_routes
 import ./state { database }
 
@@ -23,6 +24,7 @@ fn add_routes(edit router: http.Router<Text>) {
   bridge_routes.add_routes(edit router)
   boat_routes.add_routes(edit router)
   opening_routes.add_routes(edit router)
+  emergency_routes.add_routes(edit router)
   router.health("/healthz", () => true)
 }
 

@@ -1,15 +1,13 @@
-// The routes by which keepers ask for openings.
+// The routes by which keepers ask for ordinary openings, join them and cancel them.
 import error
 import json { Json }
 import server/http { Request, Response }
-import server/saved_state { Tx }
 import server/verbs { Verbs }
-import ./accounts { Keeper }
+import ./accounts { Keeper, keeper_name }
 import ./answers { Answer, ChoiceList, Question }
 import ./boats { Boat }
 import ./choices { Joinable, Search }
 import ./dutch_time
-import ./json_strings
 import ./schedule { Span }
 import ./state { BridgeId, Opening, Purpose, State, database }
 import ./views { OpeningView }
@@ -20,7 +18,6 @@ pub fn add_routes(edit router: http.Router<Text>) {
   router.read("POST /bridges/:bridge/previews", preview)
   router.read("POST /bridges/:bridge/choices", list_choices)
   router.write("POST /bridges/:bridge/openings", request_opening)
-  router.write("POST /bridges/:bridge/emergencies", open_for_emergency)
   router.read("GET /bridges/:bridge/openings/:id", show)
   router.write("DELETE /bridges/:bridge/openings/:id", cancel)
   router.write("POST /bridges/:bridge/openings/:id/boats", join)
@@ -50,10 +47,6 @@ fn find_waiting(state: State, bridge: Str, ids: [Int]) -> List<Boat> {
     state.waiting.get((bridge, id))
       else fail error.conflict("Boat {id} isn't waiting here.", code: "not_waiting")
   })
-}
-
-fn keeper_name(tx: Tx) -> Text {
-  tx.members.get(tx.user_id)?.name else panic("a write's caller is a member")
 }
 
 fn question_for(state: State, bridge: Str, wanted: Wanted, now: Int) -> Question {
@@ -226,72 +219,6 @@ fn join(keeper: Keeper, request: Request, bridge: BridgeId, id: Int, sent: Named
       }
     }
   })
-}
-
-type EmergencySeconds = Int where 1 <= it <= 86_400
-
-// It names no boats, so that nothing on the waiting list can stand in its way.
-data Emergency is Json { passage_seconds: EmergencySeconds, reason: Text? = none }
-
-// Rule 5. A body is read like any other, unless it has text that can't be read.
-fn read_emergency(body: [u8], usual: http.Later<Emergency>) -> Emergency {
-  mended = json_strings.mend(body)
-  if mended.bytes == body and not json.has_lone_surrogate(body) { return usual.read() }
-  parsed = json.parse_with(mended, json.Options { from_request: true })
-  parsed.deny_unknown_names(["passage_seconds", "reason"])
-  parsed.root().decode<Emergency>()
-}
-
-fn open_for_emergency(
-  keeper: Keeper,
-  request: Request,
-  bridge: BridgeId,
-  body: http.Body,
-  usual: http.Later<Emergency>,
-) -> Response {
-  sent = read_emergency(body.bytes, usual)
-  database.write(request, keeper, (state, tx) => {
-    claim if succeeds { Tx.allow_when_full called }  // No test runs the store short of room.
-
-    tx.allow_when_full()
-    opening =
-      record_emergency(edit state, bridge, sent, keeper_name(tx), dutch_time.second_of(tx.now))
-    http.json_of(201, views.opening_view(opening))
-  })
-}
-
-fn record_emergency(
-  edit state: State,
-  bridge: Str,
-  sent: Emergency,
-  keeper: Str,
-  now: Int,
-) -> Opening {
-  // Nothing refuses it at a bridge that has a plan. It starts at once, lasts as asked, and is
-  // saved.
-  claim if (old state).bridges.row(bridge) is some(plan) {
-    succeeds
-      and result.slot.span.start == now
-      and result.slot.span.end
-        == now + plan.raising_seconds + sent.passage_seconds + plan.lowering_seconds
-      and state.openings.row((bridge, now, result.slot.span.id)) is some(saved)
-      and saved.purpose == :emergency(sent.reason else "")
-  }
-
-  schedule = state.schedule_after(bridge, now)
-  end = now + schedule.plan.stop_seconds(sent.passage_seconds)
-  quote = schedule.quote(Span { id: state.new_id(), start: now, end })
-  opening = Opening {
-    bridge,
-    slot: quote.slot,
-    purpose: :emergency(sent.reason else ""),
-    keeper,
-    requested_at: now,
-  }
-
-  state.save(opening)
-  state.save_slots(bridge, quote.slots)
-  opening
 }
 
 fn show(_: Keeper, request: Request, bridge: BridgeId, id: Int) -> OpeningView {
