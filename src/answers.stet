@@ -1,7 +1,7 @@
 // The replies that explain a decision, or the choices, to a keeper.
 import format
 import json { Json }
-import ./advice { Sharing }
+import ./advice { Offers, Sharing }
 import ./boats { Boat }
 import ./choices { Joinable, Search }
 import ./dutch_time
@@ -36,10 +36,13 @@ pub data Question {
   schedule: Schedule,
   id: Int,
   start: Int,
-  boats: List<Boat>,  // For a join, these include those that are already in the opening.
-  named: List<Boat>,
+  named: List<Boat>,  // The waiting boats that the request names.
+
+  // The boats that the decision is about. For a join that names a tall boat, these include those
+  // that are already in the opening. Otherwise they're just `named`.
+  boats: List<Boat>,
   waiting: List<Boat>,
-  latest_offer: Int,
+  latest_offer: Int?,  // It's none if a refusal is to offer no other time.
 }
 
 pub fn Question.decide(self) -> Decision { @schedule.decide(@id, @start, @boats) }
@@ -74,9 +77,11 @@ spec fn names_exactly(view: QuoteView, sharers: [Boat]) -> Bool {
 // `joinable` to join instead. That can take seconds.
 pub fn Question.answer(self, decision: Decision, joinable: [Joinable] = []) -> Answer {
   claim @tells(result, decision)
-  claim if decision is :refused(_, quote) {
-    offers = advice.offers(@schedule, quote, @boats, @latest_offer)
+  claim if decision is :refused(_, quote) and @latest_offer is some(latest) {
+    offers = advice.offers(@schedule, quote, @boats, latest)
     @shows(result.next_time, offers.next) and @shows(result.cheaper_time, offers.cheaper)
+  } else {
+    result.next_time is none and result.cheaper_time is none
   }
 
   claim if decision is :refused(_, _)
@@ -103,7 +108,7 @@ pub fn Question.answer(self, decision: Decision, joinable: [Joinable] = []) -> A
     :no_opening_needed => plain
     :allowed(quote) => Answer { ..plain, opening: @view_with_search(quote) }
     :refused(_, quote) => {
-      offers = advice.offers(@schedule, quote, @boats, @latest_offer)
+      offers = @offers(quote)
       nearest = choices.nearest_join(joinable, @boats, @start)
       Answer {
         ..plain,
@@ -113,6 +118,11 @@ pub fn Question.answer(self, decision: Decision, joinable: [Joinable] = []) -> A
       }
     }
   }
+}
+
+fn Question.offers(self, refused: Quote) -> Offers {
+  latest = @latest_offer else return Offers {}
+  advice.offers(@schedule, refused, @boats, latest)
 }
 
 spec fn Question.could_all_share(self, quote: Quote, sharers: [Boat]) -> Bool {

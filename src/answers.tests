@@ -2,15 +2,14 @@ import ./samples { boat, monday }
 import ./schedule { booked_at }
 
 fn question(schedule: Schedule, waiting: [Boat]) -> Question {
-  start = monday("10:00:00")
   Question {
     schedule,
     id: 99,
-    start,
+    start: monday("10:00:00"),
     boats: [boat(1)],
     named: [boat(1)],
     waiting,
-    latest_offer: start,
+    latest_offer: none,
   }
 }
 

@@ -5,10 +5,9 @@ import server/http { Request, Response }
 import server/verbs { Verbs }
 import ./accounts { Keeper, keeper_name }
 import ./answers { Answer, ChoiceList, Question }
-import ./boats { Boat }
-import ./choices { Joinable, Search }
+import ./choices { Search }
 import ./dutch_time
-import ./schedule { Span }
+import ./joins
 import ./state { BridgeId, Opening, Purpose, State, database }
 import ./views { OpeningView }
 
@@ -42,17 +41,10 @@ fn Wanted.start(self, now: Int) -> Int {
   start
 }
 
-fn find_waiting(state: State, bridge: Str, ids: [Int]) -> List<Boat> {
-  ids.map(id => {
-    state.waiting.get((bridge, id))
-      else fail error.conflict("Boat {id} isn't waiting here.", code: "not_waiting")
-  })
-}
-
 fn question_for(state: State, bridge: Str, wanted: Wanted, now: Int) -> Question {
   schedule = state.schedule_after(bridge, now)
   start = wanted.start(now)
-  named = find_waiting(state, bridge, wanted.boats)
+  named = state.find_waiting(bridge, wanted.boats)
   Question {
     schedule,
     id: state.next_id(),
@@ -68,7 +60,7 @@ fn question_for(state: State, bridge: Str, wanted: Wanted, now: Int) -> Question
 fn full_answer(state: State, bridge: Str, wanted: Wanted, now: Int) -> Answer {
   question = question_for(state, bridge, wanted, now)
   decision = question.decide()
-  joinable = if decision is :refused(_, _) { joinable_openings(state, bridge, now) } else { [] }
+  joinable = if decision is :refused(_, _) { joins.joinable(state, bridge, now) } else { [] }
   question.answer(decision, joinable)
 }
 
@@ -135,71 +127,23 @@ fn list_choices(_: Keeper, request: Request, bridge: BridgeId, sent: Named) -> C
   now = dutch_time.second_of(Clock.now())
   database.read(request, state => answers.choice_list(Search {
     schedule: state.schedule_after(bridge, now),
-    joinable: joinable_openings(state, bridge, now),
-    boats: find_waiting(state, bridge, sent.boats),
+    joinable: joins.joinable(state, bridge, now),
+    boats: state.find_waiting(bridge, sent.boats),
     id: state.next_id(),
     now,
     latest_start: latest_start(now),
   }))
 }
 
-// The openings for which `joining_question` would take a tall boat's request, in order of start.
-fn joinable_openings(state: State, bridge: Str, now: Int) -> List<Joinable> {
-  coming = Frozen.of(state.schedule_after(bridge, now))
-  state.openings_after(bridge, now - coming.plan.raising_seconds).filter_map(opening => {
-    if opening.is_emergency() or opening.is_up(coming.plan, now) { return none }
-    if state.began_under_earlier_plan(opening) { return none }
-    span = opening.slot.span
-    schedule = if span.start > now {
-      coming
-    } else {
-      Frozen.of(state.schedule_after(bridge, span.start - 1))
-    }
-
-    some(Joinable { schedule, span, boats: opening.boats() })
-  })
-}
-
-fn joining_question(state: State, bridge: Str, id: Int, sent: Named, now: Int) -> Question {
-  opening = state.opening(bridge, id)
-  span = opening.slot.span
-  schedule = state.schedule_after(bridge, min(now, span.start - 1))
-  if opening.is_emergency() {
-    fail error.conflict("An emergency can't be shared.", code: "emergency")
-  }
-
-  if opening.is_up(schedule.plan, now) {
-    fail error.conflict("The bridge is already up.", code: "too_late")
-  }
-
-  joining = find_waiting(state, bridge, sent.boats)
-
-  // Low boats alone change nothing, so they're only told to pass underneath.
-  adds_tall_boat = joining.any(boat => boat.needs_opening(schedule.plan))
-  if adds_tall_boat and state.began_under_earlier_plan(opening) {
-    fail error.conflict("The plan has changed since the opening began.", code: "too_late")
-  }
-
-  Question {
-    schedule,
-    id,
-    start: span.start,
-    boats: if adds_tall_boat { opening.boats() + joining } else { joining },
-    named: joining,
-    waiting: state.waiting_boats(bridge),
-    latest_offer: span.start,  // Other boats count on this time, so no other is offered.
-  }
-}
-
 // Adds boats to an opening, which is decided again at its new length.
 fn join(keeper: Keeper, request: Request, bridge: BridgeId, id: Int, sent: Named) -> Response {
   earlier = look_ahead(request, (state, now) => {
-    question = joining_question(state, bridge, id, sent, now)
+    question = joins.question(state, bridge, id, sent.boats, now)
     question.answer(question.decide())
   })
 
   database.write(request, keeper, (state, tx) => {
-    question = joining_question(state, bridge, id, sent, dutch_time.second_of(tx.now))
+    question = joins.question(state, bridge, id, sent.boats, dutch_time.second_of(tx.now))
     decision = question.decide()
     answer = question.confirm(decision, earlier)
     match decision {
@@ -207,7 +151,7 @@ fn join(keeper: Keeper, request: Request, bridge: BridgeId, id: Int, sent: Named
       :refused(_, _) => refusal(answer)
       :allowed(quote) => {
         opening = state.opening(bridge, id)
-        joined = state.take_tall_boats(bridge, find_waiting(state, bridge, sent.boats))
+        joined = state.take_tall_boats(bridge, state.find_waiting(bridge, sent.boats))
         state.save(Opening {
           ..opening,
           slot: quote.slot,

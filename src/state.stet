@@ -143,6 +143,13 @@ pub fn State.waiting_boats(self, bridge: Str) -> List<Boat> {
   @waiting.all().under(bridge).values()
 }
 
+pub fn State.find_waiting(self, bridge: Str, ids: [Int]) -> List<Boat> {
+  ids.map(id => {
+    @waiting.get((bridge, id))
+      else fail error.conflict("Boat {id} isn't waiting here.", code: "not_waiting")
+  })
+}
+
 // Takes those of these boats that need an opening off the waiting list, and returns them.
 pub fn State.take_tall_boats(edit self, bridge: Str, boats: [Boat]) -> List<Boat> {
   plan = @plan(bridge)
