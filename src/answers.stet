@@ -75,7 +75,7 @@ spec fn names_exactly(view: QuoteView, sharers: [Boat]) -> Bool {
 
 // This searches for other times, for boats that could share and, after a refusal, for one of
 // `joinable` to join instead. That can take seconds.
-pub fn Question.answer(self, decision: Decision, joinable: [Joinable] = []) -> Answer {
+pub fn Question.answer(self, decision: Decision, joinable: [Joinable]) -> Answer {
   claim @tells(result, decision)
   claim if decision is :refused(_, quote) and @latest_offer is some(latest) {
     offers = advice.offers(@schedule, quote, @boats, latest)

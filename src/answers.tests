@@ -17,7 +17,7 @@ fn question(schedule: Schedule, waiting: [Boat]) -> Question {
 fn confirmed(schedule: Schedule, waiting: [Boat]) -> List<Int> {
   read = question(booked_at([]), [boat(1), boat(2), boat(3)])
   write = question(schedule, waiting)
-  answer = write.confirm(write.decide(), read.answer(read.decide()))
+  answer = write.confirm(write.decide(), read.answer(read.decide(), []))
   opening = answer.opening else panic("it should be allowed")
   opening.could_share.map(name => name.id)
 }

@@ -2,13 +2,16 @@
 import error
 import json { Json }
 import server/http { Request, Response }
+import server/saved_state { Tx }
 import server/verbs { Verbs }
 import ./accounts { Keeper, keeper_name }
 import ./answers { Answer, ChoiceList, Question }
+import ./boats { Boat }
 import ./choices { Search }
 import ./dutch_time
 import ./joins
-import ./state { BridgeId, Opening, Purpose, State, database }
+import ./schedule { Quote }
+import ./state { BridgeId, Opening, State, database }
 import ./views { OpeningView }
 
 const max_days_ahead = 7
@@ -24,6 +27,8 @@ pub fn add_routes(edit router: http.Router<Text>) {
 
 type BoatIds = List<Int>
   where not it.is_empty() and Set.of(it).size == it.size, "must name at least one boat, each once"
+
+data Named is Json { boats: BoatIds }
 
 // Without `at`, the opening is for now.
 data Wanted is Json { boats: BoatIds, at: Moment? = none }
@@ -41,33 +46,63 @@ fn Wanted.start(self, now: Int) -> Int {
   start
 }
 
-fn question_for(state: State, bridge: Str, wanted: Wanted, now: Int) -> Question {
+fn Wanted.question(self, state: State, bridge: Str, now: Int) -> Question {
   schedule = state.schedule_after(bridge, now)
-  start = wanted.start(now)
-  named = state.find_waiting(bridge, wanted.boats)
+  start = @start(now)
+  named = state.find_waiting(bridge, @boats)
   Question {
     schedule,
     id: state.next_id(),
     start,
-    boats: named,
     named,
+    boats: named,
     waiting: state.waiting_boats(bridge),
     latest_offer: latest_start(now),
   }
 }
 
+// A keeper asks for a new opening, or for more boats to share the one that has this id.
+type Ask = open(Wanted) | join(id: Int, boats: BoatIds)
+
+fn Ask.question(self, state: State, bridge: Str, now: Int) -> Question {
+  match self {
+    :open(wanted) => wanted.question(state, bridge, now)
+    :join(id, boats) => joins.question(state, bridge, id, boats, now)
+  }
+}
+
 // Only for a read, since it makes the searches.
-fn full_answer(state: State, bridge: Str, wanted: Wanted, now: Int) -> Answer {
-  question = question_for(state, bridge, wanted, now)
+fn Ask.full_answer(self, state: State, bridge: Str, now: Int) -> Answer {
+  question = @question(state, bridge, now)
   decision = question.decide()
-  joinable = if decision is :refused(_, _) { joins.joinable(state, bridge, now) } else { [] }
-  question.answer(decision, joinable)
+  may_join_instead = self is :open(_) and decision is :refused(_, _)
+  question.answer(decision, if may_join_instead { joins.joinable(state, bridge, now) } else { [] })
 }
 
 // Answers as `request_opening` would, but saves nothing.
 fn preview(_: Keeper, request: Request, bridge: BridgeId, wanted: Wanted) -> Answer {
   now = dutch_time.second_of(Clock.now())
-  database.read(request, state => full_answer(state, bridge, wanted, now))
+  database.read(request, state => Ask.open(wanted).full_answer(state, bridge, now))
+}
+
+fn request_opening(keeper: Keeper, request: Request, bridge: BridgeId, wanted: Wanted) -> Response {
+  ask = Ask.open(wanted)
+  earlier = look_ahead(request, bridge, ask)
+  if earlier is some(answer) and answer.decision is :refused { return refusal(answer) }
+
+  response = decide_and_save(keeper, request, bridge, ask, earlier)
+  if response.status != 409 { return response }
+
+  // Another write got in first, so there are other times to look for after all.
+  later = look_ahead(request, bridge, ask)
+  if later is some(answer) and answer.decision is :refused { refusal(answer) } else { response }
+}
+
+// Adds boats to an opening, which is decided again at its new length. A refused join suggests
+// nothing else, so the write's own refusal is complete.
+fn join(keeper: Keeper, request: Request, bridge: BridgeId, id: Int, sent: Named) -> Response {
+  ask = Ask.join(id, sent.boats)
+  decide_and_save(keeper, request, bridge, ask, look_ahead(request, bridge, ask))
 }
 
 // Answers a question before its write. The search for other times and for boats that could share
@@ -75,53 +110,61 @@ fn preview(_: Keeper, request: Request, bridge: BridgeId, wanted: Wanted) -> Ans
 //
 // It's none for a request that doesn't fit. That may repeat one that was allowed, which only the
 // write can tell.
-fn look_ahead(request: Request, ask: fn(State, Int) -> Answer fails error.Error) -> Answer? {
+fn look_ahead(request: Request, bridge: Str, ask: Ask) -> Answer? {
   now = dutch_time.second_of(Clock.now())
   database.read(request, state => {
-    answer = ask(state, now) catch error.Error { status: 400 | 404 | 409, .. } { return none }
+    answer = ask.full_answer(state, bridge, now) catch error.Error { status: 400 | 404 | 409, .. } {
+      return none
+    }
+
     some(answer)
   })
 }
 
-fn refusal(answer: Answer) -> Response { http.json(409, json.encode(answer)) }
-
-fn request_opening(keeper: Keeper, request: Request, bridge: BridgeId, wanted: Wanted) -> Response {
-  earlier = look_ahead(request, (state, now) => full_answer(state, bridge, wanted, now))
-  if earlier is some(answer) and answer.decision is :refused { return refusal(answer) }
-
-  response = database.write(request, keeper, (state, tx) => {
-    now = dutch_time.second_of(tx.now)
-    question = question_for(state, bridge, wanted, now)
+// It decides afresh, since the bridge may have changed since `earlier` was found.
+fn decide_and_save(
+  keeper: Keeper,
+  request: Request,
+  bridge: Str,
+  ask: Ask,
+  earlier: Answer?,
+) -> Response {
+  database.write(request, keeper, (state, tx) => {
+    question = ask.question(state, bridge, dutch_time.second_of(tx.now))
     decision = question.decide()
     answer = question.confirm(decision, earlier)
     match decision {
       :no_opening_needed => http.json_of(200, answer)
       :refused(_, _) => refusal(answer)
       :allowed(quote) => {
-        id = state.new_id()
-        purpose = Purpose.boats(state.take_tall_boats(bridge, question.boats))
-        state.save(Opening {
-          bridge,
-          slot: quote.slot,
-          purpose,
-          keeper: keeper_name(tx),
-          requested_at: now,
-        })
-
-        state.save_slots(bridge, quote.slots)
-        http.json_of(201, Answer { ..answer, id })
+        id = ask.save(edit state, tx, bridge, question.named, quote)
+        http.json_of(if ask is :open(_) { 201 } else { 200 }, Answer { ..answer, id })
       }
     }
   })
-
-  if response.status != 409 { return response }
-
-  // Another write got in first, so there are other times to look for after all.
-  later = look_ahead(request, (state, now) => full_answer(state, bridge, wanted, now))
-  if later is some(answer) and answer.decision is :refused { refusal(answer) } else { response }
 }
 
-data Named is Json { boats: BoatIds }
+// Moves the named boats that are tall into the opening, saves the charges, and returns its id.
+fn Ask.save(self, edit state: State, tx: Tx, bridge: Str, named: [Boat], quote: Quote) -> Int {
+  (slot, tall) = (quote.slot, state.take_tall_boats(bridge, named))
+  id = match self {
+    :open(_) => {
+      (keeper, requested_at) = (keeper_name(tx), dutch_time.second_of(tx.now))
+      state.save(Opening { bridge, slot, purpose: :boats(tall), keeper, requested_at })
+      state.new_id()  // The slot has `next_id`, which this uses up.
+    }
+    :join(joined, _) => {
+      booked = state.opening(bridge, joined)
+      state.save(Opening { ..booked, slot, purpose: :boats(booked.boats() + tall) })
+      joined
+    }
+  }
+
+  state.save_slots(bridge, quote.slots)
+  id
+}
+
+fn refusal(answer: Answer) -> Response { http.json(409, json.encode(answer)) }
 
 fn list_choices(_: Keeper, request: Request, bridge: BridgeId, sent: Named) -> ChoiceList {
   now = dutch_time.second_of(Clock.now())
@@ -133,36 +176,6 @@ fn list_choices(_: Keeper, request: Request, bridge: BridgeId, sent: Named) -> C
     now,
     latest_start: latest_start(now),
   }))
-}
-
-// Adds boats to an opening, which is decided again at its new length.
-fn join(keeper: Keeper, request: Request, bridge: BridgeId, id: Int, sent: Named) -> Response {
-  earlier = look_ahead(request, (state, now) => {
-    question = joins.question(state, bridge, id, sent.boats, now)
-    question.answer(question.decide())
-  })
-
-  database.write(request, keeper, (state, tx) => {
-    question = joins.question(state, bridge, id, sent.boats, dutch_time.second_of(tx.now))
-    decision = question.decide()
-    answer = question.confirm(decision, earlier)
-    match decision {
-      :no_opening_needed => http.json_of(200, answer)
-      :refused(_, _) => refusal(answer)
-      :allowed(quote) => {
-        opening = state.opening(bridge, id)
-        joined = state.take_tall_boats(bridge, state.find_waiting(bridge, sent.boats))
-        state.save(Opening {
-          ..opening,
-          slot: quote.slot,
-          purpose: :boats(opening.boats() + joined),
-        })
-
-        state.save_slots(bridge, quote.slots)
-        http.json_of(200, Answer { ..answer, id })
-      }
-    }
-  })
 }
 
 fn show(_: Keeper, request: Request, bridge: BridgeId, id: Int) -> OpeningView {
