@@ -197,7 +197,7 @@ fn record_correction(
 
     ordinary = coming.filter(it => not it.is_emergency()).map(it => it.slot.span)
     schedule = state.schedule_after(bridge, now)
-    quote = match schedule.decide_again(opening_id, start, boats, ordinary) {
+    quote = match schedule.decide(opening_id, start, boats, :booking(ordinary)) {
       :allowed(allowed) => allowed
       :no_opening_needed => fail conflict(opening_id, "wouldn't be needed", "no_opening_needed")
       :refused(reason, _) => fail conflict(opening_id, problem(reason), reason.name)

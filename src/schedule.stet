@@ -1,4 +1,4 @@
-// A bridge's coming openings, and the decision on a new one.
+// A bridge's coming openings, and the decision on one that's new or changed.
 //
 // Openings are charged in the order that they start, each for what it adds to those before it. So
 // adding, lengthening or removing one also changes the charges of those that its queue reaches.
@@ -52,6 +52,19 @@ pub data Quote { slot: Slot, slots: List<Slot> }
 
 pub type Refusal = outside_boat_times | banned | bridge_busy | over_allowance
 pub type Decision = no_opening_needed | allowed(Quote) | refused(Refusal, Quote)
+
+// The terms on which an ordinary opening is decided. They differ only in whose times count, and in
+// which openings are in its way.
+pub type Terms =
+  // For a new opening or a join. Only tall boats' times count, and every opening is in its way.
+  | request
+  // For a booked opening, once a boat is corrected or a plan is entered. A low boat's times count
+  // too, since that boat stays in it. Only these ordinary openings are in its way, since an
+  // emergency may already overlap it.
+  | booking(ordinary: [Span])
+
+// A decision that leaves the allowance out, and so needs no charges.
+pub type Fit = no_opening_needed | fits(Span) | refused(Refusal, Span)
 
 spec fn Schedule.queue_before(self, slots: [Slot], index: Int) -> Queue {
   if 0 < index <= slots.size { slots[index - 1].delay.longest } else { @previous }
@@ -119,10 +132,10 @@ pub spec fn Schedule.is_quote_for(self, span: Span, quote: Quote) -> Bool {
     }
 }
 
-// A tall boat wouldn't be there yet, or couldn't wait that long.
-pub spec fn Schedule.misses_boat(self, start: Int, boats: [Boat]) -> Bool {
+// A boat whose times count wouldn't be there yet, or couldn't wait that long.
+spec fn Schedule.misses_boat(self, start: Int, boats: [Boat], terms: Terms) -> Bool {
   any boat in boats {
-    boat.height_cm >= @plan.clearance_cm and boat.is_outside_times(start)
+    (boat.height_cm >= @plan.clearance_cm or terms is :booking(_)) and boat.is_outside_times(start)
   }
 }
 
@@ -136,9 +149,12 @@ pub spec fn Schedule.overlaps(self, span: Span) -> Bool {
   }
 }
 
-spec fn Span.overlaps_any(self, spans: [Span]) -> Bool {
-  any span in spans {
-    span.id != @id and not (span.end <= @start or @end <= span.start)
+spec fn Schedule.is_blocked(self, span: Span, terms: Terms) -> Bool {
+  match terms {
+    :request => @overlaps(span)
+    :booking(ordinary) => any other in ordinary {
+      other.id != span.id and not (other.end <= span.start or span.end <= other.start)
+    }
   }
 }
 
@@ -158,7 +174,13 @@ pub spec fn Schedule.overspends(self, day: Date, slots: [Slot]) -> Bool {
 }
 
 // Decides on an ordinary opening. It takes the place of any opening that has the same id.
-pub fn Schedule.decide(self, id: Int, start: Int, boats: [Boat]) -> Decision {
+pub fn Schedule.decide(
+  self,
+  id: Int,
+  start: Int,
+  boats: [Boat],
+  terms: Terms = :request,
+) -> Decision {
   claim (result is :no_opening_needed)
     == every boat in boats { boat.height_cm < @plan.clearance_cm }
   claim if result is :allowed(quote) | :refused(_, quote) {
@@ -170,25 +192,36 @@ pub fn Schedule.decide(self, id: Int, start: Int, boats: [Boat]) -> Decision {
   }
 
   // Rule 10. This reason comes before the others.
-  claim (result is :refused(:outside_boat_times, _)) == @misses_boat(start, boats)
+  claim (result is :refused(:outside_boat_times, _))
+    == (result is not :no_opening_needed and @misses_boat(start, boats, terms))
   claim match result {
     :no_opening_needed | :refused(:outside_boat_times, _) => true
     :allowed(quote) => not @breaks_ban(quote.slot.span)
-      and not @overlaps(quote.slot.span)
+      and not @is_blocked(quote.slot.span, terms)
       and every day: Date { not @overspends(day, quote.slots) }
     :refused(:banned, quote) => @breaks_ban(quote.slot.span)
-    :refused(:bridge_busy, quote) => @overlaps(quote.slot.span)
+    :refused(:bridge_busy, quote) => @is_blocked(quote.slot.span, terms)
     :refused(:over_allowance, quote) => any day: Date { @overspends(day, quote.slots) }
   }
 
+  match @fit(id, start, boats, terms) {
+    :no_opening_needed => :no_opening_needed
+    :refused(reason, span) => :refused(reason, @quote(span))
+    :fits(span) => {
+      quote = @quote(span)
+      if @is_overspent_by(quote.slots) { :refused(:over_allowance, quote) } else { :allowed(quote) }
+    }
+  }
+}
+
+// Times an opening for these boats, and finds the first reason against it other than its cost.
+pub fn Schedule.fit(self, id: Int, start: Int, boats: [Boat], terms: Terms) -> Fit {
   seconds = opening_seconds(@plan, boats) else return :no_opening_needed
   span = Span { id, start, end: start + seconds }
-  quote = @quote(span)
-  if not @suits_boats(start, boats) { return :refused(:outside_boat_times, quote) }
-  if @plan.has_ban_during(span.start, span.end) { return :refused(:banned, quote) }
-  if @is_busy_during(span) { return :refused(:bridge_busy, quote) }
-  if @is_overspent_by(quote.slots) { return :refused(:over_allowance, quote) }
-  :allowed(quote)
+  if not @suits_boats(start, boats, terms) { return :refused(:outside_boat_times, span) }
+  if @plan.has_ban_during(span.start, span.end) { return :refused(:banned, span) }
+  if @runs_into_another(span, terms) { return :refused(:bridge_busy, span) }
+  :fits(span)
 }
 
 // The opening, if `decide` allows it. A search tries hundreds of times, so this doesn't charge the
@@ -202,51 +235,9 @@ pub fn Schedule.if_allowed(self, id: Int, start: Int, boats: [Boat]) -> Quote? {
     if decision is :allowed(quote) { result == quote }
   }
 
-  if not @suits_boats(start, boats) { return none }
+  if not @suits_boats(start, boats, :request) { return none }
   :allowed(quote) = @decide(id, start, boats) else return none
   quote
-}
-
-// Decides whether a booked opening can stand with its boats as they've been corrected. It's laxer
-// than `decide` in that only the `ordinary` openings are in its way, since an emergency may already
-// overlap it. It's stricter in that a low boat's times count, since that boat stays in it.
-pub fn Schedule.decide_again(
-  self,
-  id: Int,
-  start: Int,
-  boats: [Boat],
-  ordinary: [Span],
-) -> Decision {
-  claim (result is :no_opening_needed)
-    == every boat in boats { boat.height_cm < @plan.clearance_cm }
-  claim if result is :allowed(quote) | :refused(_, quote) {
-    span = quote.slot.span
-    span.id == id
-      and span.start == start
-      and opening_seconds(@plan, boats) == span.end - start
-      and @is_quote_for(span, quote)
-  }
-
-  claim match result {
-    :no_opening_needed => true
-    :allowed(quote) => (every boat in boats { not boat.is_outside_times(start) })
-      and not @breaks_ban(quote.slot.span)
-      and not quote.slot.span.overlaps_any(ordinary)
-      and every day: Date { not @overspends(day, quote.slots) }
-    :refused(:outside_boat_times, _) => any boat in boats { boat.is_outside_times(start) }
-    :refused(:banned, quote) => @breaks_ban(quote.slot.span)
-    :refused(:bridge_busy, quote) => quote.slot.span.overlaps_any(ordinary)
-    :refused(:over_allowance, quote) => any day: Date { @overspends(day, quote.slots) }
-  }
-
-  seconds = opening_seconds(@plan, boats) else return :no_opening_needed
-  span = Span { id, start, end: start + seconds }
-  quote = @quote(span)
-  if not boats.all(boat => boat.can_pass_at(start)) { return :refused(:outside_boat_times, quote) }
-  if @plan.has_ban_during(span.start, span.end) { return :refused(:banned, quote) }
-  if ordinary.any(other => span.clashes_with(other)) { return :refused(:bridge_busy, quote) }
-  if @is_overspent_by(quote.slots) { return :refused(:over_allowance, quote) }
-  :allowed(quote)
 }
 
 // Charges the whole schedule with this opening in it, without asking whether it's allowed.
@@ -288,10 +279,22 @@ pub fn Schedule.charge(self, spans: [Span]) -> List<Slot> {
   slots
 }
 
-fn Schedule.suits_boats(self, start: Int, boats: [Boat]) -> Bool {
-  claim result == not @misses_boat(start, boats)
+fn Schedule.suits_boats(self, start: Int, boats: [Boat], terms: Terms) -> Bool {
+  claim result == not @misses_boat(start, boats, terms)
 
-  boats.all(boat => not boat.needs_opening(@plan) or boat.can_pass_at(start))
+  match terms {
+    :request => boats.all(boat => not boat.needs_opening(@plan) or boat.can_pass_at(start))
+    :booking(_) => boats.all(boat => boat.can_pass_at(start))
+  }
+}
+
+fn Schedule.runs_into_another(self, span: Span, terms: Terms) -> Bool {
+  claim result == @is_blocked(span, terms)
+
+  match terms {
+    :request => @is_busy_during(span)
+    :booking(ordinary) => ordinary.any(other => span.clashes_with(other))
+  }
 }
 
 pub fn Schedule.is_busy_during(self, span: Span) -> Bool {

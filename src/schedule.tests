@@ -75,7 +75,8 @@ test "an opening is refused if its queue would take tomorrow over its allowance"
 // The decision on the first opening, if these were its boats.
 fn Schedule.corrected(self, boats: [Boat]) -> Decision {
   Span { id, start, .. } = @slots[0].span
-  @decide_again(id, start, boats, @slots.map(slot => slot.span))
+  ordinary = @slots.map(slot => slot.span)
+  @decide(id, start, boats, :booking(ordinary))
 }
 
 fn taking(passage_seconds: Int) -> Boat { Boat { ..boat(0), passage_seconds } }
