@@ -6,10 +6,10 @@ import server/http { Request, Response }
 import server/verbs { Verbs }
 import ./accounts { Keeper }
 import ./boats { Boat, Direction, PassageSeconds }
+import ./bookings
 import ./dutch_time
 import ./plan { Centimeters, Name, Plan }
-import ./schedule { Refusal, Span }
-import ./state { BridgeId, State, database }
+import ./state { BridgeId, Opening, State, database }
 import ./views { OpeningView }
 
 // This counts the boats whose opening hasn't begun, so it also limits the size of a schedule.
@@ -170,8 +170,8 @@ fn record_correction(
   sent: Correction,
   now: Int,
 ) -> (Boat, Int?) {
-  // Rule 13. The waiting list is in the order of its keys, and an opening's key has its
-  // start and its id.
+  // Rule 13. The waiting list is in the order of its keys, and an opening's key has its start and
+  // its id.
   claim every key: (Text, Int) {
     (was, boat) = ((old state).waiting.row(key), state.waiting.row(key))
     boat?.id == was?.id and (key == (bridge, id) or boat == was)
@@ -187,39 +187,28 @@ fn record_correction(
   }
 
   coming = state.openings_after(bridge, now)
-  for opening in coming {
-    Span { id: opening_id, start, .. } = opening.slot.span
-    var boats = opening.boats()
-    place = boats.find_where(it => it.id == id) else continue
-    boat = sent.applied_to(boats[place], now)
-    if boat == boats[place] { return (boat, opening_id) }
-    boats[place] = boat
+  (index, place) = error.found(find_booked(coming, id))
+  slot = coming[index].slot
+  var boats = coming[index].boats()
+  boat = sent.applied_to(boats[place], now)
 
-    ordinary = coming.filter(it => not it.is_emergency()).map(it => it.slot.span)
-    schedule = state.schedule_after(bridge, now)
-    quote = match schedule.decide(opening_id, start, boats, :booking(ordinary)) {
-      :allowed(allowed) => allowed
-      :no_opening_needed => fail conflict(opening_id, "wouldn't be needed", "no_opening_needed")
-      :refused(reason, _) => fail conflict(opening_id, problem(reason), reason.name)
-    }
+  // If the clock has gone back past a new plan, deciding again could change the opening anyway.
+  if boat == boats[place] { return (boat, slot.span.id) }
 
-    state.replace_boat(bridge, opening.slot, boat)
-    state.save_slots(bridge, quote.slots)
-    return (boat, opening_id)
+  boats[place] = boat
+  quote = bookings.quote_corrected(state.schedule_after(bridge, now), coming, slot.span, boats)
+  state.replace_boat(bridge, slot, boat)
+  state.save_slots(bridge, quote.slots)
+  (boat, slot.span.id)
+}
+
+// The index of the opening that has this boat, and the boat's place in it.
+fn find_booked(openings: [Opening], id: Int) -> (Int, Int)? {
+  for index, opening in openings {
+    if opening.boats().find_where(boat => boat.id == id) is some(place) { return (index, place) }
   }
 
-  fail error.not_found()
-}
-
-table problem(reason: Refusal) -> Literal {
-  :outside_boat_times => "would start outside the boat's times"
-  :banned             => "would be in a ban"
-  :bridge_busy        => "would run into the next one"
-  :over_allowance     => "would take a day over its allowance"
-}
-
-fn conflict(opening_id: Int, why: Literal, code: Literal) -> error.Error {
-  error.conflict("Opening {opening_id} {why}. Cancel it first.", code: "{code}")
+  none
 }
 
 // For a boat that has passed underneath or turned back.

@@ -7,11 +7,10 @@ import server/http { Request, Response }
 import server/rules
 import server/verbs { Verbs }
 import ./accounts { Engineer, Keeper }
-import ./boats
+import ./bookings
 import ./dutch_time
 import ./plan { Plan }
-import ./schedule { Span }
-import ./state { BridgeId, Opening, database }
+import ./state { BridgeId, database }
 import ./views { OpeningView }
 
 pub fn add_routes(edit router: http.Router<Text>) {
@@ -48,40 +47,11 @@ fn set_plan(engineer: Engineer, request: Request, bridge: BridgeId, plan: Plan) 
   database.write(request, engineer.caller, (state, tx) => {
     is_new = not state.bridges.has(bridge)
     now = dutch_time.second_of(tx.now)
-    spans = spans_under(plan, state.openings_after(bridge, now))
+    spans = bookings.spans_under(plan, state.openings_after(bridge, now))
     state.set_plan(bridge, plan, now)
     state.save_slots(bridge, state.schedule_after(bridge, now).charge(spans))
     http.json_of(if is_new { 201 } else { 200 }, plan)
   })
-}
-
-// A skipper has been promised each opening, so if the plan rules one out, someone has to cancel it.
-fn spans_under(plan: Plan, openings: [Opening]) -> List<Span> {
-  var spans = List<Span>(), last_ordinary: Span? = none
-  for opening in openings {
-    if opening.is_emergency() {
-      spans.push(opening.slot.span)
-      continue
-    }
-
-    Span { id, start, .. } = opening.slot.span
-    seconds =
-      boats.opening_seconds(plan, opening.boats()) else fail conflict(id, "wouldn't be needed")
-    span = Span { id, start, end: start + seconds }
-    if plan.has_ban_during(start, span.end) { fail conflict(id, "would be in a ban") }
-    if last_ordinary is some(earlier) and start < earlier.end {
-      fail conflict(earlier.id, "would run into the next one")
-    }
-
-    spans.push(span)
-    last_ordinary = span
-  }
-
-  spans
-}
-
-fn conflict(id: Int, problem: Literal) -> error.Error {
-  error.conflict("Opening {id} {problem}. Cancel it first.", code: "opening_conflicts")
 }
 
 data DayView is Json {

@@ -47,6 +47,10 @@ pub data Schedule {
   charged: Map<Date, Int>,  // Each day's total, which includes `slots`.
 }
 
+pub fn Schedule.empty(take plan: Plan) -> Schedule {
+  Schedule { plan, previous: queue.never_stopped, slots: [], charged: Map() }
+}
+
 // What an opening would do. `slots` is the whole schedule with it.
 pub data Quote { slot: Slot, slots: List<Slot> }
 

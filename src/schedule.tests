@@ -4,8 +4,7 @@ import ./traffic { Band, Traffic }
 
 // The sample bridge, after it has allowed a five-minute opening at each of these times.
 pub fn booked_at(starts: [Int], daily_allowance: Int = 50_000) -> Schedule {
-  plan = Plan { ..samples.plan(), daily_allowance }
-  var schedule = Schedule { plan, previous: queue.never_stopped, slots: [], charged: Map() }
+  var schedule = Schedule.empty(Plan { ..samples.plan(), daily_allowance })
   for id, start in starts {
     :allowed(quote) = schedule.decide(id, start, [boat(id)]) else panic("it should be allowed")
     schedule.slots = quote.slots
