@@ -1,4 +1,6 @@
-// The stored data, and the rules that every change to it has to follow.
+// The stored data, and the ways to read and change it.
+part state/rules
+
 import error
 import time { Date }
 import server/saved_state { Tx }
@@ -44,12 +46,6 @@ pub fn Opening.is_emergency(self) -> Bool { @purpose is :emergency(_) }
 // An opening's length supposes that all of its boats are there once the bridge is up.
 pub fn Opening.is_up(self, plan: Plan, now: Int) -> Bool {
   now >= min(@slot.span.start + plan.raising_seconds, @slot.span.end)
-}
-
-fn Opening.follows(self, plan: Plan) -> Bool {
-  Span { start, end, .. } = @slot.span
-  @is_emergency()
-    or (opening_seconds(plan, @boats()) == end - start and not plan.has_ban_during(start, end))
 }
 
 // The bridge, the start and the id, which is the order in which openings are charged.
@@ -294,125 +290,4 @@ fn State.refund(edit self, key: OpeningKey) {
 
 fn State.add_charge(edit self, bridge: Str, day: Date, amount: Int) {
   @charged.put((bridge, day), @charged_on(bridge, day) + amount)
-}
-
-// Whether this opening is clear of the ordinary ones that come just before and after it.
-fn State.is_clear_of_neighbors(self, key: OpeningKey, span: Span) -> Bool {
-  for row in @openings.all().under(key.0).before(key).reversed() {
-    earlier = row.value()
-    if earlier.is_emergency() { continue }
-    if earlier.slot.span.end > span.start { return false }
-    break
-  }
-
-  @openings.all()
-    .under(key.0)
-    .after(key)
-    .before((key.0, span.end))
-    .values()
-    .all(later => later.is_emergency())
-}
-
-pub State is saved_state.Stored {
-  keeps_members = true
-
-  // This runs after every change. If a rule is broken, nothing is saved.
-  fn rules(before: State, after: State, edit tx: Tx) {
-    State { bridges, waiting: _, openings, charged, allowances: _, last_id: _ } = after
-
-    is_engineer = tx.role >= accounts.Role.engineer.rank
-    keeps_plans = bridges.all_changes(before.bridges, (_, _, _) => false)
-    tx.guard_rule("only an engineer changes a plan", is_engineer or keeps_plans)
-
-    totals_add_up = openings.totals_match(
-      before.openings,
-      key: opening => (opening.bridge, opening.slot.day),
-      amount: opening => opening.slot.delay.charge,
-      totals: charged,
-      totals_before: before.charged,
-      total: total => total,
-    )
-    tx.guard_rule("a day's total is the sum of its charges", totals_add_up)
-
-    now = dutch_time.second_of(tx.now)
-    within_allowance = charged.all_changes(
-      before.charged,
-      ((bridge, day), old_total, new_total) => {
-        total = new_total else 0
-        allowance = after.allowance_on(bridge, day, now)
-        total <= (old_total else 0) or (allowance is some(most) and total <= most)
-      },
-    )
-
-    // An emergency may overspend a day, and so may recharging openings that were already allowed.
-    changes_no_boat = openings.all_changes(before.openings, (_, old_row, new_row) => {
-      row = new_row else return true
-      row.is_emergency() or old_row?.purpose == row.purpose
-    })
-
-    tx.guard_rule("no boat takes a day over its allowance", within_allowance or changes_no_boat)
-
-    follows_plan = openings.all_changes(before.openings, (_, old_row, new_row) => {
-      row = new_row else return true
-      (old_row?.slot.span == row.slot.span and old_row?.purpose == row.purpose)
-        or (bridges.get(row.bridge) is some(plan) and row.follows(plan))
-    })
-
-    // A new plan could also break that rule by leaving an opening as it was.
-    suits_openings = bridges.all_changes(before.bridges, (bridge, _, new_plan) => {
-      plan = new_plan else return false
-      after.openings_after(bridge, now).all(opening => opening.follows(plan))
-    })
-
-    tx.guard_rule(
-      "an ordinary opening is as long as its tall boats need, and outside the bans",
-      follows_plan and suits_openings,
-    )
-
-    suits_boats = openings.all_changes(before.openings, (_, _, new_row) => {
-      row = new_row else return true
-      row.boats().all(boat => boat.can_pass_at(row.slot.span.start))
-    })
-
-    tx.guard_rule("no boat is in an opening that starts outside its times", suits_boats)
-
-    is_filed_by_start = openings.all_changes(before.openings, (key, _, new_row) => {
-      row = new_row else return true
-      key == key_of(row.bridge, row.slot) and row.slot.day == dutch_time.date(row.slot.span.start)
-    })
-
-    tx.guard_rule("an opening is charged to the day on which it starts", is_filed_by_start)
-
-    keeps_apart = openings.all_changes(before.openings, (key, old_row, new_row) => {
-      row = new_row else return true
-      row.is_emergency()
-        or old_row?.slot.span == row.slot.span
-        or after.is_clear_of_neighbors(key, row.slot.span)
-    })
-
-    tx.guard_rule("ordinary openings don't overlap", keeps_apart)
-
-    keeps_emergencies = openings.all_changes(before.openings, (_, old_row, new_row) => {
-      was = old_row else return true
-      not was.is_emergency()
-        or (new_row is some(row) and row.slot.span == was.slot.span and row.purpose == was.purpose)
-    })
-
-    tx.guard_rule("an emergency stays on record", keeps_emergencies)
-
-    only_grows = openings.all_changes(before.openings, (_, old_row, new_row) => {
-      (was, row) = (old_row?.slot else return true, new_row?.slot else return true)
-      was.span.start > now
-        or (row.span.end >= was.span.end and row.delay.charge >= was.delay.charge)
-    })
-
-    tx.guard_rule("an opening that has begun never gets shorter or cheaper", only_grows)
-
-    keeps_past = openings.all_changes(
-      before.openings,
-      ((_, start, _), _, new_row) => new_row is not none or start > now,
-    )
-    kept_past = tx.keeps_rule("an opening that has begun is never removed", keeps_past)
-    proved require kept_past
-  }
 }
