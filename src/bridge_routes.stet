@@ -1,10 +1,8 @@
 // The routes by which engineers enter bridges, and anyone on the staff reads their days.
 import error
 import json { Json }
-import tasks
 import time { Date }
 import server/http { Request, Response }
-import server/rules
 import server/verbs { Verbs }
 import ./accounts { Engineer, Keeper }
 import ./bookings
@@ -20,8 +18,6 @@ pub fn add_routes(edit router: http.Router<Text>) {
 
   // allow(mass-assignment): a plan holds only what an engineer enters.
   router.write("PUT /bridges/:bridge", set_plan)
-
-  router.background(keep_allowances_recorded)
 }
 
 type PageSize = Int where 1 <= it <= 200
@@ -79,19 +75,4 @@ fn show_day(_: Keeper, request: Request, bridge: BridgeId, day: Date, paging: Pa
       next: page.next,
     }
   })
-}
-
-// Rule 14. Nothing announces that the clock has been set back, and the day may end with no other
-// write, so this keeps looking.
-fn keep_allowances_recorded() {
-  loop {
-    today = dutch_time.date(dutch_time.second_of(Clock.now()))
-    if not database.state().misrecorded_bridges(today).is_empty() {
-      database.change(rules.no_caller(), (state, tx) => {
-        state.record_allowances(dutch_time.date(dutch_time.second_of(tx.now)))
-      })
-    }
-
-    if tasks.sleep(5s) is not :woke { return }
-  }
 }

@@ -26,6 +26,7 @@ fn add_routes(edit router: http.Router<Text>) {
   opening_routes.add_routes(edit router)
   emergency_routes.add_routes(edit router)
   router.health("/healthz", () => true)
+  router.background(state.maintain_allowance_history)
 }
 
 fn sign_in(request: http.SignInRequest) -> auth.SignIn<Text> {

@@ -1,8 +1,10 @@
 // The stored data, and the ways to read and change it.
-part state/rules
+part state/allowances, state/old_allowances, state/rules
 
 import error
+import tasks
 import time { Date }
+import server/rules
 import server/saved_state { Tx }
 import server/store
 import ./accounts
@@ -84,54 +86,8 @@ pub fn State.set_plan(edit self, bridge: Str, take plan: Plan, now: Int) {
     @save(Opening { ..last, queue_at_new_plan: left })
   }
 
-  // It also replaces any that were entered while the clock showed a later day.
-  today = dutch_time.date(now)
-  for key in @allowances.all().under(bridge).after((bridge, today)).keys() {
-    @allowances.remove(key)
-  }
-
-  @allowances.put((bridge, today), plan.daily_allowance)
+  @start_allowance(bridge, plan.daily_allowance, dutch_time.date(now))
   @bridges.put(bridge, plan)
-}
-
-// A past day keeps the allowance that it ended with. A day before the bridge was entered has none.
-pub fn State.allowance_on(self, bridge: Str, day: Date, now: Int) -> Int? {
-  if day < dutch_time.date(now) { return @recorded_allowance(bridge, day) }
-  @bridges.get(bridge)?.daily_allowance
-}
-
-fn State.recorded_allowance(self, bridge: Str, day: Date) -> Int? {
-  latest = @allowances.all().under(bridge).through((bridge, day)).reversed().limit(1).values()
-  latest.first()
-}
-
-// Data from an earlier version may end with allowances that a fast clock dated after the plan that
-// replaced them.
-fn State.replaced_allowances(self, bridge: Str) -> List<(Text, Date)> {
-  present = @plan(bridge).daily_allowance
-  var replaced = List<(Text, Date)>()
-  for row in @allowances.all().under(bridge).reversed() {
-    if row.value() == present { break }
-    replaced.push(row.key())
-  }
-
-  replaced
-}
-
-// The bridges whose present allowance wouldn't stay on record as days end. That happens when the
-// clock is set back to before the day on which a plan was entered.
-pub fn State.misrecorded_bridges(self, today: Date) -> List<Text> {
-  @bridges.all().keys().filter(bridge => {
-    @recorded_allowance(bridge, today) != @plan(bridge).daily_allowance
-      or not @replaced_allowances(bridge).is_empty()
-  })
-}
-
-pub fn State.record_allowances(edit self, today: Date) {
-  for bridge in @misrecorded_bridges(today) {
-    for key in @replaced_allowances(bridge) { @allowances.remove(key) }
-    @allowances.put((bridge, today), @plan(bridge).daily_allowance)
-  }
 }
 
 // In the order that they were entered.

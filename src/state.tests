@@ -205,15 +205,17 @@ test "a replaced allowance that an earlier version left on record is removed" {
   state.set_allowance(10_000, 2)
   state.allowances.put(("magere", dutch_time.date(march(3))), 50_000)
   today = dutch_time.date(march(each(2..6)))
-  state.record_allowances(today)
+  expect state.has_leftover_allowances()
+  state.remove_leftover_allowances(today)
   expect state.past_allowances() == [70_000, 10_000, 10_000, 10_000]
-  expect state.misrecorded_bridges(today).is_empty()
+  expect not state.has_leftover_allowances() and state.bridges_ahead_of_clock(today).is_empty()
 }
 
 test "past days keep their allowances if the machine starts with its clock in 1970" {
   var state = State {}
   state.set_allowance(70_000, 1)
   state.set_allowance(10_000, 3)
-  state.record_allowances(dutch_time.date(0))
+  state.remove_leftover_allowances(dutch_time.date(0))
+  state.follow_clock_back(dutch_time.date(0))
   expect state.past_allowances() == [70_000, 70_000, 10_000, 10_000]
 }
