@@ -4,10 +4,10 @@ import error
 import ./boats { Boat }
 import ./schedule { Quote, Refusal, Schedule, Span }
 import ./state { Opening }
-import ./plan
+import ./plan { Plan }
 
 // Times a bridge's coming openings again, by a new plan. They stand whatever they now cost.
-pub fn spans_under(plan: plan.Plan, coming: [Opening]) -> List<Span> {
+pub fn spans_under(plan: Plan, coming: [Opening]) -> List<Span> {
   code: Literal = "opening_conflicts"
   schedule = Schedule.empty(plan)
   var spans = List<Span>(), ordinary = List<Span>()

@@ -30,7 +30,10 @@ pub data Opening {
   requested_at: Int,
 
   // What was left of its queue at the latest plan that was entered while it was the last to have
-  // begun. That plan's traffic only applies from there on.
+  // begun, or none if no plan was. This has two uses:
+  // - That plan's traffic only applies to the queue from there on (`latest_queue`).
+  // - It marks that a plan came after the start, which makes a join too late
+  //   (`began_under_earlier_plan`). So it's set even if the plan changes nothing.
   queue_at_new_plan: Queue? = none,
 }
 
@@ -203,7 +206,11 @@ pub fn State.save_slots(edit self, bridge: Str, slots: [Slot]) {
 
   for slot in slots {
     opening = @openings.get(key_of(bridge, slot)) else panic("a slot belongs to a saved opening")
-    if opening.slot != slot { @save(Opening { ..opening, slot, queue_at_new_plan: none }) }
+    if opening.slot == slot { continue }
+
+    // An opening that a plan has marked can be charged again once the clock is set back. What was
+    // left of its old queue no longer applies, and the next opening has to start from the new one.
+    @save(Opening { ..opening, slot, queue_at_new_plan: none })
   }
 }
 
