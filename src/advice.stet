@@ -12,12 +12,6 @@ pub const offer_window = 48 * 3_600
 // guide. The cheaper time then has to beat the next time instead.
 pub data Offers { next: Quote? = none, cheaper: Quote? = none }
 
-spec fn is_allowed(schedule: Schedule, id: Int, boats: [Boat], quote: Quote) -> Bool {
-  start = quote.slot.span.start
-  schedule.decide(id, start, boats) returns _
-    and schedule.decide(id, start, boats) == :allowed(quote)
-}
-
 // The times that NOTES.md says are offered, in numbers of its own.
 spec fn is_on_offer(refused: Quote, latest: Int, start: Int) -> Bool {
   asked = refused.slot.span.start
@@ -40,12 +34,10 @@ spec fn Offers.cost_to_beat(self, schedule: Schedule, refused: Quote) -> Int {
 // If this time would be allowed, the next time is no later. If it's also cheap enough, the cheaper
 // time is no later.
 spec fn Offers.cover(self, schedule: Schedule, refused: Quote, boats: [Boat], start: Int) -> Bool {
-  if schedule.decide(refused.slot.span.id, start, boats) returns decision {
-    if decision is :allowed(quote) {
-      starts_by(@next, start)
-        and (starts_by(@cheaper, start)
-          or schedule.cost_of(quote) >= @cost_to_beat(schedule, refused))
-    }
+  if schedule.allowed_quote(refused.slot.span.id, start, boats) is some(quote) {
+    starts_by(@next, start)
+      and (starts_by(@cheaper, start)
+        or schedule.cost_of(quote) >= @cost_to_beat(schedule, refused))
   }
 }
 
@@ -57,7 +49,7 @@ spec fn can_be_taken(
   offer: Quote,
 ) -> Bool {
   is_on_offer(refused, latest, offer.slot.span.start)
-    and is_allowed(schedule, refused.slot.span.id, boats, offer)
+    and schedule.allowed_quote(refused.slot.span.id, offer.slot.span.start, boats) == offer
 }
 
 // Offers for the boats that were refused this opening, which start no later than `latest`.
@@ -113,9 +105,7 @@ spec fn sharers_of(schedule: Schedule, span: Span, boats: [Boat], waiting: [Boat
   earlier = sharers_of(schedule, span, boats, waiting[..waiting.size - 1])
   shares = last.height_cm >= schedule.plan.clearance_cm
     and (every boat in boats { boat.id != last.id })
-    and boats.size + earlier.size < 1 << 48
-    and schedule.decide(span.id, span.start, boats + (earlier + [last])) returns _
-    and schedule.decide(span.id, span.start, boats + (earlier + [last])) is :allowed(_)
+    and schedule.allowed_quote(span.id, span.start, boats + (earlier + [last])) is not none
   if shares { earlier + [last] } else { earlier }
 }
 
@@ -129,7 +119,8 @@ pub fn sharing(schedule: Schedule, allowed: Quote, boats: [Boat], waiting: [Boat
 
   claim result.quote.slot.span.start == allowed.slot.span.start
   claim if not result.boats.is_empty() {
-    is_allowed(schedule, allowed.slot.span.id, boats + result.boats, result.quote)
+    Span { id, start, .. } = allowed.slot.span
+    schedule.allowed_quote(id, start, boats + result.boats) == result.quote
   }
 
   span = allowed.slot.span
@@ -154,10 +145,10 @@ pub fn still_sharing(schedule: Schedule, allowed: Quote, boats: [Boat], found: [
   claim result.boats.is_empty()
     or (result.boats == found
       and result.quote.slot.span.start == span.start
-      and is_allowed(schedule, span.id, boats + found, result.quote))
+      and schedule.allowed_quote(span.id, span.start, boats + found) == result.quote)
 
-  claim if schedule.decide(span.id, span.start, boats + found) returns decision {
-    if decision is :allowed(_) { result.boats == found }
+  claim if schedule.allowed_quote(span.id, span.start, boats + found) is not none {
+    result.boats == found
   }
 
   Span { id, start, .. } = allowed.slot.span

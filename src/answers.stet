@@ -129,10 +129,7 @@ spec fn Question.could_all_share(self, quote: Quote, sharers: [Boat]) -> Bool {
   Span { id, start, .. } = quote.slot.span
   (every boat in sharers {
     @waiting.has(boat) and boat.height_cm >= @schedule.plan.clearance_cm
-  })
-    and @boats.size + sharers.size <= 1 << 48
-    and @schedule.decide(id, start, @boats + sharers) returns _
-    and @schedule.decide(id, start, @boats + sharers) is :allowed(_)
+  }) and @schedule.allowed_quote(id, start, @boats + sharers) is not none
 }
 
 // The answer for a write, which makes no search. So it offers no other times, and of the boats that

@@ -88,7 +88,7 @@ fn convoy_seconds(plan: Plan, boats: [Boat], direction: Direction) -> Int {
 }
 
 pub proof fn low_boat_adds_no_time(plan: Plan, before: [Boat], low: Boat, after: [Boat]) {
-  require low.height_cm < plan.clearance_cm, before.size + after.size < 1 << 40
+  require low.height_cm < plan.clearance_cm, before.size + after.size < Size.max_items()
 
   claim opening_seconds(plan, before + [low] + after) == opening_seconds(plan, before + after)
 }

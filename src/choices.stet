@@ -24,18 +24,13 @@ pub data Search {
 
 // What this opening would add to the waiting, or none unless it would be allowed.
 spec fn allowed_cost(schedule: Schedule, id: Int, start: Int, boats: [Boat]) -> Int? {
-  if boats.size <= 1 << 48 and schedule.decide(id, start, boats) returns decision {
-    if decision is :allowed(quote) { return schedule.cost_of(quote) }
-  }
-
-  none
+  quote = schedule.allowed_quote(id, start, boats) else return none
+  schedule.cost_of(quote)
 }
 
 // Asking for this opening is allowed, with the choice's span and for its cost.
 spec fn Choice.is_granted(self, schedule: Schedule, id: Int, start: Int, boats: [Boat]) -> Bool {
-  boats.size <= 1 << 48
-    and schedule.decide(id, start, boats) returns _
-    and schedule.decide(id, start, boats) is :allowed(quote)
+  schedule.allowed_quote(id, start, boats) is some(quote)
     and quote.slot.span == @span
     and @span.id == id
     and @span.start == start

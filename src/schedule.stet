@@ -228,16 +228,21 @@ pub fn Schedule.fit(self, id: Int, start: Int, boats: [Boat], terms: Terms) -> F
   :fits(span)
 }
 
+// What claims mean by "would be allowed": the quote with which `decide` allows this request, or
+// none if it doesn't. A claim's own lists have no limit on their size, as when it joins two, but
+// code can only be given one that a List could hold.
+pub spec fn Schedule.allowed_quote(self, id: Int, start: Int, boats: [Boat]) -> Quote? {
+  if boats.size <= Size.max_items() and @decide(id, start, boats) returns decision {
+    if decision is :allowed(quote) { return quote }
+  }
+
+  none
+}
+
 // The opening, if `decide` allows it. A search tries hundreds of times, so this doesn't charge the
 // schedule for one that the boats' own times rule out.
 pub fn Schedule.if_allowed(self, id: Int, start: Int, boats: [Boat]) -> Quote? {
-  claim if result is some(quote) {
-    @decide(id, start, boats) returns _ and @decide(id, start, boats) == :allowed(quote)
-  }
-
-  claim if @decide(id, start, boats) returns decision {
-    if decision is :allowed(quote) { result == quote }
-  }
+  claim result == @allowed_quote(id, start, boats)
 
   if not @suits_boats(start, boats, :request) { return none }
   :allowed(quote) = @decide(id, start, boats) else return none
