@@ -60,6 +60,8 @@ pub fn Plan.has_ban_during(self, start: Int, end: Int) -> Bool {
 
     // Bans begin on the minute.
     next_minute = (second.floor_div(60) + 1) * 60
+
+    // So no second that's skipped is in a ban.
     prove every each in second..next_minute { not @forbids(each) }
 
     second = next_minute

@@ -242,8 +242,10 @@ fn follow(traffic: Traffic, from: Queue, so_far: Run, until: Int) -> Run {
     } else {
       seconds = if spare == 0 { available } else { min(available, run.queue.parts / spare) }
 
-      // The queue is still there a second before the end, and shrinks evenly all the way.
+      // The queue is still there a second before the end.
       proof steady(road, run.queue.at, seconds - 1, -spare)
+
+      // It shrinks evenly all the way.
       proof steady(road, run.queue.at, seconds, -spare)
       run = run.advanced(seconds, -spare)
     }
