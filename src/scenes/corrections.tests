@@ -313,18 +313,21 @@ test "an empty correction changes nothing, even if the clock has gone back past 
 
 test "of keepers who correct boats at once, only as many succeed as the allowance covers" {
   with_server(() => {
-    keeper = set_up_bridge(Plan { ..daily_ban_plan(), daily_allowance: 44_000 })
-    boats = List.filled_by(3, _ => add_boat(keeper))
+    // The admin does it all, since a shorter run is tried in more orders.
+    admin = log_in("admin")
+    tight = Plan { ..daily_ban_plan(), daily_allowance: 44_000 }
+    expect enter_plan(admin, tight).status() == 201
+    boats = List.filled_by(3, _ => add_boat(admin))
     for i, boat in boats {
-      expect ask(keeper, [boat], today.at("1{i + 1}:00:00")).status() == 201
+      expect ask(admin, [boat], today.at("1{i + 1}:00:00")).status() == 201
     }
 
     statuses = simulate(
       only: [],
-      () => tasks.map(boats, boat => correct(keeper, boat, passage_json(240)).status()),
+      () => tasks.map(boats, boat => correct(admin, boat, passage_json(240)).status()),
     )
     expect statuses.sorted() == [200, 200, 409]
-    expect day_report(keeper, today).int_at("charged") == 2 * 16_200 + 11_250
+    expect day_report(admin, today).int_at("charged") == 2 * 16_200 + 11_250
   })
 }
 

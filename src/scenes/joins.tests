@@ -4,8 +4,8 @@ import server/scenarios { move_clock, wait }
 import ../plan { Plan }
 import ../samples { daily_ban_plan, steady_plan }
 import ./helpers {
-  NewBoat, add_boat, ask, book_at_ten, day_report, emergency, id_of, join, replace_plan,
-  set_up_bridge, show_opening, today, tomorrow, waiting_list, with_server,
+  NewBoat, add_boat, ask, book_at_ten, day_report, emergency, enter_plan, id_of, join, log_in,
+  replace_plan, set_up_bridge, show_opening, today, tomorrow, waiting_list, with_server,
 }
 import ./random_days { Passage, check_todays_openings }
 import ./replies { choices_for, joining, offers_in }
@@ -80,19 +80,22 @@ test "a boat that joins just after midnight can't spend the new day's allowance 
 
 test "of keepers who take the same join at once, only as many get it as the allowance covers" {
   with_server(() => {
-    keeper = set_up_bridge(Plan { ..daily_ban_plan(), daily_allowance: 14_000 })
-    booked = book_at_ten(keeper)
-    boats = List.filled_by(3, _ => add_boat(keeper, tomorrow.boat_between("10:00:00", "10:00:00")))
+    // The admin does it all, since a shorter run is tried in more orders.
+    admin = log_in("admin")
+    tight = Plan { ..daily_ban_plan(), daily_allowance: 14_000 }
+    expect enter_plan(admin, tight).status() == 201
+    booked = book_at_ten(admin)
+    boats = List.filled_by(3, _ => add_boat(admin, tomorrow.boat_between("10:00:00", "10:00:00")))
     for boat in boats {
-      expect choices_for(keeper, [boat]) == [joining(booked, "10:00:00", "10:05:20")]
+      expect choices_for(admin, [boat]) == [joining(booked, "10:00:00", "10:05:20")]
     }
 
     statuses = simulate(
       only: [],
-      () => tasks.map(boats, boat => join(keeper, id_of(booked), [boat]).status()),
+      () => tasks.map(boats, boat => join(admin, id_of(booked), [boat]).status()),
     )
     expect statuses.sorted() == [200, 409, 409]
-    expect day_report(keeper, tomorrow).int_at("charged") == 12_800
+    expect day_report(admin, tomorrow).int_at("charged") == 12_800
   })
 }
 
