@@ -2,9 +2,9 @@
 // been promised each of them, so a change that rules one out is refused until someone cancels it.
 import error
 import ./boats { Boat }
+import ./plan { Plan }
 import ./schedule { Quote, Refusal, Schedule, Span }
 import ./state { Opening }
-import ./plan { Plan }
 
 // Times a bridge's coming openings again, by a new plan. They stand whatever they now cost.
 pub fn spans_under(plan: Plan, coming: [Opening]) -> List<Span> {
